@@ -1,0 +1,56 @@
+// Plans where a CTD rosette fires its bottles. NOTES.md has the rules that must always hold, and
+// README.md says how each is checked.
+
+import cores
+import settings
+import system
+import server/account
+import server/config
+import server/db { Db }
+import server/http
+import server/members
+import server/members_sql
+import server/session
+import server/session_sql
+import ./accounts
+import ./database
+
+fn add_routes(edit router: http.Router<Text>) {
+  accounts.add_routes(edit router)
+  router.health("/healthz", () => true)
+}
+
+fn main() {
+  system.private_file_modes()
+  host = settings.host("HOST") else "127.0.0.1"
+  port = settings.port("PORT") else 8080
+  http_config = http.Config { max_body: 65_536, staff_role: accounts.organizer_role }
+
+  // Check the settings first, since a migration can't be undone.
+  http_config.validate(host)
+
+  // Every write to a cruise locks it as its caller is admitted, so they take turns.
+  var opened = db.open_from_settings(db.all_read_committed())
+  opened.migrate<database.Migrations>()
+
+  account.reserve_hash_memory()
+  session.bearer_only()
+  with Db = opened, session.Sessions = session_sql.in_db() {
+    members.add_admin_from_env(
+      "CHIEF_EMAIL",
+      "CHIEF_PASSWORD",
+      accounts.store,
+      accounts.organizer_role,
+    )
+    cores.each(config.core_count(port), _ => {
+      http.serve(
+        host,
+        port,
+        http_config,
+        request => members_sql.identify_caller(request, accounts.store),
+        http.json_errors,
+        add_routes,
+      )
+    })
+  }
+}
