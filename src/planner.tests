@@ -1,0 +1,95 @@
+fn window(depth: Decimeters, tolerance: Decimeters = 0) -> Window { Window { depth, tolerance } }
+
+fn cast_with(bottles: Bottles, spacing: Spacing = 10) -> Limits {
+  Limits { bottom: 1000, margin: 100, spacing, bottles }
+}
+
+test "nothing is fired unless it covers a request" {
+  expect plan(cast_with(24), []) == []
+  expect plan(cast_with(24), [window(901), window(5000, 100)]) == []
+  expect plan(Limits { ..cast_with(24), margin: 1001 }, [window(0, 2000)]) == []
+}
+
+test "a firing may be at the surface, at the margin, or exactly the spacing from another" {
+  expect plan(cast_with(24), [window(900), window(0), window(10)]) == [0, 10, 900]
+  expect plan(cast_with(24), [window(950, 50)]) == [900]
+  expect plan(cast_with(24), [window(100), window(109)]) == [100]
+}
+
+test "a scarce bottle goes where it covers the most" {
+  expect plan(cast_with(1), [window(100), window(500), window(510, 10)]) == [500]
+}
+
+test "the most popular depth is passed over if two others cover more" {
+  windows = [
+    window(100),
+    window(150, 50),
+    window(150, 50),
+    window(250, 50),
+    window(250, 50),
+    window(300),
+  ]
+  expect plan(cast_with(2), windows) == [100, 300]
+}
+
+test "the spacing can force a firing that's at neither a window's edge nor its middle" {
+  expect plan(cast_with(3), [window(100), window(112, 7), window(120)]) == [100, 110, 120]
+}
+
+test "the largest numbers fit" {
+  limits = Limits { bottom: max_depth, margin: 0, spacing: max_depth, bottles: max_bottles }
+  expect plan(limits, [window(0), window(max_depth), window(max_depth, max_depth)])
+    == [0, max_depth]
+}
+
+// ## A plain model
+// It's written from the spec's words, and tries every plan for a very shallow cast.
+
+type Shallow = Int where 0 <= it <= 16
+type Few = Int where 1 <= it <= 5
+type Slack = Int where 0 <= it <= 4
+
+fn count_covered(windows: [Window], firings: [Int]) -> Int {
+  windows.count(each => firings.any(firing => (firing - each.depth).abs() <= each.tolerance))
+}
+
+// Returns the best score of any plan that begins with `firings`. More requests are better, and then
+// fewer bottles.
+fn best_score(limits: Limits, windows: [Window], firings: List<Int>) -> (Int, Int) {
+  var best = (count_covered(windows, firings), -firings.size)
+  if firings.size == limits.bottles { return best }
+  for depth in 0..=limits.bottom - limits.margin {
+    if firings.all(firing => depth - firing >= limits.spacing) {
+      score = best_score(limits, windows, firings + [depth])
+      if score > best { best = score }
+    }
+  }
+
+  best
+}
+
+test "it does as well as trying every plan" (
+  bottom: Shallow,
+  margin: Slack,
+  spacing: Few,
+  bottles: Few,
+  requests: [(Shallow, Slack)],
+) {
+  limits = Limits { bottom, margin, spacing, bottles }
+  windows = requests.map(((depth, tolerance)) => window(depth, tolerance))
+  firings = plan(limits, windows)
+
+  expect firings.all(firing => 0 <= firing <= bottom - margin)
+  for at in 1..firings.size { expect firings[at] - firings[at - 1] >= spacing }
+  expect (count_covered(windows, firings), -firings.size) == best_score(limits, windows, [])
+}
+
+test "the order of the requests doesn't matter" (
+  spacing: Few,
+  bottles: Few,
+  requests: [(Shallow, Slack)],
+) {
+  windows = requests.map(((depth, tolerance)) => window(depth, tolerance))
+  limits = cast_with(bottles, spacing)
+  expect plan(limits, windows) == plan(limits, windows.reversed())
+}
