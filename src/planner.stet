@@ -29,11 +29,14 @@ type Draft { firings: List<Int>, last: Int, covered: Int }
 
 // Returns firing depths, shallowest first, that cover as many windows as any could, with as few
 // bottles as that takes.
-//
+pub fn plan(limits: Limits, windows: [Window]) -> List<Int> {
+  centered(limits, windows, search(limits, windows))
+}
+
 // What a draft can still gain depends only on its last firing, and the shallower that is the
 // better. So for each number of bottles it's enough to keep a frontier: the drafts that cover more
 // than every draft that ends above them. There's at most one for each number of windows.
-pub fn plan(limits: Limits, windows: [Window]) -> List<Int> {
+fn search(limits: Limits, windows: [Window]) -> List<Int> {
   var frontier: List<Draft> = [no_firings(limits)], best = no_firings(limits)
   for _ in 0..limits.bottles {
     frontier = with_another_bottle(limits, windows, frontier)
@@ -89,4 +92,28 @@ fn best_ending_at(limits: Limits, windows: [Window], frontier: [Draft], depth: I
 
 fn count_below(sorted_depths: [Int], depth: Int) -> Int {
   sorted_depths.size - sorted_depths.partition_point(each => each <= depth)
+}
+
+// The search leaves each firing at the top edge of a tolerance. This lowers each toward the middle
+// of what it covers, as far as there's room, so that a lone request gets the depth that it named.
+fn centered(limits: Limits, windows: [Window], take firings: List<Int>) -> List<Int> {
+  for at in reverse 0..firings.size {
+    lowest = if at + 1 < firings.size { firings[at + 1] - limits.spacing } else { limits.deepest() }
+    firings[at] = max(firings[at], min(middle_of_shared(windows, firings[at]), lowest))
+  }
+
+  firings
+}
+
+// Returns the middle of the depths that are shared by all the windows that have `firing`.
+fn middle_of_shared(windows: [Window], firing: Int) -> Int {
+  var top = -max_depth, base = 2 * max_depth
+  for window in windows {
+    if window.has(firing) {
+      top = max(top, window.depth - window.tolerance)
+      base = min(base, window.base())
+    }
+  }
+
+  (top + base) / 2
 }

@@ -36,6 +36,19 @@ test "the spacing can force a firing that's at neither a window's edge nor its m
   expect plan(cast_with(3), [window(100), window(112, 7), window(120)]) == [100, 110, 120]
 }
 
+test "a lone request gets the depth that it named" {
+  expect plan(cast_with(24), [window(20, 50), window(500, 50)]) == [20, 500]
+}
+
+test "a shared firing is in the middle of what its requests have in common" {
+  expect plan(cast_with(24), [window(500, 50), window(560, 30)]) == [540]
+}
+
+test "a firing stops short of the middle at the margin, or at the spacing from the next" {
+  expect plan(cast_with(24), [window(920, 50)]) == [900]
+  expect plan(cast_with(24, spacing: 30), [window(490, 15), window(510)]) == [480, 510]
+}
+
 test "the largest numbers fit" {
   limits = Limits { bottom: max_depth, margin: 0, spacing: max_depth, bottles: max_bottles }
   expect plan(limits, [window(0), window(max_depth), window(max_depth, max_depth)])
