@@ -1,0 +1,62 @@
+// Who is calling, and which rows they may reach. Each cruise is a tenant, and a statement takes
+// each table from one of these functions, so a handler can't reach another cruise's rows.
+
+import json { Json }
+import sql { Row }
+import server/db { Tx }
+import server/http { SignedIn }
+import server/owned
+import server/row_ids
+import server/tables { Admits, OfTenant }
+import server/verbs
+import ./accounts
+
+// ## Callers
+
+// Someone who may create cruises.
+pub type Organizer = verbs.HasRole<Text, accounts.organizer_role>
+
+// A chief plans the casts, a scientist requests water, and the deck crew only read.
+pub type Role = chief | scientist | crew
+pub Role is Json, Row
+
+data Seat is Row { role: Role }
+type Seats = tables.Seats<Seat>
+
+data InCruise { cruise: Text }
+
+// Someone who is on the path's cruise. Anyone else gets 404. In a change, admitting them locks the
+// cruise.
+pub check Aboard { cruise: owned.Tenant, role: Role }
+
+pub Aboard is verbs.Caller<Text> {
+  checks = ["aboard"]
+  fn admit(take by: SignedIn<Text>, given: InCruise, edit tx: Tx) -> Aboard {
+    (cruise, seat) = Seats.admit_in(edit tx, by.owner(), given.cruise)
+    Aboard { cruise, role: seat.role }
+  }
+}
+
+// ## Cruises
+
+pub type Cruises {}
+
+Cruises is tables.OfTenant {
+  name = "cruise"
+  tenant_column = "id"
+}
+
+pub Cruises is row_ids.Table {
+  fn column() -> row_ids.Column { Cruises.whole().ids_in("id") }
+}
+
+// Returns where to insert the row of a new cruise, whose chief is `organizer`.
+pub fn new_cruise(edit tx: Tx, organizer: Organizer) -> sql.Writable<Cruises> {
+  Cruises.writable(owned.create_tenant(edit tx, organizer.caller.owner(), Role.chief.name))
+}
+
+pub fn cruises_of(caller: SignedIn<Text>) -> sql.Rows<Cruises> {
+  Cruises.readable_in(Seats.tenants_of(caller.owner()))
+}
+
+pub fn Aboard.cruise_row(self) -> sql.Rows<Cruises> { Cruises.readable(@cruise) }
