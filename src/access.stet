@@ -1,6 +1,7 @@
 // Who is calling, and which rows they may reach. Each cruise is a tenant, and a statement takes
 // each table from one of these functions, so a handler can't reach another cruise's rows.
 
+import error
 import json { Json }
 import sql { Row }
 import server/db { Tx }
@@ -20,21 +21,37 @@ pub type Organizer = verbs.HasRole<Text, accounts.organizer_role>
 pub type Role = chief | scientist | crew
 pub Role is Json, Row
 
-data Seat is Row { role: Role }
-type Seats = tables.Seats<Seat>
+pub data Seat is Row { role: Role }
+pub type Seats = tables.Seats<Seat>
 
 data InCruise { cruise: Text }
 
 // Someone who is on the path's cruise. Anyone else gets 404. In a change, admitting them locks the
 // cruise.
-pub check Aboard { cruise: owned.Tenant, role: Role }
+pub check Aboard { cruise: owned.Tenant, pub readonly id: Text, pub readonly role: Role }
 
 pub Aboard is verbs.Caller<Text> {
   checks = ["aboard"]
   fn admit(take by: SignedIn<Text>, given: InCruise, edit tx: Tx) -> Aboard {
-    (cruise, seat) = Seats.admit_in(edit tx, by.owner(), given.cruise)
-    Aboard { cruise, role: seat.role }
+    board(edit tx, by, given)
   }
+}
+
+// One of the path's cruise's chiefs. Its other people get 403.
+pub check Chief { pub readonly aboard: Aboard }
+
+pub Chief is verbs.Caller<Text> {
+  checks = ["aboard", "chief"]
+  fn admit(take by: SignedIn<Text>, given: InCruise, edit tx: Tx) -> Chief {
+    aboard = board(edit tx, by, given)
+    if aboard.role is not :chief { fail error.forbidden("Only a chief scientist can do that.") }
+    Chief { aboard }
+  }
+}
+
+fn board(edit tx: Tx, by: SignedIn<Text>, given: InCruise) -> Aboard {
+  (cruise, seat) = Seats.admit_in(edit tx, by.owner(), given.cruise)
+  Aboard { cruise, id: by.id, role: seat.role }
 }
 
 // ## Cruises
@@ -60,3 +77,8 @@ pub fn cruises_of(caller: SignedIn<Text>) -> sql.Rows<Cruises> {
 }
 
 pub fn Aboard.cruise_row(self) -> sql.Rows<Cruises> { Cruises.readable(@cruise) }
+
+// ## People
+
+pub fn Aboard.seats(self) -> sql.Rows<Seats> { Seats.readable(@cruise) }
+pub fn Chief.seats(self) -> sql.Writable<Seats> { Seats.writable(@aboard.cruise) }

@@ -1,6 +1,7 @@
 // The tables.
 import server/db
 import server/idempotency_sql
+import server/jobs_sql
 import server/members_sql
 import server/owned
 import server/session_sql
@@ -26,5 +27,7 @@ pub Migrations is db.Schema {
           margin_dm bigint not null)
         """,
     ),
+    jobs_sql.create_calls_table,
+    members_sql.create_reset_table,
   ]
 }

@@ -3,11 +3,13 @@
 
 import cores
 import settings
+import smtp
 import system
 import server/account
 import server/config
 import server/db { Db }
 import server/http
+import server/mail
 import server/members
 import server/members_sql
 import server/session
@@ -15,11 +17,21 @@ import server/session_sql
 import ./accounts
 import ./cruises
 import ./database
+import ./passwords
+import ./people
 
-fn add_routes(edit router: http.Router<Text>) {
+fn add_routes(edit router: http.Router<Text>, sender: Str) {
   accounts.add_routes(edit router)
   cruises.add_routes(edit router)
+  passwords.add_routes(edit router)
+  people.add_routes(edit router)
+  router.background(() => passwords.mail_codes(sender))
   router.health("/healthz", () => true)
+}
+
+fn mail_relay() -> mail.Relay {
+  relay = mail.relay("SMTP")
+  if settings.has("SMTP_LOGIN") { relay.with_login_from_env("SMTP_LOGIN") } else { relay }
 }
 
 fn main() {
@@ -30,6 +42,9 @@ fn main() {
 
   // Check the settings first, since a migration can't be undone.
   http_config.validate(host)
+  _ = mail_relay()
+  sender = settings.text("MAIL_FROM") else fail config.invalid("MAIL_FROM", "it isn't set")
+  if smtp.Address.parse(sender) is none { fail config.invalid("MAIL_FROM", "it isn't an address") }
 
   // Every write to a cruise locks it as its caller is admitted, so they take turns.
   var opened = db.open_from_settings(db.all_read_committed())
@@ -45,14 +60,16 @@ fn main() {
       accounts.organizer_role,
     )
     cores.each(config.core_count(port), _ => {
-      http.serve(
-        host,
-        port,
-        http_config,
-        request => members_sql.identify_caller(request, accounts.store),
-        http.json_errors,
-        add_routes,
-      )
+      with mail.Transport = mail_relay() {
+        http.serve(
+          host,
+          port,
+          http_config,
+          request => members_sql.identify_caller(request, accounts.store),
+          http.json_errors,
+          router => add_routes(edit router, sender),
+        )
+      }
     })
   }
 }

@@ -1,8 +1,12 @@
 // These tests run the real server beside an empty database, on a simulated network and clock.
 import json
 import keys { FakeKeys }
+import tasks
 import server/db { Schema }
-import server/scenarios { Reply, TestClient, anonymous, as_user }
+import server/scenarios {
+  Reply, TestClient, anonymous, as_user, becomes_true, checkpoint, day, kill, last_as_reply,
+  mail_relay_address, start, wait,
+}
 import server/test_db
 
 with scenarios
@@ -14,7 +18,12 @@ fn with_server(scene: fn()) {
   test_db.run(
     main,
     database.Migrations.steps,
-    settings: ["CHIEF_EMAIL={address("chief")}", "CHIEF_PASSWORD={password("chief")}"],
+    settings: [
+      "SMTP={mail_relay_address("smtp")}",
+      "MAIL_FROM=planner@example.org",
+      "CHIEF_EMAIL={address("chief")}",
+      "CHIEF_PASSWORD={password("chief")}",
+    ],
     scene,
   )
 }
@@ -61,5 +70,116 @@ test "a cruise is created with its spacing and its margin" {
     ] {
       expect chief.post("/cruises", bad).status() == 400
     }
+  })
+}
+
+// ## People
+
+fn add_person(chief: TestClient, cruise: Str, name: Str, role: Str = "scientist") -> Reply {
+  chief.post(
+    "{cruise}/people",
+    json.object().put("email", address(name)).put("role", role).finish(),
+  )
+}
+
+// Returns the code in the mail that `action` causes.
+fn mailed_code(action: fn()) -> Text {
+  since = checkpoint()
+  action()
+  expect becomes_true(2h, () => not since.outgoing_calls("MAIL").is_empty())
+  mail = last_as_reply(since.outgoing_calls("MAIL")).body
+  (mail.cut_text("Code: ").1 else panic("the mail has no code")).trim()
+}
+
+fn set_password(code: Str, secret: Str) -> Reply {
+  anonymous().post("/password", json.object().put("code", code).put("password", secret).finish())
+}
+
+fn join(chief: TestClient, cruise: Str, name: Str, role: Str = "scientist") -> TestClient {
+  code = mailed_code(() => { _ = add_person(chief, cruise, name, role) })
+  expect set_password(code, password(name)).status() == 204
+  log_in(name)
+}
+
+fn id_of(name: Str) -> Text { try_login(name, password(name)).text_at("id") }
+
+// Time passes quickest while the server is off.
+fn skip(time: Duration) {
+  kill()
+  wait(time)
+  start([])
+}
+
+test "an invitation goes only to its address, and works once, even weeks later" {
+  with_server(() => {
+    chief = log_in("chief")
+    (cruise, since) = (add_cruise(chief), checkpoint())
+    code = mailed_code(() => { expect add_person(chief, cruise, "ann").status() == 201 })
+    expect since.places_reached(code) == [:mail(address("ann"))]
+
+    skip(day * 29)
+    expect set_password("a guess", password("ann")).status() == 403
+    expect set_password(code, password("ann")).status() == 204
+    expect set_password(code, "a thief's password").status() == 403
+    expect log_in("ann").get("{cruise}/people").int_at("items.size") == 2
+  })
+}
+
+test "an invitation that has expired is sent again by adding the person again" {
+  with_server(() => {
+    cruise = add_cruise(log_in("chief"))
+    code = mailed_code(() => { _ = add_person(log_in("chief"), cruise, "ann") })
+    skip(day * 31)
+    expect set_password(code, password("ann")).status() == 403
+    expect join(log_in("chief"), cruise, "ann").get(cruise).status() == 200
+  })
+}
+
+test "a returning visitor keeps their account, and sees only their own cruises" {
+  with_server(() => {
+    chief = log_in("chief")
+    (first, second) = (add_cruise(chief), add_cruise(chief))
+    ann = join(chief, first, "ann")
+    expect ann.get(second).status() == 404 and ann.get("/cruises").int_at("items.size") == 1
+
+    since = checkpoint()
+    expect add_person(chief, second, "ANN").text_at("id") == id_of("ann")
+    wait(1m)
+    expect since.outgoing_calls("MAIL").is_empty()
+    expect ann.get(second).status() == 200
+
+    expect chief.delete("{first}/people/{id_of("ann")}").status() == 204
+    expect ann.get(first).status() == 404 and ann.get(second).status() == 200
+  })
+}
+
+test "only a chief changes a cruise's people, and only an organizer creates a cruise" {
+  with_server(() => {
+    chief = log_in("chief")
+    cruise = add_cruise(chief)
+    ann = join(chief, cruise, "ann")
+    expect add_person(ann, cruise, "bo").status() == 403
+    expect ann.delete("{cruise}/people/{id_of("chief")}").status() == 403
+    expect add_person(chief, cruise, "not an address").status() == 400
+
+    expect add_person(chief, cruise, "ann", "chief").status() == 201
+    expect join(ann, cruise, "bo").get(cruise).status() == 200
+    expect add_person(ann, cruise, "chief", "crew").status() == 201
+    expect add_person(chief, cruise, "cy").status() == 403
+    expect ann.post("/cruises", `{"name":"x","spacing_dm":1,"margin_dm":1}`).status() == 403
+  })
+}
+
+test "a cruise keeps a chief, even if two remove each other at once" {
+  with_server(() => {
+    chief = log_in("chief")
+    cruise = add_cruise(chief)
+    expect add_person(chief, cruise, "chief", "crew").status() == 409
+    expect chief.delete("{cruise}/people/{id_of("chief")}").status() == 409
+
+    chiefs = [chief, join(chief, cruise, "ann", "chief")]
+    others = [id_of("ann"), id_of("chief")]
+    statuses = tasks.map_index(2, i => chiefs[i].delete("{cruise}/people/{others[i]}").status())
+    expect statuses.sorted() == [204, 404]
   })
 }
