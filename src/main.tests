@@ -5,7 +5,7 @@ import tasks
 import server/db { Schema }
 import server/scenarios {
   Reply, TestClient, anonymous, as_user, becomes_true, checkpoint, day, kill, last_as_reply,
-  mail_relay_address, start, wait,
+  mail_relay_address, set_peer, start, wait,
 }
 import server/test_db
 
@@ -181,5 +181,71 @@ test "a cruise keeps a chief, even if two remove each other at once" {
     others = [id_of("ann"), id_of("chief")]
     statuses = tasks.map_index(2, i => chiefs[i].delete("{cruise}/people/{others[i]}").status())
     expect statuses.sorted() == [204, 404]
+  })
+}
+
+// ## Forgotten passwords
+
+fn forgot(name: Str) {
+  body = json.object().put("email", address(name)).finish()
+  expect anonymous().post("/password/forgot", body).status() == 202
+}
+
+test "a reset code still works days late, however many were asked for meanwhile" {
+  with_server(() => {
+    before = log_in("chief")
+    first = mailed_code(() => forgot("chief"))
+    var latest = first
+    for _ in 0..70 {
+      skip(61m)
+      latest = mailed_code(() => forgot("chief"))
+    }
+
+    expect set_password(first, "a new password").status() == 204
+    expect try_login("chief", "a new password").status() == 200
+    expect try_login("chief", password("chief")).status() == 401
+    expect before.get("/cruises").status() == 401
+    for used in [first, latest] {
+      expect set_password(used, "a thief's password").status() == 403
+    }
+  })
+}
+
+test "a reset code's days begin when the mail link comes back, and then run out" {
+  with_server(() => {
+    set_peer("smtp", :down)
+    forgot("chief")
+    wait(1m)  // The first tries fail.
+    skip(day * 2)
+    late = mailed_code(() => set_peer("smtp", :ok))
+    skip(day * 2)
+    expect set_password(late, "a new password").status() == 204
+
+    stale = mailed_code(() => forgot("chief"))
+    skip(day * 3 + 1m)
+    expect set_password(stale, "another password").status() == 403
+  })
+}
+
+test "asking doesn't fill an inbox, mail a stranger, or end an invitation that's on its way" {
+  with_server(() => {
+    chief = log_in("chief")
+    invitation = mailed_code(() => { _ = add_person(chief, add_cruise(chief), "ann") })
+    skip(day * 2)
+    _ = mailed_code(() => forgot("chief"))
+
+    since = checkpoint()
+    for name in ["chief", "nobody", "ann"] { forgot(name) }
+    wait(1m)
+    expect since.outgoing_calls("MAIL").is_empty()
+    expect set_password(invitation, password("ann")).status() == 204
+  })
+}
+
+test "logging out ends the session" {
+  with_server(() => {
+    chief = log_in("chief")
+    expect chief.post("/logout", "").status() == 204
+    expect chief.get("/cruises").status() == 401
   })
 }

@@ -4,14 +4,38 @@ import json { Json }
 import server/account
 import server/http { Anyone, NoLimit, Request, Response }
 import server/members
+import server/members_sql
 import server/password_reset
 import server/verbs { Verbs }
 import ./accounts
 
 const invitation_days = 30
+const reset_days = 3
+const reset_lifetime = 24h * reset_days
+
+// Asking again mustn't end a code that's still on its way. A member is sent at most one an hour,
+// and as many work at once as can be sent in one's lifetime.
+const reset_interval = 1h
+const max_reset_codes = 24 * reset_days + 1
 
 pub fn add_routes(edit router: http.Router<Text>) {
+  router.write("POST /password/forgot", request_code)
   router.with(members.slow, group => group.write("POST /password", set_password))
+}
+
+data Forgot is Json { email: Text }
+
+// The reply is the same whether or not the address has an account.
+fn request_code(_: Anyone<NoLimit>, request: Request, forgot: Forgot) -> Response {
+  // Only the newest invitation works, so the last one gets time to arrive before it's replaced.
+  is_invited = members_sql.by_name(forgot.email) is some(member) and member.invited
+  password_reset.request_code(
+    request,
+    forgot.email,
+    accounts.store,
+    min_interval: if is_invited { reset_lifetime } else { reset_interval },
+  )
+  http.empty(202)
 }
 
 data NewPassword is Json { code: Text, password: account.Password }
@@ -25,10 +49,22 @@ pub fn mail_codes(sender: Str) {
   password_reset.mail_codes(
     sender,
     accounts.store,
-    code => "You've been added to a cruise in the CTD Bottle Trip Planner.\n\n{instructions(code, invitation_days)}",
-    subject: "You're invited to a cruise's bottle planner",
+    reset_text,
+    subject: "Reset your password for the bottle planner",
+    lifetime: reset_lifetime,
     invitation_lifetime: 24h * invitation_days,
+    max_valid_codes: max_reset_codes,
+    invitation_text: invitation_text,
+    invitation_subject: "You're invited to a cruise's bottle planner",
   )
+}
+
+fn reset_text(code: Str) -> Text {
+  "If you didn't ask for a new password, ignore this mail.\n\n{instructions(code, reset_days)}"
+}
+
+fn invitation_text(code: Str) -> Text? {
+  "You've been added to a cruise in the CTD Bottle Trip Planner.\n\n{instructions(code, invitation_days)}"
 }
 
 fn instructions(code: Str, days: Int) -> Text {
