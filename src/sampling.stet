@@ -1,0 +1,155 @@
+// A cast and its depth requests as one value, and the rules for changing it.
+import error
+import json { Json }
+import maps
+import sql { Row }
+import ./planner { Bottles, Decimeters, Limits, Spacing, Window }
+
+// All of a cast's requests are loaded and planned again at each change.
+pub const max_requests = 500
+
+pub type Name = Text where 1 <= it.char_count() <= 100
+
+// What a chief may set.
+pub data Settings {
+  name: Name,
+  bottom_dm: Decimeters,
+  margin_dm: Decimeters,
+  spacing_dm: Spacing,
+  bottles: Bottles,
+}
+
+pub Settings is Json, Row
+
+// `firings_dm` are shallowest first.
+pub data Cast { settings: Settings, firings_dm: List<Int> = [] }
+pub Cast is Row
+
+pub data Request {
+  author_id: Text,
+  lab: Name,
+  depth_dm: Decimeters,
+  tolerance_dm: Decimeters,
+  is_covered: Bool = false,
+}
+
+pub Request is Json, Row
+
+// `cast` is none before the cast is created, and once it's deleted.
+pub data Sampling { cast: Cast? = none, requests: Map<Int, Request> = Map() }
+
+fn Settings.limits(self) -> Limits {
+  claim result.bottom == @bottom_dm and result.margin == @margin_dm
+  claim result.spacing == @spacing_dm and result.bottles == @bottles
+
+  Limits { bottom: @bottom_dm, margin: @margin_dm, spacing: @spacing_dm, bottles: @bottles }
+}
+
+pub fn Request.window(self) -> Window {
+  claim result.depth == @depth_dm and result.tolerance == @tolerance_dm
+
+  Window { depth: @depth_dm, tolerance: @tolerance_dm }
+}
+
+// The firings keep the cast's limits, each mark is true, and no other firings would earn more
+// marks.
+pub spec fn is_best_plan(cast: Cast, requests: [Request]) -> Bool {
+  planner.is_allowed(cast.settings.limits(), cast.firings_dm)
+    and (every request in requests {
+      request.is_covered == planner.is_covered(request.window(), cast.firings_dm)
+    })
+    and every other: List<Int> {
+      if planner.is_allowed(cast.settings.limits(), other) {
+        requests.count(request => planner.is_covered(request.window(), other))
+          <= requests.count(request => request.is_covered)
+      }
+    }
+}
+
+// Chooses the firings again, and marks each request.
+pub fn Sampling.replan(edit self) {
+  claim if @cast is some(cast) {
+    is_best_plan(cast, @requests.values()) and cast.firings_dm.is_sorted()
+  }
+
+  // The rosette never hits the seabed.
+  claim if @cast is some(cast) {
+    every firing in cast.firings_dm { firing + cast.settings.margin_dm <= cast.settings.bottom_dm }
+  }
+
+  // Nobody's request is dropped or bent to fit the plan, and nor are the chief's settings.
+  claim @cast?.settings == (old @cast)?.settings
+  claim every id: Int { @requests.has(id) == (old @requests).has(id) }
+  claim every id, request in @requests {
+    (old @requests).get(id) is some(before)
+      and request == Request { ..before, is_covered: request.is_covered }
+  }
+
+  edit cast = @cast else return
+  windows = @requests.values().map(request => request.window())
+  firings = planner.plan(cast.settings.limits(), windows)
+  for _, edit request in @requests {
+    request.is_covered = firings.any(firing => request.window().has(firing))
+  }
+
+  cast.firings_dm = firings
+
+  spec marked = @requests.values()
+  prove marked.size == windows.size
+    and every i in 0..marked.size { marked[i].window() == windows[i] }
+  proof marks_are_best(cast.settings.limits(), marked, windows, cast.firings_dm)
+}
+
+proof fn marks_are_best(limits: Limits, requests: [Request], windows: [Window], firings: [Int]) {
+  require requests.size == windows.size,
+    every i in 0..requests.size { requests[i].window() == windows[i] }
+  require every request in requests {
+    request.is_covered == planner.is_covered(request.window(), firings)
+  }
+
+  require every other: List<Int> {
+    if planner.is_allowed(limits, other) {
+      planner.coverage(windows, other) <= planner.coverage(windows, firings)
+    }
+  }
+
+  claim every other: List<Int> {
+    if planner.is_allowed(limits, other) {
+      requests.count(request => planner.is_covered(request.window(), other))
+        <= requests.count(request => request.is_covered)
+    }
+  }
+
+  prove windows == requests.map(request => request.window())
+  prove planner.coverage(windows, firings) == requests.count(request => request.is_covered)
+  prove every other: List<Int> {
+    planner.coverage(windows, other)
+      == requests.count(request => planner.is_covered(request.window(), other))
+  }
+}
+
+pub fn Sampling.add_request(edit self, request: Request) {
+  claim succeeds == (old @cast is not none and (old @requests).size < max_requests)
+
+  if @cast is none { fail error.not_found() }
+  if @requests.size >= max_requests {
+    fail error.conflict("The cast has as many requests as it can take.", code: "cast_full")
+  }
+
+  maps.add(edit @requests, request)
+}
+
+pub fn Sampling.withdraw(edit self, id: Int, caller_id: Str, is_chief: Bool) {
+  claim succeeds
+    == ((old @requests).get(id) is some(request) and (is_chief or request.author_id == caller_id))
+  claim every other: Int {
+    @requests.get(other) == if succeeds and other == id { none } else { (old @requests).get(other) }
+  }
+
+  request = @requests.get(id) else fail error.not_found()
+  if not is_chief and request.author_id != caller_id {
+    fail error.forbidden("Only its author or a chief scientist can withdraw a request.")
+  }
+
+  _ = @requests.swap_remove(id)
+}
