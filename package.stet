@@ -7,4 +7,7 @@ limits src/main.stet
 
   // One file says which rows a statement can reach. Plain SQL could reach any.
   only src/access may use server/tables
+
+  // A cast is only saved by the function that plans it again.
+  only src/casts may use db_group.update
   nobody may use db.unchecked

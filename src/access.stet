@@ -5,6 +5,7 @@ import error
 import json { Json }
 import sql { Row }
 import server/db { Tx }
+import server/db_group
 import server/http { SignedIn }
 import server/owned
 import server/row_ids
@@ -82,3 +83,35 @@ pub fn Aboard.cruise_row(self) -> sql.Rows<Cruises> { Cruises.readable(@cruise) 
 
 pub fn Aboard.seats(self) -> sql.Rows<Seats> { Seats.readable(@cruise) }
 pub fn Chief.seats(self) -> sql.Writable<Seats> { Seats.writable(@aboard.cruise) }
+
+// ## Casts and their requests
+
+pub type Casts {}
+
+Casts is tables.OfTenant {
+  name = "ctd_cast"
+  tenant_column = "cruise_id"
+}
+
+pub Casts is row_ids.Table {
+  Key = Int
+  fn column() -> row_ids.Column { Casts.whole().ids_in("id") }
+}
+
+pub type Requests {}
+
+Requests is tables.OfTenant {
+  name = "depth_request"
+  tenant_column = "cruise_id"
+  fixed = ["author_id"]
+}
+
+pub fn Aboard.casts(self) -> sql.Rows<Casts> { Casts.readable(@cruise) }
+
+// The only way to write a cast or its requests.
+pub fn Aboard.cast_key(self, id: Int) -> db_group.Key {
+  if @role is :crew { fail error.forbidden("The deck crew can't change a cast.") }
+  db_group.owned_tables(Casts.writable(@cruise))
+    .with_table(Requests.writable(@cruise))
+    .key(["{id}"])
+}

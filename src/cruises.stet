@@ -9,14 +9,13 @@ import server/row_ids { Id }
 import server/verbs { Verbs }
 import ./access { Aboard, Cruises, Organizer }
 import ./planner { Decimeters, Spacing }
+import ./sampling { Name }
 
 pub fn add_routes(edit router: http.Router<Text>) {
   router.change("POST /cruises", add_cruise)
   router.read("GET /cruises", list_cruises)
   router.query("GET /cruises/:cruise", show_cruise)
 }
-
-pub type Name = Text where 1 <= it.char_count() <= 100
 
 // The spacing and the margin are what each new cast starts with.
 pub data Cruise { id: Id<Cruises>, name: Text, spacing_dm: Spacing, margin_dm: Decimeters }

@@ -1,5 +1,6 @@
 // The tables.
 import server/db
+import server/db_group
 import server/idempotency_sql
 import server/jobs_sql
 import server/members_sql
@@ -29,5 +30,32 @@ pub Migrations is db.Schema {
     ),
     jobs_sql.create_calls_table,
     members_sql.create_reset_table,
+    db_group.create_table,
+    db.step(
+      "create_casts",
+      """
+        create table ctd_cast (
+          id bigserial primary key,
+          cruise_id text not null references cruise,
+          name text not null,
+          bottom_dm bigint not null,
+          margin_dm bigint not null,
+          spacing_dm bigint not null,
+          bottles bigint not null,
+          firings_dm jsonb not null,
+          unique (cruise_id, id));
+        create table depth_request (
+          id bigserial primary key,
+          cruise_id text not null,
+          cast_id bigint not null,
+          author_id text not null,
+          lab text not null,
+          depth_dm bigint not null,
+          tolerance_dm bigint not null,
+          is_covered boolean not null,
+          foreign key (cruise_id, cast_id) references ctd_cast (cruise_id, id));
+        create index request_by_cast on depth_request (cruise_id, cast_id, id)
+        """,
+    ),
   ]
 }

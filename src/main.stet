@@ -15,6 +15,7 @@ import server/members_sql
 import server/session
 import server/session_sql
 import ./accounts
+import ./casts
 import ./cruises
 import ./database
 import ./passwords
@@ -22,6 +23,7 @@ import ./people
 
 fn add_routes(edit router: http.Router<Text>, sender: Str) {
   accounts.add_routes(edit router)
+  casts.add_routes(edit router)
   cruises.add_routes(edit router)
   passwords.add_routes(edit router)
   people.add_routes(edit router)

@@ -249,3 +249,71 @@ test "logging out ends the session" {
     expect chief.get("/cruises").status() == 401
   })
 }
+
+// ## Casts
+
+// Returns the cast's path. The bottom is at 100 m.
+fn add_cast(chief: TestClient, cruise: Str, bottles: Int = 24, name: Str = "Station 1") -> Text {
+  body = json.object().put("name", name).put("bottom_dm", 1000).put("bottles", bottles).finish()
+  "{cruise}/casts/{chief.post("{cruise}/casts", body).int_at("id")}"
+}
+
+test "a cast has its cruise's spacing and margin, unless the chief gives it others" {
+  with_server(() => {
+    chief = log_in("chief")
+    cruise = add_cruise(chief)
+    cast = add_cast(chief, cruise)
+    expect chief.get(cast).int_at("margin_dm") == 100 and chief.get(cast).int_at("spacing_dm") == 10
+
+    own = chief.post(
+      "{cruise}/casts",
+      `{"name":"Rough","bottom_dm":900,"bottles":12,"margin_dm":0,"spacing_dm":25}`,
+    )
+    expect own.int_at("margin_dm") == 0 and own.int_at("spacing_dm") == 25
+
+    revised = chief.patch(cast, `{"margin_dm":200}`)
+    expect revised.int_at("margin_dm") == 200 and revised.int_at("bottom_dm") == 1000
+
+    expect chief.delete(cast).status() == 204
+    expect chief.get("{cruise}/casts").int_at("items.size") == 1
+    for reply in [chief.get(cast), chief.patch(cast, `{}`), chief.delete(cast)] {
+      expect reply.status() == 404
+    }
+  })
+}
+
+test "a cast's numbers are whole and in range, and its firings can't be set" {
+  with_server(() => {
+    chief = log_in("chief")
+    cast = add_cast(chief, add_cruise(chief))
+    for bad in [
+      `{"bottles":0}`,
+      `{"bottles":65}`,
+      `{"bottom_dm":120001}`,
+      `{"bottom_dm":99.5}`,
+      `{"margin_dm":-1}`,
+      `{"margin_dm":null}`,
+      `{"spacing_dm":0}`,
+      `{"name":""}`,
+      `{"name":"a\u0000b"}`,
+      `{"firings_dm":[999]}`,
+    ] {
+      expect chief.patch(cast, bad).status() == 400
+    }
+  })
+}
+
+test "only a chief changes a cast" {
+  with_server(() => {
+    chief = log_in("chief")
+    cruise = add_cruise(chief)
+    cast = add_cast(chief, cruise)
+    for role in ["scientist", "crew"] {
+      person = join(chief, cruise, role, role)
+      expect person.get(cast).status() == 200
+      expect person.patch(cast, `{"margin_dm":0}`).status() == 403
+      expect person.delete(cast).status() == 403
+      expect person.post("{cruise}/casts", `{"name":"x","bottom_dm":9,"bottles":1}`).status() == 403
+    }
+  })
+}

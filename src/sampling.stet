@@ -21,8 +21,10 @@ pub data Settings {
 
 pub Settings is Json, Row
 
-// `firings_dm` are shallowest first.
-pub data Cast { settings: Settings, firings_dm: List<Int> = [] }
+// Shallowest first. A group can only store a list as JSON.
+pub type Depths = json.AsText<List<Int>>
+
+pub data Cast { settings: Settings, firings_dm: Depths = json.AsText([]) }
 pub Cast is Row
 
 pub data Request {
@@ -54,9 +56,9 @@ pub fn Request.window(self) -> Window {
 // The firings keep the cast's limits, each mark is true, and no other firings would earn more
 // marks.
 pub spec fn is_best_plan(cast: Cast, requests: [Request]) -> Bool {
-  planner.is_allowed(cast.settings.limits(), cast.firings_dm)
+  planner.is_allowed(cast.settings.limits(), cast.firings_dm.value)
     and (every request in requests {
-      request.is_covered == planner.is_covered(request.window(), cast.firings_dm)
+      request.is_covered == planner.is_covered(request.window(), cast.firings_dm.value)
     })
     and every other: List<Int> {
       if planner.is_allowed(cast.settings.limits(), other) {
@@ -69,12 +71,14 @@ pub spec fn is_best_plan(cast: Cast, requests: [Request]) -> Bool {
 // Chooses the firings again, and marks each request.
 pub fn Sampling.replan(edit self) {
   claim if @cast is some(cast) {
-    is_best_plan(cast, @requests.values()) and cast.firings_dm.is_sorted()
+    is_best_plan(cast, @requests.values()) and cast.firings_dm.value.is_sorted()
   }
 
   // The rosette never hits the seabed.
   claim if @cast is some(cast) {
-    every firing in cast.firings_dm { firing + cast.settings.margin_dm <= cast.settings.bottom_dm }
+    every firing in cast.firings_dm.value {
+      firing + cast.settings.margin_dm <= cast.settings.bottom_dm
+    }
   }
 
   // Nobody's request is dropped or bent to fit the plan, and nor are the chief's settings.
@@ -92,12 +96,12 @@ pub fn Sampling.replan(edit self) {
     request.is_covered = firings.any(firing => request.window().has(firing))
   }
 
-  cast.firings_dm = firings
+  cast.firings_dm.value = firings
 
   spec marked = @requests.values()
   prove marked.size == windows.size
     and every i in 0..marked.size { marked[i].window() == windows[i] }
-  proof marks_are_best(cast.settings.limits(), marked, windows, cast.firings_dm)
+  proof marks_are_best(cast.settings.limits(), marked, windows, cast.firings_dm.value)
 }
 
 proof fn marks_are_best(limits: Limits, requests: [Request], windows: [Window], firings: [Int]) {
