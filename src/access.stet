@@ -106,7 +106,13 @@ Requests is tables.OfTenant {
   fixed = ["author_id"]
 }
 
+pub Requests is row_ids.Table {
+  Key = Int
+  fn column() -> row_ids.Column { Requests.whole().ids_in("id") }
+}
+
 pub fn Aboard.casts(self) -> sql.Rows<Casts> { Casts.readable(@cruise) }
+pub fn Aboard.requests(self) -> sql.Rows<Requests> { Requests.readable(@cruise) }
 
 // The only way to write a cast or its requests.
 pub fn Aboard.cast_key(self, id: Int) -> db_group.Key {

@@ -20,6 +20,7 @@ import ./cruises
 import ./database
 import ./passwords
 import ./people
+import ./requests
 
 fn add_routes(edit router: http.Router<Text>, sender: Str) {
   accounts.add_routes(edit router)
@@ -27,6 +28,7 @@ fn add_routes(edit router: http.Router<Text>, sender: Str) {
   cruises.add_routes(edit router)
   passwords.add_routes(edit router)
   people.add_routes(edit router)
+  requests.add_routes(edit router)
   router.background(() => passwords.mail_codes(sender))
   router.health("/healthz", () => true)
 }

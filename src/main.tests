@@ -317,3 +317,108 @@ test "only a chief changes a cast" {
     }
   })
 }
+
+// ## Requests
+
+fn ask(
+  person: TestClient,
+  cast: Str,
+  depth: Int,
+  tolerance: Int = 0,
+  lab: Str = "Nutrients",
+) -> Reply {
+  body = json.object().put("lab", lab).put("depth_dm", depth).put("tolerance_dm", tolerance)
+  person.post("{cast}/requests", body.finish())
+}
+
+data Mark is json.Json { is_covered: Bool }
+
+// Returns the cast's firings, and whether each of its requests is covered.
+fn plan_of(person: TestClient, cast: Str) -> (List<Int>, List<Bool>) {
+  marks = json.decode<List<Mark>>(person.get("{cast}/requests").json_at("items"))
+  (
+    json.decode<List<Int>>(person.get(cast).json_at("firings_dm")),
+    marks.map(mark => mark.is_covered),
+  )
+}
+
+test "the plan and the marks follow every change" {
+  with_server(() => {
+    chief = log_in("chief")
+    cruise = add_cruise(chief)
+    (cast, other) = (add_cast(chief, cruise, bottles: 2), add_cast(chief, cruise))
+    ann = join(chief, cruise, "ann")
+    expect ask(ann, cast, 950, 20).json_at("is_covered") == "false"
+    expect ask(ann, cast, 800).json_at("is_covered") == "true"
+    _ = ask(ann, cast, 100, 10)
+    shared = ask(chief, cast, 810, 10).int_at("id")
+    expect plan_of(ann, cast) == ([100, 800], [false, true, true, true])
+
+    _ = chief.patch(cast, `{"bottles":1}`)
+    expect plan_of(ann, cast) == ([800], [false, true, false, true])
+    _ = chief.patch(cast, `{"bottles":3,"bottom_dm":1040}`)
+    expect plan_of(ann, cast) == ([100, 800, 940], [true, true, true, true])
+    _ = chief.patch(cast, `{"bottom_dm":899}`)
+    expect plan_of(ann, cast) == ([100], [false, false, true, false])
+    _ = chief.patch(cast, `{"margin_dm":0,"spacing_dm":715}`)
+    expect plan_of(ann, cast) == ([800], [false, true, false, true])
+    expect chief.delete("{cast}/requests/{shared}").status() == 204
+    expect plan_of(ann, cast) == ([100], [false, false, true])
+    expect plan_of(ann, other) == ([], [])
+
+    expect chief.delete(cast).status() == 204
+    expect ask(ann, cast, 100).status() == 404 and ann.get("{cast}/requests").status() == 404
+  })
+}
+
+test "a request is withdrawn by its author or a chief, and outlasts its author's place" {
+  with_server(() => {
+    chief = log_in("chief")
+    cruise = add_cruise(chief)
+    (cast, other) = (add_cast(chief, cruise), add_cast(chief, cruise))
+    (ann, bo) = (join(chief, cruise, "ann"), join(chief, cruise, "bo"))
+    (first, second) = (ask(ann, cast, 100).int_at("id"), ask(ann, cast, 200).int_at("id"))
+    expect ask(join(chief, cruise, "deck", "crew"), cast, 300).status() == 403
+    expect ask(ann, cast, -1).status() == 400 and ask(ann, cast, 1, -1).status() == 400
+
+    expect bo.delete("{cast}/requests/{first}").status() == 403
+    expect ann.delete("{other}/requests/{first}").status() == 404
+    expect ann.delete("{cast}/requests/{first}").status() == 204
+
+    _ = chief.delete("{cruise}/people/{id_of("ann")}")
+    expect plan_of(bo, cast) == ([200], [true])
+    expect chief.delete("{cast}/requests/{second}").status() == 204
+    expect plan_of(bo, cast) == ([], [])
+  })
+}
+
+test "changes that come at once all reach the plan" {
+  with_server(() => {
+    chief = log_in("chief")
+    cruise = add_cruise(chief)
+    (cast, ann) = (add_cast(chief, cruise), join(chief, cruise, "ann"))
+    statuses = tasks.map_index(5, i => {
+      if i == 2 {
+        chief.patch(cast, `{"bottom_dm":500}`).status()
+      } else {
+        ask(ann, cast, 100 + 100 * i).status()
+      }
+    })
+
+    expect statuses == [201, 201, 200, 201, 201]
+    (firings, marks) = plan_of(ann, cast)
+    expect firings == [100, 200, 400] and marks.sorted() == [false, true, true, true]
+  })
+}
+
+test "a retry adds one request, and the plan has it, whatever fails" {
+  set_time_limit(120s)
+  with_server(() => {
+    chief = log_in("chief")
+    cast = add_cast(chief, add_cruise(chief))
+    retrying = chief.with_header("idempotency-key", "k")
+    _ = simulate(() => ask(retrying, cast, 300))
+    expect becomes_true(5m, () => ask(retrying, cast, 300).end is :status(201))
+    expect plan_of(chief, cast) == ([300], [true])
+  })
+}

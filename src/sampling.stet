@@ -35,7 +35,7 @@ pub data Request {
   is_covered: Bool = false,
 }
 
-pub Request is Json, Row
+pub Request is Row
 
 // `cast` is none before the cast is created, and once it's deleted.
 pub data Sampling { cast: Cast? = none, requests: Map<Int, Request> = Map() }

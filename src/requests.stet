@@ -1,0 +1,67 @@
+// The routes for a cast's depth requests.
+import error
+import json { Json }
+import maps
+import sql { Row }
+import server/db { Tx }
+import server/http { Created }
+import server/row_ids { Id }
+import server/verbs { Verbs }
+import ./access { Aboard, Requests }
+import ./casts
+import ./planner { Decimeters }
+import ./sampling { Name, Request }
+
+pub fn add_routes(edit router: http.Router<Text>) {
+  router.change("POST /cruises/:cruise/casts/:cast/requests", add_request)
+  router.query("GET /cruises/:cruise/casts/:cast/requests", list_requests)
+  router.change("DELETE /cruises/:cruise/casts/:cast/requests/:id", withdraw)
+}
+
+pub data RequestView {
+  id: Id<Requests>,
+  author_id: Text,
+  lab: Text,
+  depth_dm: Decimeters,
+  tolerance_dm: Decimeters,
+  is_covered: Bool,
+}
+
+pub RequestView is Json, Row
+
+data NewRequest is Json { lab: Name, depth_dm: Decimeters, tolerance_dm: Decimeters }
+
+// A request that no firing can reach is kept, uncovered, since the chief may yet revise the bottom.
+fn add_request(caller: Aboard, edit tx: Tx, cast: Int, new: NewRequest) -> Created<RequestView> {
+  request = Request {
+    author_id: caller.id,
+    lab: new.lab,
+    depth_dm: new.depth_dm,
+    tolerance_dm: new.tolerance_dm,
+  }
+
+  saved = casts.update(edit tx, caller, cast, group => group.add_request(request))
+  Created(error.found(tx.find<RequestView>(caller.requests(), maps.last_key(saved.requests))))
+}
+
+// Returns all of a cast's requests, oldest first.
+pub fn of_cast(edit tx: Tx, caller: Aboard, cast: Int) -> List<RequestView> {
+  tx.all<RequestView>("select * from {caller.requests()} where cast_id = {cast} order by id")
+}
+
+data RequestList is Json { items: List<RequestView> }
+
+// This isn't paged, so that all the marks are from the same plan.
+fn list_requests(caller: Aboard, edit tx: Tx, cast: Int) -> RequestList {
+  _ = casts.show_cast(caller, edit tx, cast)  // 404 if there's no such cast
+  RequestList { items: of_cast(edit tx, caller, cast) }
+}
+
+fn withdraw(caller: Aboard, edit tx: Tx, cast: Int, id: Int) {
+  _ = casts.update(
+    edit tx,
+    caller,
+    cast,
+    group => group.withdraw(id, caller.id, caller.role is :chief),
+  )
+}
