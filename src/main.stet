@@ -18,6 +18,7 @@ import ./accounts
 import ./casts
 import ./cruises
 import ./database
+import ./firing_sheet
 import ./passwords
 import ./people
 import ./requests
@@ -26,6 +27,7 @@ fn add_routes(edit router: http.Router<Text>, sender: Str) {
   accounts.add_routes(edit router)
   casts.add_routes(edit router)
   cruises.add_routes(edit router)
+  firing_sheet.add_routes(edit router)
   passwords.add_routes(edit router)
   people.add_routes(edit router)
   requests.add_routes(edit router)

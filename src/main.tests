@@ -1,4 +1,5 @@
 // These tests run the real server beside an empty database, on a simulated network and clock.
+import csv
 import json
 import keys { FakeKeys }
 import tasks
@@ -420,5 +421,50 @@ test "a retry adds one request, and the plan has it, whatever fails" {
     _ = simulate(() => ask(retrying, cast, 300))
     expect becomes_true(5m, () => ask(retrying, cast, 300).end is :status(201))
     expect plan_of(chief, cast) == ([300], [true])
+  })
+}
+
+// ## The firing sheet
+
+data SheetRow is csv.Csv {
+  cast: Text,
+  bottle: Int,
+  depth_m: Text,
+  depth_dm: Int,
+  labs: Text,
+  requests: Text,
+}
+
+fn sheet_lines(reply: Reply) -> List<Text> {
+  csv.decode<SheetRow>(reply.body, ',').map(row => {
+    "{row.cast} | {row.bottle} | {row.depth_m} | {row.depth_dm} | {row.labs} | {row.requests}"
+  })
+}
+
+test "the deck crew's sheet has a bottle for each firing, deepest first" {
+  with_server(() => {
+    chief = log_in("chief")
+    cruise = add_cruise(chief)
+    (cast, crew) = (add_cast(chief, cruise), join(chief, cruise, "deck", "crew"))
+    expect sheet_lines(crew.get("{cast}/sheet.csv")) == []
+
+    for (depth, tolerance, lab) in [
+      (5, 0, "=1+1"),
+      (800, 0, "Oxygen"),
+      (790, 20, "DNA, RNA"),
+      (800, 5, "Oxygen"),
+      (990, 0, "Mud"),
+    ] {
+      _ = ask(chief, cast, depth, tolerance, lab)
+    }
+
+    sheet = crew.get("{cast}/sheet.csv")
+    expect sheet.header("content-type") == "text/csv; charset=utf-8"
+    expect sheet.header("content-disposition").contains("cast-1.csv")
+    expect sheet_lines(sheet) == [
+      "Station 1 | 1 | 80.0 | 800 | DNA, RNA; Oxygen | 2; 3; 4",
+      "Station 1 | 2 | 0.5 | 5 | '=1+1 | 1",
+    ]
+    expect crew.get("{cruise}/casts/99/sheet.csv").status() == 404
   })
 }
