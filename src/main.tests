@@ -3,6 +3,7 @@ import csv
 import json
 import keys { FakeKeys }
 import tasks
+import server/access_test { Customer }
 import server/db { Schema }
 import server/scenarios {
   Reply, TestClient, anonymous, as_user, becomes_true, checkpoint, day, kill, last_as_reply,
@@ -467,4 +468,54 @@ test "the deck crew's sheet has a bottle for each firing, deepest first" {
     ]
     expect crew.get("{cruise}/casts/99/sheet.csv").status() == 404
   })
+}
+
+// ## Access
+
+// The organizer creates the cruise, and its own chief then takes them off it.
+fn set_up_cruise(name: Str) -> Customer {
+  organizer = log_in("chief")
+  cruise = add_cruise(organizer, name)
+  chief = join(organizer, cruise, "{name}.chief", "chief")
+  _ = chief.delete("{cruise}/people/{id_of("chief")}")
+  scientist = join(chief, cruise, "{name}.scientist")
+  crew = join(chief, cruise, "{name}.crew", "crew")
+  leaver = join(chief, cruise, "{name}.leaver", "chief")
+
+  cast = add_cast(chief, cruise, name: name)
+  for person in [chief, scientist] { _ = ask(person, cast, 300, 10, name) }
+  _ = chief.patch(cast, `{"bottles":12}`)
+
+  Customer {
+    people: [chief, scientist, crew],
+    refused: [(crew, "POST PUT PATCH DELETE /cruises/:cruise/*")],
+    never_changes: [
+      ([scientist, crew], "select * from st_seat"),
+      (
+        [scientist, crew],
+        "select id, name, bottom_dm, margin_dm, spacing_dm, bottles from ctd_cast",
+      ),
+      (
+        [scientist],
+        "select id, lab, depth_dm, tolerance_dm from depth_request where author_id = {id_of("{name}.chief")}",
+      ),
+    ],
+    leavers: [
+      (leaver, chief.new_request("DELETE", "{cruise}/people/{id_of("{name}.leaver")}", "")),
+    ],
+  }
+}
+
+// This finds each route by itself, including any that are added later.
+test "each route keeps cruises apart, and each role to its own work" {
+  set_time_limit(5m)
+  access_test.run(
+    with_server,
+    set_up_cruise,
+    [
+      // One address has one account, and any chief may add it to their own cruise.
+      :shared_input("POST /cruises/:cruise/people", "email"),
+    ],
+    read_rows: test_db.rows,
+  )
 }
