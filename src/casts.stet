@@ -13,6 +13,10 @@ import ./cruises
 import ./planner { Bottles, Decimeters, Spacing }
 import ./sampling { Cast, Depths, Name, Sampling, Settings }
 
+// For the routes that call `update`. The hardest full cast takes longer to plan than a request's
+// usual 250 ms, and a cast that couldn't be planned couldn't be changed at all.
+pub const planning = http.Options { cpu: 10s }
+
 pub fn add_routes(edit router: http.Router<Text>) {
   router.change("POST /cruises/:cruise/casts", add_cast)
   router.query("GET /cruises/:cruise/casts", list_casts)

@@ -25,12 +25,15 @@ import ./requests
 
 fn add_routes(edit router: http.Router<Text>, sender: Str) {
   accounts.add_routes(edit router)
-  casts.add_routes(edit router)
   cruises.add_routes(edit router)
   firing_sheet.add_routes(edit router)
   passwords.add_routes(edit router)
   people.add_routes(edit router)
-  requests.add_routes(edit router)
+  router.with(casts.planning, group => {
+    casts.add_routes(edit group)
+    requests.add_routes(edit group)
+  })
+
   router.background(() => passwords.mail_codes(sender))
   router.health("/healthz", () => true)
 }
