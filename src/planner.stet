@@ -78,15 +78,14 @@ fn search(limits: Limits, windows: [Window]) -> List<Int> {
   }
 
   var frontier: List<Draft> = [no_firings(limits)], best = no_firings(limits)
-  proof starts_sound(limits, windows, best)
-  proof starts_complete(limits, windows, frontier)
   for used in 0..limits.bottles {
     invariant every draft in frontier {
       is_sound(limits, windows, draft) and draft.firings.size <= used
     }
 
-    invariant is_sound(limits, windows, best) and best.firings.size <= used
     invariant every draft in frontier { draft.covered <= best.covered }
+
+    // This is why no other plan does better.
     invariant is_complete(limits, windows, frontier, used)
 
     spec before = frontier
@@ -117,13 +116,8 @@ fn with_another_bottle(limits: Limits, windows: [Window], frontier: [Draft]) -> 
   claim matches_each_step(limits, windows, frontier, result)
 
   var next: List<Draft> = [no_firings(limits)], most = 0
-  proof starts_sound(limits, windows, next[0])
   depths = depths_to_try(limits, windows, frontier)
   for at, depth in depths {
-    invariant every draft in next {
-      is_sound(limits, windows, draft) and grew_from(frontier, draft)
-    }
-
     invariant next.size > 0 and next[next.size - 1].covered == most
     invariant every i in at..depths.size { next[next.size - 1].last <= depths[i] }
     invariant has_match(next, -limits.spacing, 0)
@@ -226,8 +220,8 @@ fn centered(limits: Limits, windows: [Window], take firings: List<Int>) -> List<
   claim coverage(windows, result) >= coverage(windows, old firings)
 
   for at in reverse 0..firings.size {
-    invariant firings.size == (old firings).size and is_spaced(limits, firings)
-    invariant every i in 0..firings.size {
+    // No firing leaves a window that it was in.
+    invariant firings.size == (old firings).size and every i in 0..firings.size {
       every window in windows {
         if window.has((old firings)[i]) { window.has(firings[i]) }
       }
@@ -249,7 +243,6 @@ fn middle_of_shared(windows: [Window], firing: Int) -> Int {
 
   var top = -max_depth, base = 2 * max_depth
   for at, window in windows {
-    invariant top <= firing <= base
     invariant every i in 0..at {
       if windows[i].has(firing) { base <= windows[i].base() }
     }

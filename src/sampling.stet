@@ -99,8 +99,6 @@ pub fn Sampling.replan(edit self) {
   cast.firings_dm.value = firings
 
   spec marked = @requests.values()
-  prove marked.size == windows.size
-    and every i in 0..marked.size { marked[i].window() == windows[i] }
   proof marks_are_best(cast.settings.limits(), marked, windows, cast.firings_dm.value)
 }
 
@@ -124,7 +122,6 @@ proof fn marks_are_best(limits: Limits, requests: [Request], windows: [Window], 
     }
   }
 
-  prove windows == requests.map(request => request.window())
   prove planner.coverage(windows, firings) == requests.count(request => request.is_covered)
   prove every other: List<Int> {
     planner.coverage(windows, other)

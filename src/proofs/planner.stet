@@ -79,33 +79,14 @@ spec fn raised(windows: [Window], highest: Int, depth: Int) -> Int {
   if top_of(window) <= depth { max(rest, top_of(window)) } else { rest }
 }
 
-proof fn starts_sound(limits: Limits, windows: [Window], draft: Draft) {
-  require draft.firings.size == 0, draft.last == -limits.spacing, draft.covered == 0
-  claim is_sound(limits, windows, draft)
-}
-
-proof fn starts_complete(limits: Limits, windows: [Window], frontier: [Draft]) {
-  require has_match(frontier, -limits.spacing, 0)
-  claim is_complete(limits, windows, frontier, 0)
-}
-
 proof fn adds_gain(limits: Limits, windows: [Window], firings: [Int], depth: Int) {
   require is_spaced(limits, firings), last_of(limits, firings) + limits.spacing <= depth
   claim coverage(windows, firings + [depth])
     == coverage(windows, firings) + gain(windows, last_of(limits, firings), depth)
-
-  spec last = last_of(limits, firings)
-  prove every firing in firings { firing <= last }
-  prove every window in windows {
-    Int(is_covered(window, firings + [depth]))
-      == Int(is_covered(window, firings))
-        + Int(last < top_of(window) <= depth <= window.depth + window.tolerance)
-  } by {
-    prove (firings + [depth])[firings.size] == depth
-    prove every i in 0..firings.size { (firings + [depth])[i] == firings[i] }
-  }
 }
 
+// The frontier matches the plan without its last firing. Adding that firing to the match, raised to
+// a depth that's tried, gains at least as much.
 proof fn matches_one_more(
   limits: Limits,
   windows: [Window],
@@ -123,16 +104,11 @@ proof fn matches_one_more(
   spec start = other[..other.size - 1]
   spec depth = other[other.size - 1]
   spec last = last_of(limits, start)
-  prove other == start + [depth]
-  prove is_spaced(limits, start)
   adds_gain(limits, windows, start, depth)
-  prove has_match(frontier, last, coverage(windows, start))
   if frontier.first_where(each => each.last <= last and each.covered >= coverage(windows, start))
       is some(draft) {
     spec higher = raised(windows, draft.last + limits.spacing, depth)
-    prove is_worth_trying(limits, windows, draft, higher)
     prove gain(windows, draft.last, higher) >= gain(windows, last, depth)
-    prove has_match(next, higher, draft.covered + gain(windows, draft.last, higher))
   }
 }
 
@@ -173,8 +149,6 @@ proof fn beats_any_order(limits: Limits, windows: [Window], covered: Int) {
     if is_allowed(limits, other) { coverage(windows, other) <= covered }
   } by {
     spec sorted = other.sorted()
-    prove is_spaced(limits, sorted)
-    prove every window in windows { is_covered(window, sorted) == is_covered(window, other) }
     prove coverage(windows, sorted) == coverage(windows, other)
   }
 }
