@@ -13,3 +13,16 @@
 5. No other plan for the same cast covers more requests.
 6. Only a cruise's people see its casts. Only a chief changes its casts or its people, and only I or a chief can withdraw my request.
 7. Slow mail doesn't lock me out: a code still works when it arrives hours late, and it works only once.
+
+## Other rules
+- Of the plans that cover the most requests, one with the fewest bottles is chosen, so spare bottles stay unfired.
+- No lab or earlier request has priority. Where plans tie, the one whose last firing can be shallowest wins.
+- Each firing is as near to the middle of its requests' shared tolerance as the margin and the next firing allow. It may be deeper than that, if the spacing pushes it down.
+- A request that no firing can reach is accepted, and marked not covered. A margin larger than the bottom depth leaves a cast with no firings.
+- A depth, a tolerance or a margin is 0 to 120,000 dm, and the spacing is 1 to 120,000. A cast has 1 to 64 bottles and at most 500 requests. A name is 1 to 100 characters.
+- A chief can't remove or demote themselves, so a cruise always has one. Someone who is removed leaves their requests in the plan.
+- An account lasts from one cruise to the next, and adding someone who already has a password sends no mail.
+- An invitation works for 30 days from when it's mailed. Adding the person again, to any cruise, sends a new one and ends the last. So does asking for a reset code, once the invitation is 3 days old and until it expires.
+- A reset code works for 3 days from when it's mailed, and asking for another doesn't end it. At most one is sent an hour. Using one ends the others, and logs the account out everywhere.
+- Mail that can't be sent is tried again for 3 days.
+- A session lasts 30 days. A password has at least 8 characters, and can't be a well-known one.
