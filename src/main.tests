@@ -244,6 +244,17 @@ test "asking doesn't fill an inbox, mail a stranger, or end an invitation that's
   })
 }
 
+test "someone who has lost their invitation can ask for another" {
+  with_server(() => {
+    chief = log_in("chief")
+    lost = mailed_code(() => { _ = add_person(chief, add_cruise(chief), "ann") })
+    skip(day * 4)
+    code = mailed_code(() => forgot("ann"))
+    expect set_password(lost, password("ann")).status() == 403
+    expect set_password(code, password("ann")).status() == 204
+  })
+}
+
 test "logging out ends the session" {
   with_server(() => {
     chief = log_in("chief")
