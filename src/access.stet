@@ -121,3 +121,11 @@ pub fn Aboard.cast_key(self, id: Int) -> db_group.Key {
     .with_table(Requests.writable(@cruise))
     .key(["{id}"])
 }
+
+// ## Invitations
+
+// An invitation belongs to an account, whichever cruises it's on. No reply shows one.
+pub type Invitations {}
+Invitations is tables.Shared { name = "invitation" }
+
+pub fn invitations() -> sql.Writable<Invitations, sql.Everyone> { Invitations.rows() }

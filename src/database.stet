@@ -57,5 +57,15 @@ pub Migrations is db.Schema {
         create index request_by_cast on depth_request (cruise_id, cast_id, id)
         """,
     ),
+    db.step(
+      "create_invitation",
+      """
+        create table invitation (
+          member_id text primary key references st_member on delete cascade,
+          kept_until timestamptz not null);
+        insert into invitation
+        select member_id, max(expires_at) from st_reset_code group by member_id
+        """,
+    ),
   ]
 }

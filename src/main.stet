@@ -23,7 +23,7 @@ import ./passwords
 import ./people
 import ./requests
 
-fn add_routes(edit router: http.Router<Text>, sender: Str) {
+fn add_routes(edit router: http.Router<Text>, sender: smtp.Address) {
   accounts.add_routes(edit router)
   cruises.add_routes(edit router)
   firing_sheet.add_routes(edit router)
@@ -52,8 +52,8 @@ fn main() {
   // Check the settings first, since a migration can't be undone.
   http_config.validate(host)
   _ = mail_relay()
-  sender = settings.text("MAIL_FROM") else fail config.invalid("MAIL_FROM", "it isn't set")
-  if smtp.Address.parse(sender) is none { fail config.invalid("MAIL_FROM", "it isn't an address") }
+  from = settings.text("MAIL_FROM") else fail config.invalid("MAIL_FROM", "it isn't set")
+  sender = smtp.Address.parse(from) else fail config.invalid("MAIL_FROM", "it isn't an address")
 
   // Every write to a cruise locks it as its caller is admitted, so they take turns.
   var opened = db.open_from_settings(db.all_read_committed())

@@ -16,18 +16,17 @@ with scenarios
 // The test database accepts any client, so its password is empty.
 with Keys, KeyChecks = FakeKeys.with_keys([("DATABASE_URL", "".bytes)])
 
+fn server_settings() -> List<Text> {
+  [
+    "SMTP={mail_relay_address("smtp")}",
+    "MAIL_FROM=planner@example.org",
+    "CHIEF_EMAIL={address("chief")}",
+    "CHIEF_PASSWORD={password("chief")}",
+  ]
+}
+
 fn with_server(scene: fn()) {
-  test_db.run(
-    main,
-    database.Migrations.steps,
-    settings: [
-      "SMTP={mail_relay_address("smtp")}",
-      "MAIL_FROM=planner@example.org",
-      "CHIEF_EMAIL={address("chief")}",
-      "CHIEF_PASSWORD={password("chief")}",
-    ],
-    scene,
-  )
+  test_db.run(main, database.Migrations.steps, settings: server_settings(), scene)
 }
 
 fn address(name: Str) -> Text { "{name}@example.org" }
@@ -137,6 +136,116 @@ test "an invitation that has expired is sent again by adding the person again" {
   })
 }
 
+type Again = same_role | new_role | other_cruise | after_removal
+
+test "adding someone again leaves their invitation working, and sends no other" {
+  (again, delay) = (each(Again.all), each(1m, day * 29))
+  with_server(() => {
+    first = add_cruise(log_in("chief"))
+    code = mailed_code(() => { _ = add_person(log_in("chief"), first, "ann") })
+    skip(delay)
+
+    (chief, since) = (log_in("chief"), checkpoint())
+    cruise = if again is :other_cruise { add_cruise(chief) } else { first }
+    role = if again is :new_role { "crew" } else { "scientist" }
+    if again is :after_removal {
+      ann = chief.get("{cruise}/people").text_at("items.0.id")
+      expect chief.delete("{cruise}/people/{ann}").status() == 204
+    }
+
+    expect add_person(chief, cruise, "ANN", role).status() == 201
+    wait(1m)
+    expect set_password(code, password("ann")).status() == 204
+    expect since.outgoing_calls("MAIL").is_empty()
+    expect log_in("ann").get("{cruise}/people").text_at("items.0.role") == role
+  })
+}
+
+test "an invitation that's being handed to a slow relay outlasts a change of role" {
+  with_server(() => {
+    chief = log_in("chief")
+    cruise = add_cruise(chief)
+    set_peer("smtp", :slow(2m))
+    (since, code) = (checkpoint(), mailed_code(() => { _ = add_person(chief, cruise, "ann") }))
+    expect add_person(chief, cruise, "ann", "crew").status() == 201
+    wait(5m)
+    expect set_password(code, password("ann")).status() == 204
+    expect since.outgoing_calls("MAIL").size == 1
+  })
+}
+
+test "a newcomer who is added to several cruises at once gets one invitation" {
+  with_server(() => {
+    chief = log_in("chief")
+    (cruises, since) = (List.filled_by(3, _ => add_cruise(chief)), checkpoint())
+    code = mailed_code(() => {
+      statuses = simulate(only: [], () => {
+        tasks.map_index(3, i => add_person(chief, cruises[i], "ann").status())
+      })
+
+      expect statuses == [201, 201, 201]
+    })
+
+    wait(1m)
+    expect since.outgoing_calls("MAIL").size == 1
+    expect set_password(code, password("ann")).status() == 204
+    expect log_in("ann").get("/cruises").int_at("items.size") == 3
+  })
+}
+
+test "an invitation is left alone for its whole life, if it was mailed late or asked for again" {
+  was_asked_for = each(false, true)
+  with_server(() => {
+    cruise = add_cruise(log_in("chief"))
+    if not was_asked_for { set_peer("smtp", :down) }
+    _ = add_person(log_in("chief"), cruise, "ann")
+    wait(1m)
+    skip(day * if was_asked_for { 4 } else { 2 })
+    code = mailed_code(() => if was_asked_for { forgot("ann") } else { set_peer("smtp", :ok) })
+    wait(1m)
+
+    skip(day * 29)
+    expect add_person(log_in("chief"), cruise, "ann", "crew").status() == 201
+    expect set_password(code, password("ann")).status() == 204
+  })
+}
+
+test "an invitation that couldn't be mailed is sent by adding the person again" {
+  // The link is down for as long as mail is tried, or the relay refuses it outright.
+  (relay, time) = each<(scenarios.PeerResponse, Duration)>((:down, day * 3), (:status(550), 1m))
+  with_server(() => {
+    cruise = add_cruise(log_in("chief"))
+    set_peer("smtp", relay)
+    _ = add_person(log_in("chief"), cruise, "ann")
+    wait(1m)
+    skip(time)
+    wait(1m)
+    set_peer("smtp", :ok)
+
+    code = mailed_code(() => { _ = add_person(log_in("chief"), cruise, "ann") })
+    _ = add_person(log_in("chief"), cruise, "ann", "crew")
+    expect set_password(code, password("ann")).status() == 204
+  })
+}
+
+test "an invitation from before they were recorded is left alone too" {
+  test_db.run(
+    main,
+    database.Migrations.steps[..10],
+    settings: server_settings(),
+    inserts: [
+      "insert into st_member (id, name, login_name, stamp, login) values ('m1', 'ann@example.org', 'ann@example.org', 's', 'invited')",
+      "insert into st_reset_code values ('m1', 'h', 's', now(), now() + interval '9 days')",
+    ],
+    () => {
+      (chief, since) = (log_in("chief"), checkpoint())
+      expect add_person(chief, add_cruise(chief), "ann").text_at("id") == "m1"
+      wait(1m)
+      expect since.outgoing_calls("MAIL").is_empty()
+    },
+  )
+}
+
 test "a returning visitor keeps their account, and sees only their own cruises" {
   with_server(() => {
     chief = log_in("chief")
@@ -191,6 +300,19 @@ test "a cruise keeps a chief, even if two remove each other at once" {
 fn forgot(name: Str) {
   body = json.object().put("email", address(name)).finish()
   expect anonymous().post("/password/forgot", body).status() == 202
+}
+
+test "a reset code goes only to its address, and each mail says how long its code lasts" {
+  with_server(() => {
+    (chief, since) = (log_in("chief"), checkpoint())
+    code = mailed_code(() => forgot("CHIEF"))
+    expect since.places_reached(code) == [:mail(address("chief"))]
+
+    _ = mailed_code(() => { _ = add_person(chief, add_cruise(chief), "ann") })
+    [reset, invitation] = since.outgoing_calls("MAIL") else panic("there should be two mails")
+    expect reset.contains("new password") and reset.contains("within 3 days")
+    expect invitation.contains("added to a cruise") and invitation.contains("within 30 days")
+  })
 }
 
 test "a reset code still works days late, however many were asked for meanwhile" {

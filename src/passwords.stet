@@ -1,15 +1,19 @@
 // Choosing a password with a code that comes by mail. Mail at sea is slow, so codes last a long
 // time, counted from when they're sent.
+import error
 import json { Json }
+import smtp
 import server/account
 import server/http { Anyone, NoLimit, Request, Response }
+import server/jobs
+import server/mail
 import server/members
 import server/members_sql
 import server/password_reset
 import server/verbs { Verbs }
 import ./accounts
+import ./invitations
 
-const invitation_days = 30
 const reset_days = 3
 const reset_lifetime = 24h * reset_days
 
@@ -45,26 +49,44 @@ fn set_password(_: Anyone<NoLimit>, request: Request, new: NewPassword) -> Respo
 }
 
 // Sends the queued mail until the server stops.
-pub fn mail_codes(sender: Str) {
-  password_reset.mail_codes(
-    sender,
+pub fn mail_codes(sender: smtp.Address) {
+  password_reset.send_codes(
     accounts.store,
-    reset_text,
-    subject: "Reset your password for the bottle planner",
+    (member, code) => mail_code(sender, member, code),
     lifetime: reset_lifetime,
-    invitation_lifetime: 24h * invitation_days,
+    invitation_lifetime: invitations.lifetime,
     max_valid_codes: max_reset_codes,
-    invitation_text: invitation_text,
-    invitation_subject: "You're invited to a cruise's bottle planner",
+    goes_to_name: true,
   )
+}
+
+// One try. The library makes another, with a new code, if this fails.
+fn mail_code(sender: smtp.Address, member: members.Member, code: Str) {
+  address = smtp.Address.parse_international(member.name)
+    else fail jobs.give_up(error.other("the account's name isn't an address"))
+  (subject, text) = if member.invited {
+    ("You're invited to a cruise's bottle planner", invitation_text(code))
+  } else {
+    ("Reset your password for the bottle planner", reset_text(code))
+  }
+
+  verdict = mail.try_send("", smtp.Mail {
+    sender: smtp.Mailbox { name: "", address: sender },
+    to: [smtp.Mailbox { name: "", address }],
+    subject,
+    text,
+  })
+
+  if member.invited { invitations.record_try(member.id, verdict) }
+  jobs.require_sent(verdict)
 }
 
 fn reset_text(code: Str) -> Text {
   "If you didn't ask for a new password, ignore this mail.\n\n{instructions(code, reset_days)}"
 }
 
-fn invitation_text(code: Str) -> Text? {
-  "You've been added to a cruise in the CTD Bottle Trip Planner.\n\n{instructions(code, invitation_days)}"
+fn invitation_text(code: Str) -> Text {
+  "You've been added to a cruise in the CTD Bottle Trip Planner.\n\n{instructions(code, invitations.days)}"
 }
 
 fn instructions(code: Str, days: Int) -> Text {

@@ -7,11 +7,10 @@ import server/http { Created }
 import server/members
 import server/members_sql
 import server/owned
-import server/password_reset
 import server/row_ids
 import server/verbs { Verbs }
 import ./access { Aboard, Chief, Role }
-import ./accounts
+import ./invitations
 
 pub fn add_routes(edit router: http.Router<Text>) {
   router.change_after("POST /cruises/:cruise/people", look_up, add_person)
@@ -47,11 +46,10 @@ fn add_person(chief: Chief, edit tx: Tx, new: Newcomer) -> Created<Person> {
   Created(Person { id: member.id, email: member.name, role: new.role })
 }
 
-// A returning visitor keeps their account. Any chief may invite, since the code goes only to the
-// address itself, and can't open an account that has a password.
+// A returning visitor keeps their account.
 fn account_for(edit tx: Tx, new: Newcomer) -> members.Member {
   if new.account is some(member) and not member.invited { return member }
-  password_reset.invite(edit tx, new.email, members.allowed_by_app(), accounts.store)
+  invitations.invite_once(edit tx, new.email)
 }
 
 fn list_people(caller: Aboard, edit tx: Tx, paging: owned.Wanted<100>) -> Page<Person> {
