@@ -33,6 +33,17 @@ data NewRequest is Json { lab: Name, depth_dm: Decimeters, tolerance_dm: Decimet
 
 // A request that no firing can reach is kept, uncovered, since the chief may yet revise the bottom.
 fn add_request(caller: Aboard, edit tx: Tx, cast: Int, new: NewRequest) -> Created<RequestView> {
+  // What's added is what the caller sent, in their own name, to the cast that they named.
+  claim before sampling.Sampling.add_request(_, added) {
+    added.author_id == caller.id
+      and added.lab == new.lab
+      and added.depth_dm == new.depth_dm
+      and added.tolerance_dm == new.tolerance_dm
+  }
+
+  claim if succeeds { sampling.Sampling.add_request returned _ }
+  claim before casts.update(_, _, id, _) { id == cast }
+
   request = Request {
     author_id: caller.id,
     lab: new.lab,

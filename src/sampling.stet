@@ -132,6 +132,12 @@ proof fn marks_are_best(limits: Limits, requests: [Request], windows: [Window], 
 pub fn Sampling.add_request(edit self, request: Request) {
   claim succeeds == (old @cast is not none and (old @requests).size < max_requests)
 
+  // It's added last, as it was sent, and nothing else changes.
+  claim if succeeds { @requests.values() == (old @requests).values() + [request] }
+  claim every id, before in old @requests { @requests.get(id) == before }
+  claim @cast == old @cast
+  claim if fails { identical(self, old self) }
+
   if @cast is none { fail error.not_found() }
   if @requests.size >= max_requests {
     fail error.conflict("The cast has as many requests as it can take.", code: "cast_full")
@@ -146,6 +152,8 @@ pub fn Sampling.withdraw(edit self, id: Int, caller_id: Str, is_chief: Bool) {
   claim every other: Int {
     @requests.get(other) == if succeeds and other == id { none } else { (old @requests).get(other) }
   }
+
+  claim @cast == old @cast
 
   request = @requests.get(id) else fail error.not_found()
   if not is_chief and request.author_id != caller_id {
