@@ -9,5 +9,5 @@ limits src/main.stet
   only src/access may use server/tables
 
   // A cast is only saved by the function that plans it again.
-  only src/casts may use db_group.update
+  only src/casts may use db_group.update, src/access.Aboard.cast_key
   nobody may use db.unchecked

@@ -45,9 +45,15 @@ pub Chief is verbs.Caller<Text> {
   checks = ["aboard", "chief"]
   fn admit(take by: SignedIn<Text>, given: InCruise, edit tx: Tx) -> Chief {
     aboard = board(edit tx, by, given)
-    if aboard.role is not :chief { fail error.forbidden("Only a chief scientist can do that.") }
+    aboard.check_is_chief()
     Chief { aboard }
   }
+}
+
+pub fn Aboard.check_is_chief(self) {
+  claim succeeds == (@role is :chief)
+
+  if @role is not :chief { fail error.forbidden("Only a chief scientist can do that.") }
 }
 
 fn board(edit tx: Tx, by: SignedIn<Text>, given: InCruise) -> Aboard {

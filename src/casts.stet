@@ -11,7 +11,7 @@ import server/verbs { Verbs }
 import ./access { Aboard, Casts, Chief }
 import ./cruises
 import ./planner { Bottles, Decimeters, Spacing }
-import ./sampling { Cast, Depths, Name, Sampling, Settings }
+import ./sampling { Cast, Depths, Name, Request, Sampling, Settings }
 
 // For the routes that call `update`. The hardest full cast takes longer to plan than a request's
 // usual 250 ms, and a cast that couldn't be planned couldn't be changed at all.
@@ -26,29 +26,62 @@ pub fn add_routes(edit router: http.Router<Text>) {
 }
 
 // Locks the cast and its requests, changes them, plans again and saves. Returns them as saved.
+// `change` is given the caller, since the rules are proved without knowing what its route tested.
 pub fn update(
   edit tx: Tx,
   caller: Aboard,
   id: Int,
-  change: pure fn(edit Sampling) fails error.Error,
+  change: pure fn(edit Sampling, Aboard) fails error.Error,
 ) -> Sampling {
+  claim if succeeds { change_and_replan returned _ and caller.role is not :crew }
+  claim before change_and_replan(_, who, _) { who.id == caller.id and who.role == caller.role }
+
   (_, saved) = db_group.update(
     edit tx,
     caller.cast_key(id),
     Sampling {},
     tables,
     has_no_orphans,
-    group => { change_and_replan(edit group, change) },
+    group => { change_and_replan(edit group, caller, change) },
   )
   saved
 }
 
-fn change_and_replan(edit group: Sampling, change: pure fn(edit Sampling) fails error.Error) {
+// These are the rules about what's saved. They're proved for each `change` that any route passes.
+fn change_and_replan(
+  edit group: Sampling,
+  caller: Aboard,
+  change: pure fn(edit Sampling, Aboard) fails error.Error,
+) {
   claim if succeeds and group.cast is some(cast) {
-    sampling.is_best_plan(cast, group.requests.values())
+    sampling.is_best_plan(cast, group.requests.values()) and cast.firings_dm.value.is_sorted()
   }
 
-  change(edit group)
+  // Only a chief creates, revises or deletes a cast.
+  claim if succeeds and caller.role is not :chief {
+    group.cast?.settings == (old group).cast?.settings
+  }
+
+  // Nobody edits a request, and only its author or a chief removes it.
+  claim every id, before in (old group).requests {
+    if succeeds {
+      if group.requests.get(id) is some(after) {
+        after == Request { ..before, is_covered: after.is_covered }
+      } else {
+        caller.role is :chief or before.author_id == caller.id
+      }
+    }
+  }
+
+  // Nobody asks in another's name.
+  claim every id, request in group.requests {
+    if succeeds and not (old group).requests.has(id) { request.author_id == caller.id }
+  }
+
+  // A cast never grows past the size that it can be planned at.
+  claim if succeeds { group.requests.size <= max((old group).requests.size, 500) }
+
+  change(edit group, caller)
   group.replan()
 }
 
@@ -90,7 +123,11 @@ fn add_cast(chief: Chief, edit tx: Tx, new: NewCast) -> Created<CastView> {
   }
 
   id = db_group.next_id(edit tx, "ctd_cast (id)")
-  _ = update(edit tx, chief.aboard, id, group => group.cast = Cast { settings })
+  _ = update(edit tx, chief.aboard, id, (group, who) => {
+    who.check_is_chief()
+    group.cast = Cast { settings }
+  })
+
   Created(show_cast(chief.aboard, edit tx, id))
 }
 
@@ -103,7 +140,8 @@ pub fn show_cast(caller: Aboard, edit tx: Tx, cast: Int) -> CastView {
 }
 
 fn revise_cast(chief: Chief, edit tx: Tx, cast: Int, patch: http.Patch<Settings>) -> CastView {
-  _ = update(edit tx, chief.aboard, cast, group => {
+  _ = update(edit tx, chief.aboard, cast, (group, who) => {
+    who.check_is_chief()
     edit found = group.cast else fail error.not_found()
     found.settings = patch.applied_to(found.settings)
   })
@@ -112,7 +150,8 @@ fn revise_cast(chief: Chief, edit tx: Tx, cast: Int, patch: http.Patch<Settings>
 }
 
 fn delete_cast(chief: Chief, edit tx: Tx, cast: Int) {
-  _ = update(edit tx, chief.aboard, cast, group => {
+  _ = update(edit tx, chief.aboard, cast, (group, who) => {
+    who.check_is_chief()
     if group.cast is none { fail error.not_found() }
     group = Sampling {}
   })

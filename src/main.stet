@@ -19,9 +19,21 @@ import ./casts
 import ./cruises
 import ./database
 import ./firing_sheet
+import ./invitations
 import ./passwords
 import ./people
 import ./requests
+
+// Only `casts.update` saves a cast or a request, so its rules hold after every route. The others
+// here write the cruises, their people and the invitations.
+claim never uses Db.write except [
+  casts.update,
+  cruises.add_cruise,
+  invitations.invite_once,
+  invitations.record_try,
+  people.add_person,
+  people.remove_person,
+]
 
 fn add_routes(edit router: http.Router<Text>, sender: smtp.Address) {
   accounts.add_routes(edit router)

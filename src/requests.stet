@@ -44,14 +44,15 @@ fn add_request(caller: Aboard, edit tx: Tx, cast: Int, new: NewRequest) -> Creat
   claim if succeeds { sampling.Sampling.add_request returned _ }
   claim before casts.update(_, _, id, _) { id == cast }
 
-  request = Request {
-    author_id: caller.id,
-    lab: new.lab,
-    depth_dm: new.depth_dm,
-    tolerance_dm: new.tolerance_dm,
-  }
+  saved = casts.update(edit tx, caller, cast, (group, who) => {
+    group.add_request(Request {
+      author_id: who.id,
+      lab: new.lab,
+      depth_dm: new.depth_dm,
+      tolerance_dm: new.tolerance_dm,
+    })
+  })
 
-  saved = casts.update(edit tx, caller, cast, group => group.add_request(request))
   Created(error.found(tx.find<RequestView>(caller.requests(), maps.last_key(saved.requests))))
 }
 
@@ -69,10 +70,13 @@ fn list_requests(caller: Aboard, edit tx: Tx, cast: Int) -> RequestList {
 }
 
 fn withdraw(caller: Aboard, edit tx: Tx, cast: Int, id: Int) {
+  claim before sampling.Sampling.withdraw(_, withdrawn, _, _) { withdrawn == id }
+  claim if succeeds { sampling.Sampling.withdraw returned _ }
+
   _ = casts.update(
     edit tx,
     caller,
     cast,
-    group => group.withdraw(id, caller.id, caller.role is :chief),
+    (group, who) => group.withdraw(id, who.id, who.role is :chief),
   )
 }

@@ -83,6 +83,7 @@ pub fn Sampling.replan(edit self) {
 
   // Nobody's request is dropped or bent to fit the plan, and nor are the chief's settings.
   claim @cast?.settings == (old @cast)?.settings
+  claim @requests.size == (old @requests).size
   claim every id: Int { @requests.has(id) == (old @requests).has(id) }
   claim every id, request in @requests {
     (old @requests).get(id) is some(before)
