@@ -5,9 +5,9 @@ import server/http
 import server/sheets
 import server/verbs { Verbs }
 import ./access { Aboard }
-import ./casts
+import ./casts { CastView }
 import ./planner { Window }
-import ./requests
+import ./requests { RequestView }
 
 pub fn add_routes(edit router: http.Router<Text>) {
   router.query("GET /cruises/:cruise/casts/:cast/sheet.csv", download)
@@ -15,17 +15,44 @@ pub fn add_routes(edit router: http.Router<Text>) {
 
 type Meters = Decimal(1)
 
-// Bottles are fired on the way up, so the first is the deepest.
 fn download(caller: Aboard, edit tx: Tx, cast: Int) -> http.Response {
+  // The sheet is made from the saved cast that was asked for, and that cast's requests.
+  claim before write_sheet(shown, listed) {
+    (any casts.show_cast(_, _, id) returned planned { id == cast and identical(planned, shown) })
+      and any requests.of_cast(_, _, id) returned asked { id == cast and asked == listed }
+  }
+
+  claim before sheets.download(_, sheet) {
+    any write_sheet returned written { identical(sheet, written) }
+  }
+
   planned = casts.show_cast(caller, edit tx, cast)
   asked = requests.of_cast(edit tx, caller, cast)
+  sheets.download("cast-{cast}.csv", write_sheet(planned, asked))
+}
+
+// Bottles are fired on the way up, so the first is the deepest.
+fn write_sheet(planned: CastView, asked: [RequestView]) -> csv.Writer {
+  // Below the header there's one row for each firing, with its bottle's number and its depth.
+  claim csv.Writer.write_row.calls.size == 1 + planned.firings_dm.value.size
+  claim before csv.Writer.write_row(_, cells) {
+    csv.Writer.write_row.calls.size == 0
+      or is_row_of(planned.firings_dm.value, csv.Writer.write_row.calls.size, cells)
+  }
+
+  // Each lists the requests that are served at its depth.
+  claim before csv.Writer.write_row(_, cells) {
+    csv.Writer.write_row.calls.size == 0
+      or (last served_at(depth, listed) returned served
+        and cells[3] == "{depth}"
+        and listed == asked
+        and cells[5] == ids_of(served))
+  }
 
   var sheet = csv.Writer.for_people(',', [:words, :general, :general, :general, :words, :words])
   sheet.write_row(["cast", "bottle", "depth_m", "depth_dm", "labs", "requests"])
   for at, depth in planned.firings_dm.value.reversed() {
-    served = asked.filter(
-      request => Window { depth: request.depth_dm, tolerance: request.tolerance_dm }.has(depth)
-    )
+    served = served_at(depth, asked)
     var labs = served.map(request => request.lab).sorted()
     labs.dedup()
 
@@ -35,9 +62,31 @@ fn download(caller: Aboard, edit tx: Tx, cast: Int) -> http.Response {
       Meters.units(depth).text(),
       "{depth}",
       labs.join("; "),
-      served.map(request => "{request.id.value}").join("; "),
+      ids_of(served),
     ])
   }
 
-  sheets.download("cast-{cast}.csv", sheet)
+  sheet
 }
+
+spec fn is_row_of(firings: [Int], bottle: Int, cells: [Text]) -> Bool {
+  1 <= bottle <= firings.size
+    and cells.size == 6
+    and cells[1] == "{bottle}"
+    and cells[2] == Meters.units(firings[firings.size - bottle]).text()
+    and cells[3] == "{firings[firings.size - bottle]}"
+}
+
+fn served_at(depth: Int, asked: [RequestView]) -> List<RequestView> {
+  claim if depth >= 0 {
+    result == asked.filter(
+      request => -request.tolerance_dm <= depth - request.depth_dm <= request.tolerance_dm
+    )
+  }
+
+  asked.filter(
+    request => Window { depth: request.depth_dm, tolerance: request.tolerance_dm }.has(depth)
+  )
+}
+
+fn ids_of(served: [RequestView]) -> Text { served.map(request => "{request.id.value}").join("; ") }
