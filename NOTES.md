@@ -16,8 +16,8 @@
 
 ## Other rules
 - Of the plans that cover the most requests, one with the fewest bottles is chosen, so spare bottles stay unfired.
-- No lab or earlier request has priority. Where plans tie, the one whose last firing can be shallowest wins.
-- Each firing is as near to the middle of its requests' shared tolerance as the margin and the next firing allow. It may be deeper than that, if the spacing pushes it down.
+- No lab or earlier request has priority. Where plans tie, the one whose deepest firing can be shallowest wins. If that ties too, the firing above it decides, and so on.
+- Each firing is as near to the middle of its requests' shared tolerance as the margin and the firing below allow. Its requests are all those that the sheet lists for it, and half a decimeter is rounded toward the surface. It may be deeper than the middle, if the spacing pushes it down.
 - A request that no firing can reach is accepted, and marked not covered. A margin larger than the bottom depth leaves a cast with no firings.
 - A depth, a tolerance or a margin is 0 to 120,000 dm, and the spacing is 1 to 120,000. A cast has 1 to 64 bottles and at most 500 requests. A name is 1 to 100 characters.
 - A chief can't remove or demote themselves, so a cruise always has one. Someone who is removed leaves their requests in the plan.

@@ -228,10 +228,26 @@ fn centered(limits: Limits, windows: [Window], take firings: List<Int>) -> List<
     }
 
     lowest = if at + 1 < firings.size { firings[at + 1] - limits.spacing } else { limits.deepest() }
-    firings[at] = max(firings[at], min(middle_of_shared(windows, firings[at]), lowest))
+    firings[at] = lowered(windows, firings[at], lowest)
   }
 
   firings
+}
+
+// On its way down a firing may enter more windows, which moves the middle of what they share.
+fn lowered(windows: [Window], firing: Int, lowest: Int) -> Int {
+  proved require 0 <= firing <= lowest <= max_depth
+  claim firing <= result <= lowest
+  claim every window in windows {
+    if window.has(firing) { window.has(result) }
+  }
+
+  var depth = firing
+  loop {
+    next = min(middle_of_shared(windows, depth), lowest)
+    if next <= depth { return depth }
+    depth = next
+  }
 }
 
 // Returns the middle of the depths that are shared by all the windows that have `firing`.

@@ -1,3 +1,6 @@
+import random
+import ./model
+
 fn window(depth: Decimeters, tolerance: Decimeters = 0) -> Window { Window { depth, tolerance } }
 
 fn cast_with(bottles: Bottles, spacing: Spacing = 10) -> Limits {
@@ -105,4 +108,66 @@ test "the order of the requests doesn't matter" (
   windows = requests.map(((depth, tolerance)) => window(depth, tolerance))
   limits = cast_with(bottles, spacing)
   expect plan(limits, windows) == plan(limits, windows.reversed())
+}
+
+// ## Ties and placement
+
+test "of two plans that tie, the one whose deepest firing can be shallowest wins" {
+  expect plan(cast_with(1), [window(500), window(100)]) == [100]
+
+  // Both plans end at 500, so the firing above decides.
+  expect plan(cast_with(2), [window(300), window(500), window(200), window(500)]) == [200, 500]
+}
+
+test "a firing is placed among all the requests that it serves, even those that have another" {
+  windows = [window(50, 50), window(170, 130), window(200)]
+  expect plan(cast_with(24), windows) == [70, 200]
+}
+
+type Wide = Int where 0 <= it <= 9
+type Handful = List<(Shallow, Wide)> where it.size <= 8
+
+test "it chooses and places the same plan as the plain model" (
+  bottom: Shallow,
+  margin: Slack,
+  spacing: Few,
+  bottles: Few,
+  requests: Handful,
+) {
+  limits = Limits { bottom, margin, spacing, bottles }
+  windows = requests.map(((depth, tolerance)) => window(depth, tolerance))
+  expect plan(limits, windows) == model.plan(limits, windows)
+}
+
+test "it agrees with the plain model for every three requests in a tiny cast" {
+  choices = [0, 1, 2, 3, 4, 5, 6, 7].flat_map(depth => [0, 1, 3].map(slack => window(depth, slack)))
+  limits = Limits { bottom: 7, margin: 1, spacing: each(1, 2, 3), bottles: each(1, 2, 3) }
+  for i, first in choices {
+    for j, second in choices[..=i] {
+      for third in choices[..=j] {
+        windows = [first, second, third]
+        expect plan(limits, windows) == model.plan(limits, windows)
+      }
+    }
+  }
+}
+
+test "in a crowded cast, only the margin or the spacing keeps a firing from its middle" (
+  seed: u64,
+) {
+  var rng = random.new(seed)
+  limits = Limits {
+    bottom: 400,
+    margin: 20,
+    spacing: 1 + rng.below(30),
+    bottles: 1 + rng.below(24),
+  }
+
+  windows = List.filled_by(40, _ => window(rng.below(420), rng.below(1 + rng.below(80))))
+  firings = plan(limits, windows)
+  for at, firing in firings {
+    middle = model.middle(windows, firing)
+    if firing < middle { expect firing == 380 or firings.has(firing + limits.spacing) }
+    if firing > middle { expect at > 0 and firing == firings[at - 1] + limits.spacing }
+  }
 }

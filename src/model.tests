@@ -1,0 +1,45 @@
+// A slow, plain planner for very shallow casts. It's written from the words of SPEC.md and
+// NOTES.md, and shares no code with the real one.
+import ./planner { Limits, Window }
+
+pub fn is_within(window: Window, firing: Int) -> Bool {
+  (firing - window.depth).abs() <= window.tolerance
+}
+
+// Lower is better: more requests, then fewer bottles, then shallower firings from the deepest up.
+fn rank(windows: [Window], firings: [Int]) -> (Int, Int, List<Int>) {
+  covered = windows.count(window => firings.any(firing => is_within(window, firing)))
+  (-covered, firings.size, firings.reversed())
+}
+
+// Tries every plan that begins with `firings`.
+fn best_after(limits: Limits, windows: [Window], firings: List<Int>) -> List<Int> {
+  var best = copy firings
+  if firings.size == limits.bottles { return best }
+  for depth in 0..=limits.bottom - limits.margin {
+    if firings.all(firing => depth - firing >= limits.spacing) {
+      other = best_after(limits, windows, firings + [depth])
+      if rank(windows, other) < rank(windows, best) { best = other }
+    }
+  }
+
+  best
+}
+
+// The middle of the depths that would suit every request that `firing` serves.
+pub fn middle(windows: [Window], firing: Int) -> Int {
+  served = windows.filter(window => is_within(window, firing))
+  top = served.map(window => window.depth - window.tolerance).max() else panic("it serves nobody")
+  base = served.map(window => window.depth + window.tolerance).min() else panic("it serves nobody")
+  (top + base) / 2
+}
+
+pub fn plan(limits: Limits, windows: [Window]) -> List<Int> {
+  var firings = best_after(limits, windows, []), lowest = limits.bottom - limits.margin
+  for at in reverse 0..firings.size {
+    while firings[at] < lowest and firings[at] < middle(windows, firings[at]) { firings[at] += 1 }
+    lowest = firings[at] - limits.spacing
+  }
+
+  firings
+}
