@@ -47,6 +47,63 @@ pub spec fn coverage(windows: [Window], firings: [Int]) -> Int {
   windows.count(window => is_covered(window, firings))
 }
 
+// ## Ties and placement, as NOTES.md has them
+
+// Like `is_allowed`, for any number of firings that are listed shallowest first.
+spec fn is_spaced(limits: Limits, firings: [Int]) -> Bool {
+  (every firing in firings { 0 <= firing <= limits.bottom - limits.margin })
+    and every j in 0..firings.size {
+      every i in 0..j { firings[j] - firings[i] >= limits.spacing }
+    }
+}
+
+spec fn last_of(limits: Limits, firings: [Int]) -> Int {
+  if firings.size == 0 { -limits.spacing } else { firings[firings.size - 1] }
+}
+
+// No plan that covers as many has fewer firings, or as many that end higher up.
+spec fn wins_ties(limits: Limits, windows: [Window], firings: [Int]) -> Bool {
+  every other: List<Int> {
+    if is_spaced(limits, other) and coverage(windows, other) >= coverage(windows, firings) {
+      firings.size < other.size
+        or (firings.size == other.size and last_of(limits, firings) <= last_of(limits, other))
+    }
+  }
+}
+
+// Each firing is still in every window that it was in.
+spec fn keeps_windows(windows: [Window], before: [Int], after: [Int]) -> Bool {
+  after.size == before.size and every i in 0..after.size {
+    every window in windows {
+      if (before[i] - window.depth).abs() <= window.tolerance {
+        (after[i] - window.depth).abs() <= window.tolerance
+      }
+    }
+  }
+}
+
+// `firing` is a decimeter or more above the middle of the depths that suit every window it's in.
+spec fn is_above_middle(windows: [Window], firing: Int) -> Bool {
+  any a in windows {
+    (firing - a.depth).abs() <= a.tolerance and every b in windows {
+      if (firing - b.depth).abs() <= b.tolerance {
+        (a.depth - a.tolerance) + (b.depth + b.tolerance) >= 2 * (firing + 1)
+      }
+    }
+  }
+}
+
+// The margin or the next firing keeps this one from going any deeper.
+spec fn is_held_up(limits: Limits, firings: [Int], at: Int) -> Bool {
+  0 <= at < firings.size
+    and firings[at]
+      == if at + 1 < firings.size {
+        firings[at + 1] - limits.spacing
+      } else {
+        limits.bottom - limits.margin
+      }
+}
+
 // ## The search
 
 // A plan that's built from the surface down. `last` is its deepest firing. With no firings, that's
@@ -61,7 +118,27 @@ pub fn plan(limits: Limits, windows: [Window]) -> List<Int> {
     if is_allowed(limits, other) { coverage(windows, other) <= coverage(windows, result) }
   }
 
+  // No bottle is wasted.
+  claim every other: List<Int> {
+    if is_allowed(limits, other) and coverage(windows, other) == coverage(windows, result) {
+      result.size <= other.size
+    }
+  }
+
+  // It's the plan that wins ties, with each firing lowered inside the windows that it was in.
+  claim any highest: List<Int> {
+    is_allowed(limits, highest)
+      and wins_ties(limits, windows, highest)
+      and coverage(windows, highest) == coverage(windows, result)
+      and keeps_windows(windows, highest, result)
+  }
+
+  claim every at, firing in result {
+    if is_above_middle(windows, firing) { is_held_up(limits, result, at) }
+  }
+
   firings = search(limits, windows)
+  proof fewest_in_any_order(limits, windows, firings)
   proof beats_any_order(limits, windows, coverage(windows, firings))
   centered(limits, windows, firings)
 }
@@ -77,6 +154,8 @@ fn search(limits: Limits, windows: [Window]) -> List<Int> {
     }
   }
 
+  claim wins_ties(limits, windows, result)
+
   var frontier: List<Draft> = [no_firings(limits)], best = no_firings(limits)
   for used in 0..limits.bottles {
     invariant every draft in frontier {
@@ -88,14 +167,22 @@ fn search(limits: Limits, windows: [Window]) -> List<Int> {
     // This is why no other plan does better.
     invariant is_complete(limits, windows, frontier, used)
 
+    invariant is_sound(limits, windows, best) and wins_ties(limits, windows, best.firings)
+
     spec before = frontier
+    spec most_before = best.covered
     frontier = with_another_bottle(limits, windows, frontier)
     proof stays_complete(limits, windows, before, frontier, used)
     for at, draft in frontier {
       invariant is_sound(limits, windows, best) and best.firings.size <= used + 1
       invariant every i in 0..at { frontier[i].covered <= best.covered }
 
-      if draft.covered > best.covered { best = draft }
+      invariant best.covered >= most_before and wins_ties(limits, windows, best.firings)
+
+      if draft.covered > best.covered {
+        proof first_to_cover_wins(limits, windows, before, frontier, used, draft)
+        best = draft
+      }
     }
 
     if best.covered == windows.size { break }
@@ -114,12 +201,18 @@ fn with_another_bottle(limits: Limits, windows: [Window], frontier: [Draft]) -> 
   }
 
   claim matches_each_step(limits, windows, frontier, result)
+  claim deeper_covers_more(result)
 
   var next: List<Draft> = [no_firings(limits)], most = 0
   depths = depths_to_try(limits, windows, frontier)
   for at, depth in depths {
     invariant next.size > 0 and next[next.size - 1].covered == most
     invariant every i in at..depths.size { next[next.size - 1].last <= depths[i] }
+    invariant deeper_covers_more(next)
+    invariant every draft in next {
+      draft.covered <= most and draft.last <= next[next.size - 1].last
+    }
+
     invariant has_match(next, -limits.spacing, 0)
     invariant every i in 0..at {
       every draft in frontier {
@@ -218,6 +311,10 @@ fn centered(limits: Limits, windows: [Window], take firings: List<Int>) -> List<
   proved require is_spaced(limits, firings)
   claim is_spaced(limits, result) and result.size == (old firings).size
   claim coverage(windows, result) >= coverage(windows, old firings)
+  claim keeps_windows(windows, old firings, result)
+  claim every at, firing in result {
+    if is_above_middle(windows, firing) { is_held_up(limits, result, at) }
+  }
 
   for at in reverse 0..firings.size {
     // No firing leaves a window that it was in.
@@ -225,6 +322,10 @@ fn centered(limits: Limits, windows: [Window], take firings: List<Int>) -> List<
       every window in windows {
         if window.has((old firings)[i]) { window.has(firings[i]) }
       }
+    }
+
+    invariant every i in at..firings.size {
+      if is_above_middle(windows, firings[i]) { is_held_up(limits, firings, i) }
     }
 
     lowest = if at + 1 < firings.size { firings[at + 1] - limits.spacing } else { limits.deepest() }
@@ -238,6 +339,7 @@ fn centered(limits: Limits, windows: [Window], take firings: List<Int>) -> List<
 fn lowered(windows: [Window], firing: Int, lowest: Int) -> Int {
   proved require 0 <= firing <= lowest <= max_depth
   claim firing <= result <= lowest
+  claim result == lowest or not is_above_middle(windows, result)
   claim every window in windows {
     if window.has(firing) { window.has(result) }
   }
@@ -257,11 +359,18 @@ fn middle_of_shared(windows: [Window], firing: Int) -> Int {
     if window.has(firing) { result <= window.base() }
   }
 
+  claim if is_above_middle(windows, firing) { result > firing }
+
   var top = -max_depth, base = 2 * max_depth
   for at, window in windows {
     invariant every i in 0..at {
-      if windows[i].has(firing) { base <= windows[i].base() }
+      if windows[i].has(firing) {
+        base <= windows[i].base() and top >= windows[i].depth - windows[i].tolerance
+      }
     }
+
+    invariant base == 2 * max_depth
+      or any i in 0..at { windows[i].has(firing) and base == windows[i].base() }
 
     if window.has(firing) {
       top = max(top, window.depth - window.tolerance)

@@ -3,18 +3,6 @@
 // a draft that ends no deeper and covers no fewer.
 part of planner
 
-// Like `is_allowed`, for any number of firings that are listed shallowest first.
-spec fn is_spaced(limits: Limits, firings: [Int]) -> Bool {
-  (every firing in firings { 0 <= firing <= limits.bottom - limits.margin })
-    and every j in 0..firings.size {
-      every i in 0..j { firings[j] - firings[i] >= limits.spacing }
-    }
-}
-
-spec fn last_of(limits: Limits, firings: [Int]) -> Int {
-  if firings.size == 0 { -limits.spacing } else { firings[firings.size - 1] }
-}
-
 spec fn top_of(window: Window) -> Int { max(window.depth - window.tolerance, 0) }
 
 // How many more windows are covered by a firing at `depth`, after one at `last`.
@@ -150,5 +138,51 @@ proof fn beats_any_order(limits: Limits, windows: [Window], covered: Int) {
   } by {
     spec sorted = other.sorted()
     prove coverage(windows, sorted) == coverage(windows, other)
+  }
+}
+
+// ## Ties
+
+spec fn deeper_covers_more(frontier: [Draft]) -> Bool {
+  every a in frontier {
+    every b in frontier {
+      if a.covered <= b.covered { a.last <= b.last }
+    }
+  }
+}
+
+// A plan with fewer bottles is matched on the last frontier, where nothing covered this many. One
+// with as many is matched on this frontier, by a draft that ends no higher than this one.
+proof fn first_to_cover_wins(
+  limits: Limits,
+  windows: [Window],
+  frontier: [Draft],
+  next: [Draft],
+  bottles: Int,
+  draft: Draft,
+) {
+  require is_complete(limits, windows, frontier, bottles)
+  require is_complete(limits, windows, next, bottles + 1), deeper_covers_more(next)
+  require next.has(draft), is_sound(limits, windows, draft), draft.firings.size <= bottles + 1
+  require every earlier in frontier { earlier.covered < draft.covered }
+  claim wins_ties(limits, windows, draft.firings)
+}
+
+proof fn fewest_in_any_order(limits: Limits, windows: [Window], firings: [Int]) {
+  require wins_ties(limits, windows, firings)
+  claim every other: List<Int> {
+    if is_allowed(limits, other) and coverage(windows, other) >= coverage(windows, firings) {
+      firings.size <= other.size
+    }
+  }
+
+  prove every other: List<Int> {
+    if is_allowed(limits, other) and coverage(windows, other) >= coverage(windows, firings) {
+      firings.size <= other.size
+    }
+  } by {
+    spec sorted = other.sorted()
+    prove coverage(windows, sorted) == coverage(windows, other)
+    prove is_spaced(limits, sorted)
   }
 }
