@@ -1,6 +1,7 @@
 // The tables.
 import server/db
 import server/db_group
+import server/db_rules
 import server/idempotency_sql
 import server/jobs_sql
 import server/members_sql
@@ -65,6 +66,43 @@ pub Migrations is db.Schema {
           kept_until timestamptz not null);
         insert into invitation
         select member_id, max(expires_at) from st_reset_code group by member_id
+        """,
+    ),
+
+    // The routes are proved to keep these. They also stop a migration or a statement typed by hand.
+    db_rules.always(
+      "firings_are_in_the_water",
+      "ctd_cast",
+      """
+        not exists (select 1 from jsonb_array_elements_text(ctd_cast.firings_dm) firing (depth)
+          where firing.depth is null
+            or firing.depth::numeric not between 0 and ctd_cast.bottom_dm - ctd_cast.margin_dm)
+        """,
+    ),
+    db_rules.always(
+      "firings_are_whole_and_spaced",
+      "ctd_cast",
+      """
+        not exists (select 1
+          from jsonb_array_elements_text(ctd_cast.firings_dm) with ordinality firing (depth, place)
+          where firing.depth::numeric % 1 <> 0
+            or (ctd_cast.firings_dm ->> firing.place::int)::numeric - firing.depth::numeric
+              < ctd_cast.spacing_dm)
+        """,
+    ),
+    db_rules.always(
+      "firings_have_bottles",
+      "ctd_cast",
+      "jsonb_array_length(firings_dm) <= bottles",
+    ),
+    db_rules.always(
+      "marks_are_true",
+      "depth_request",
+      """
+        is_covered = exists (select 1
+          from ctd_cast, jsonb_array_elements_text(ctd_cast.firings_dm) firing (depth)
+          where ctd_cast.cruise_id = depth_request.cruise_id and ctd_cast.id = depth_request.cast_id
+            and abs(firing.depth::numeric - depth_request.depth_dm) <= depth_request.tolerance_dm)
         """,
     ),
   ]

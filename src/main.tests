@@ -1,7 +1,9 @@
 // These tests run the real server beside an empty database, on a simulated network and clock.
 import csv
+import error
 import json
 import keys { FakeKeys }
+import sql
 import tasks
 import server/access_test { Customer }
 import server/db { Schema }
@@ -555,6 +557,38 @@ test "a retry adds one request, and the plan has it, whatever fails" {
     _ = simulate(() => ask(retrying, cast, 300))
     expect becomes_true(5m, () => ask(retrying, cast, 300).end is :status(201))
     expect plan_of(chief, cast) == ([300], [true])
+  })
+}
+
+test "the database refuses a statement that breaks a cast's limits or its marks" {
+  with_server(() => {
+    chief = log_in("chief")
+    cast = add_cast(chief, add_cruise(chief), bottles: 4)
+    for depth in [100, 110, 900, 901] { _ = ask(chief, cast, depth) }
+
+    with db.Pool = db.new_pool(), db.Db = test_db.of_scene() {
+      bad: List<Sql> = [
+        "update ctd_cast set bottom_dm = 999",
+        "update ctd_cast set margin_dm = 101",
+        "update ctd_cast set firings_dm = '[-1, 100, 110, 900]'",
+        "update ctd_cast set firings_dm = '[null, 100, 110, 900]'",
+        "update ctd_cast set firings_dm = '[0.5, 100, 110, 900]'",
+        "update ctd_cast set firings_dm = '[100, 110, 900, 105]'",
+        "update ctd_cast set spacing_dm = 11",
+        "update ctd_cast set bottles = 2",
+        "update ctd_cast set firings_dm = '[100, 110]'",
+        "update depth_request set is_covered = true",
+        "update depth_request set tolerance_dm = 1",
+      ]
+      for statement in bad {
+        expect db.execute(db.unchecked(statement)) fails error.Error { status: 500, .. }
+      }
+
+      expect db.execute(db.unchecked("update ctd_cast set bottles = 3")) == 1
+    }
+
+    expect chief.get(cast).int_at("bottles") == 3
+    expect plan_of(chief, cast) == ([100, 110, 900], [true, true, true, false])
   })
 }
 
