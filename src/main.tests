@@ -12,6 +12,8 @@ import server/scenarios {
   mail_relay_address, set_peer, start, wait,
 }
 import server/test_db
+import ./model
+import ./planner { Limits, Window }
 
 with scenarios
 
@@ -634,6 +636,157 @@ test "the deck crew's sheet has a bottle for each firing, deepest first" {
       "Station 1 | 2 | 0.5 | 5 | '=1+1 | 1",
     ]
     expect crew.get("{cruise}/casts/99/sheet.csv").status() == 404
+  })
+}
+
+// ## The server against a plain model
+// Its casts are at most 1.6 m deep, so that the model can try every plan.
+
+type Who = chief | ann | bo | deck
+type Shallow = Int where 0 <= it <= 16
+type Slack = Int where 0 <= it <= 5
+type Few = Int where 1 <= it <= 4
+type Revision = bottom(Shallow) | margin(Slack) | spacing(Few) | bottles(Few)
+
+type Action =
+  | request(depth: Shallow, tolerance: Slack)
+  | withdraw(nth: Slack)
+  | revise(Revision)
+  | start_over
+  | crash
+
+data Step { who: Who, is_second_cast: Bool, action: Action }
+type Steps = List<Step> where it.size <= 16
+
+data Shown is json.Json {
+  id: Int,
+  author_id: Text,
+  lab: Text,
+  depth_dm: Int,
+  tolerance_dm: Int,
+  is_covered: Bool,
+}
+
+data Asked { id: Int, who: Who, author_id: Text, window: Window }
+data ModelCast { path: Text, limits: Limits, asked: List<Asked> = [] }
+
+fn add_shallow_cast(chief: TestClient, cruise: Str) -> ModelCast {
+  body = `{"name":"Pond","bottom_dm":14,"margin_dm":1,"spacing_dm":3,"bottles":2}`
+  ModelCast {
+    path: "{cruise}/casts/{chief.post("{cruise}/casts", body).int_at("id")}",
+    limits: Limits { bottom: 14, margin: 1, spacing: 3, bottles: 2 },
+  }
+}
+
+// Each person's lab is named after them.
+fn ModelCast.request(edit self, person: TestClient, who: Who, author_id: Str, window: Window) {
+  reply = ask(person, @path, window.depth, window.tolerance, who.name)
+  expect reply.status() == if who is :deck { 403 } else { 201 }
+  if who is :deck { return }
+
+  @asked.push(Asked { id: reply.int_at("id"), who, author_id, window })
+  expect json.decode<Shown>(reply.body) == @shown().last()
+}
+
+fn ModelCast.withdraw(edit self, person: TestClient, who: Who, nth: Int) {
+  if @asked.is_empty() { return }
+  at = nth % @asked.size
+  is_allowed = who is :chief or who == @asked[at].who
+  status = person.delete("{@path}/requests/{@asked[at].id}").status()
+  expect status == if is_allowed { 204 } else { 403 }
+  if is_allowed { @asked.remove(at) }
+}
+
+fn ModelCast.revise(edit self, person: TestClient, who: Who, revision: Revision) {
+  (field, value, limits) = match revision {
+    :bottom(bottom) => ("bottom_dm", Int(bottom), Limits { ..@limits, bottom })
+    :margin(margin) => ("margin_dm", Int(margin), Limits { ..@limits, margin })
+    :spacing(spacing) => ("spacing_dm", Int(spacing), Limits { ..@limits, spacing })
+    :bottles(bottles) => ("bottles", Int(bottles), Limits { ..@limits, bottles })
+  }
+
+  status = person.patch(@path, json.object().put(field, value).finish()).status()
+  expect status == if who is :chief { 200 } else { 403 }
+  if who is :chief { @limits = limits }
+}
+
+fn ModelCast.firings(self) -> List<Int> { model.plan(@limits, @asked.map(asked => asked.window)) }
+
+fn ModelCast.shown(self) -> List<Shown> {
+  firings = @firings()
+  @asked.map(asked => Shown {
+    id: asked.id,
+    author_id: asked.author_id,
+    lab: asked.who.name,
+    depth_dm: asked.window.depth,
+    tolerance_dm: asked.window.tolerance,
+    is_covered: firings.any(firing => model.is_within(asked.window, firing)),
+  })
+}
+
+fn ModelCast.sheet(self) -> List<Text> {
+  var lines = List<Text>()
+  for depth in reverse @firings() {
+    served = @asked.filter(asked => model.is_within(asked.window, depth))
+    labs = Set.of(served.map(asked => "{asked.who.name}")).keys().sorted().join("; ")
+    ids = served.map(asked => "{asked.id}").join("; ")
+    lines.push("Pond | {lines.size + 1} | {depth / 10}.{depth % 10} | {depth} | {labs} | {ids}")
+  }
+
+  lines
+}
+
+fn ModelCast.compare(self, reader: TestClient) {
+  cast = reader.get(@path)
+  expect ["bottom_dm", "margin_dm", "spacing_dm", "bottles"].map(field => cast.int_at(field))
+    == [@limits.bottom, @limits.margin, @limits.spacing, @limits.bottles]
+  expect json.decode<List<Int>>(cast.json_at("firings_dm")) == @firings()
+  expect json.decode<List<Shown>>(reader.get("{@path}/requests").json_at("items")) == @shown()
+  expect sheet_lines(reader.get("{@path}/sheet.csv")) == @sheet()
+}
+
+test "after every step, each cast, its requests and its sheet are as the model has them" (
+  first_requests: [(Shallow, Slack); 4],
+  steps: Steps,
+) {
+  set_time_limit(120s)
+  with_server(() => {
+    chief = log_in("chief")
+    cruise = add_cruise(chief)
+    people = [
+      chief,
+      join(chief, cruise, "ann"),
+      join(chief, cruise, "bo"),
+      join(chief, cruise, "deck", "crew"),
+    ]
+    ids = Who.all.map(who => id_of(who.name))
+    var pair = [add_shallow_cast(chief, cruise), add_shallow_cast(chief, cruise)]
+
+    // With more requests than bottles, most steps move the plan.
+    for (depth, tolerance) in first_requests {
+      pair[0].request(people[1], :ann, ids[1], Window { depth, tolerance })
+    }
+
+    for step in steps {
+      (who, person) = (step.who, people[Int(step.who)])
+      edit cast = pair[if step.is_second_cast { 1 } else { 0 }]
+      match step.action {
+        :request(depth, tolerance) =>
+          cast.request(person, who, ids[Int(who)], Window { depth, tolerance })
+        :withdraw(nth) => cast.withdraw(person, who, nth)
+        :revise(revision) => cast.revise(person, who, revision)
+        :start_over => {
+          expect person.delete(cast.path).status() == if who is :chief { 204 } else { 403 }
+          if who is :chief {
+            expect chief.get("{cast.path}/sheet.csv").status() == 404
+            cast = add_shallow_cast(chief, cruise)
+          }
+        }
+        :crash => skip(1s)
+      }
+
+      for cast_now in pair { cast_now.compare(person) }
+    }
   })
 }
 
