@@ -12,6 +12,7 @@ import server/scenarios {
   mail_relay_address, set_peer, start, wait,
 }
 import server/test_db
+import server/two_worlds
 import ./model
 import ./planner { Limits, Window }
 
@@ -838,4 +839,26 @@ test "each route keeps cruises apart, and each role to its own work" {
     ],
     read_rows: test_db.rows,
   )
+}
+
+test "nothing that another cruise's people are sent depends on what's in a cast" {
+  set_time_limit(5m)
+  two_worlds.run(with_server, worlds => {
+    chief = log_in("chief")
+    (ours, theirs) = (add_cruise(chief), add_cruise(chief))
+    outsider = join(chief, theirs, "bo", "chief")
+    cast = add_cast(chief, ours)
+    _ = ask(outsider, add_cast(outsider, theirs), 300)
+    _ = worlds.secretly_either(
+      owner: chief,
+      outsiders: [outsider, anonymous()],
+      () => ask(chief, cast, 300, 10, "Oxygen"),
+      () => ask(chief, cast, 950, 0, "Mud"),
+    )
+
+    // Their cast's id, under the outsider's own cruise.
+    stolen = cast.replace(ours, theirs)
+    worlds.also_get([stolen, "{stolen}/requests", "{stolen}/sheet.csv"])
+    _ = ask(outsider, stolen, 300)
+  })
 }
