@@ -20,7 +20,7 @@
 - Each firing is as near to the middle of its requests' shared tolerance as the margin and the firing below allow. Its requests are all those that the sheet lists for it, and half a decimeter is rounded toward the surface. It may be deeper than the middle, if the spacing pushes it down.
 - A request that no firing can reach is accepted, and marked not covered. A margin larger than the bottom depth leaves a cast with no firings.
 - A depth, a tolerance or a margin is 0 to 120,000 dm, and the spacing is 1 to 120,000. A cast has 1 to 64 bottles and at most 500 requests. A name is 1 to 100 characters.
-- A chief can't remove or demote themselves, so a cruise always has one. Someone who is removed leaves their requests in the plan.
+- A chief can't remove or demote themselves, so a cruise always has one. Someone who is removed leaves their requests in the plan. So does someone who is made deck crew, and only a chief can then withdraw them.
 - An account lasts from one cruise to the next, and adding someone who already has a password sends no mail.
 - An invitation works for 30 days from when it's mailed. Adding the person again, in any role or to any cruise, leaves it working and sends no mail. That only sends a new one if the last has expired, or couldn't be mailed.
 - Someone who has lost their invitation asks for a reset code. Once the invitation is 3 days old, and until it expires, that sends a new one and ends the last.

@@ -1,6 +1,7 @@
 // Plans where a CTD rosette fires its bottles. NOTES.md has the rules that must always hold, and
 // README.md says how each is checked.
 
+import backoff
 import cores
 import settings
 import smtp
@@ -55,6 +56,20 @@ fn mail_relay() -> mail.Relay {
   if settings.has("SMTP_LOGIN") { relay.with_login_from_env("SMTP_LOGIN") } else { relay }
 }
 
+// After a power cut the database may still be coming up, and that mustn't stop the server.
+fn add_organizer() {
+  backoff.retry(
+    () => members.add_admin_from_env(
+      "CHIEF_EMAIL",
+      "CHIEF_PASSWORD",
+      accounts.store,
+      accounts.organizer_role,
+    ),
+    e => e.status >= 503,
+    max_attempts: 10,
+  )
+}
+
 fn main() {
   system.private_file_modes()
   host = settings.host("HOST") else "127.0.0.1"
@@ -74,12 +89,7 @@ fn main() {
   account.reserve_hash_memory()
   session.bearer_only()
   with Db = opened, session.Sessions = session_sql.in_db() {
-    members.add_admin_from_env(
-      "CHIEF_EMAIL",
-      "CHIEF_PASSWORD",
-      accounts.store,
-      accounts.organizer_role,
-    )
+    add_organizer()
     cores.each(config.core_count(port), _ => {
       with mail.Transport = mail_relay() {
         http.serve(

@@ -93,7 +93,10 @@ fn mailed_code(action: fn()) -> Text {
   since = checkpoint()
   action()
   expect becomes_true(2h, () => not since.outgoing_calls("MAIL").is_empty())
-  mail = last_as_reply(since.outgoing_calls("MAIL")).body
+  code_in(last_as_reply(since.outgoing_calls("MAIL")).body)
+}
+
+fn code_in(mail: Str) -> Text {
   (mail.cut_text("Code: ").1 else panic("the mail has no code")).trim()
 }
 
@@ -230,6 +233,50 @@ test "an invitation that couldn't be mailed is sent by adding the person again" 
     code = mailed_code(() => { _ = add_person(log_in("chief"), cruise, "ann") })
     _ = add_person(log_in("chief"), cruise, "ann", "crew")
     expect set_password(code, password("ann")).status() == 204
+  })
+}
+
+fn invite_and_change_role(replay: Str = "") {
+  with_server(() => {
+    chief = log_in("chief")
+    (cruise, since) = (add_cruise(chief), checkpoint())
+    simulate(replay: replay, () => {
+      _ = add_person(chief, cruise, "ann")
+      wait(2s)
+    })
+
+    expect becomes_true(5m, () => add_person(chief, cruise, "ann").end is :status(201))
+    expect becomes_true(20m, () => not since.outgoing_calls("MAIL").is_empty())
+    expect becomes_true(5m, () => add_person(chief, cruise, "ann", "crew").end is :status(201))
+    code = code_in(last_as_reply(since.outgoing_calls("MAIL")[..1]).body)
+    expect set_password(code, password("ann")).status() == 204
+  })
+}
+
+test "whatever fails while someone is invited, their first code outlasts a change of role" {
+  set_time_limit(120s)
+  invite_and_change_role()
+}
+
+test "the server comes back from a power cut, though it loses the database as it starts" {
+  invite_and_change_role(
+    "random_fault(step, 1), random_fault(step, 15), random_fault(step, 17), order(3651411648), dice(375982)"
+  )
+}
+
+test "a code that's used several times at once sets one password" {
+  with_server(() => {
+    chief = log_in("chief")
+    code = mailed_code(() => { _ = add_person(chief, add_cruise(chief), "ann") })
+    statuses = simulate(only: [], () => {
+      tasks.map_index(3, i => set_password(code, "password number {i}").status())
+    })
+
+    expect statuses.sorted() == [204, 403, 403]
+    for i, status in statuses {
+      expect try_login("ann", "password number {i}").status()
+        == if status == 204 { 200 } else { 401 }
+    }
   })
 }
 
@@ -525,6 +572,8 @@ test "a request is withdrawn by its author or a chief, and outlasts its author's
     expect ann.delete("{other}/requests/{first}").status() == 404
     expect ann.delete("{cast}/requests/{first}").status() == 204
 
+    _ = add_person(chief, cruise, "ann", "crew")
+    expect ann.delete("{cast}/requests/{second}").status() == 403
     _ = chief.delete("{cruise}/people/{id_of("ann")}")
     expect plan_of(bo, cast) == ([200], [true])
     expect chief.delete("{cast}/requests/{second}").status() == 204
