@@ -4,6 +4,7 @@
 - **Who sets the minimum spacing and the safety margin?** The spec has the chief scientist enter only the bottom depth and the bottle count. For now a cruise is created with both, each new cast takes them from its cruise, and the chief may give a cast its own.
 - **Should a cast be closed once its sheet has gone on deck?** The spec doesn't say so. For now every change replans the cast, so a sheet that was downloaded earlier can be out of date.
 - **Can several labs share one bottle?** The spec has no volumes of water. For now a firing covers every request that it's within tolerance of.
+- **May one cruise learn how busy the others are?** The spec doesn't say. For now casts and requests are numbered across all cruises, so a gap in the ids shows how many the others have added, though nothing of what's in them.
 
 ## Rules that must always hold
 1. The rosette is never sent below the bottom less the safety margin, or above the surface.

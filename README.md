@@ -51,7 +51,7 @@ These are under `/cruises/:cruise`, and give 404 to anyone who isn't on that cru
 | Route | Who | Body, or what it gives |
 |-|-|-|
 | `GET` the cruise itself, `/people`, `/casts`, `/casts/:cast` | Any role | A cast has its `firings_dm`, shallowest first |
-| `POST /people` | Chief | `email`, `role`. It invites a newcomer, or changes a role |
+| `POST /people` | Chief | `email`, `role`. It invites a newcomer, or changes a role. An invitation that still works is left alone |
 | `DELETE /people/:id` | Chief | |
 | `POST /casts` | Chief | `name`, `bottom_dm`, `bottles`, and optionally `spacing_dm` and `margin_dm` |
 | `PATCH /casts/:cast` | Chief | Any of those |
@@ -65,21 +65,43 @@ Lists of cruises, people and casts come 100 at a time: pass a page's `next` as `
 
 ## What's proved
 
-For any cast and any requests, the plan that's worked out after a change keeps these rules:
+Every route that changes a cast or its requests hands the database a plan that keeps these rules, for any cast and any requests. A new route that could break one doesn't pass `stet prove`.
 - No firing is above the surface, or below the bottom less the margin.
 - Firings are at least the minimum spacing apart, and there are no more of them than bottles.
 - A request is marked covered exactly when some firing lies within its tolerance.
 - No other plan within those limits covers more requests.
-- Planning drops no request, and changes neither a request's depth or tolerance nor the cast's settings.
+- Only a chief creates, revises or deletes a cast, and the deck crew change nothing in one.
+- Nobody edits a request, or adds one in another's name. Only its author or a chief removes it.
+- A cast never grows past 500 requests.
 
-A withdrawal removes just that request, and only if it's the caller's or the caller is a chief. Working out who the caller is, and their role, is only tested.
+Adding and withdrawing a request:
+- A request is added just as it was sent, and the other requests and the cast's settings are left as they were. That step refuses it only if the cast is missing or full.
+- A withdrawal removes just the request that was named. That step refuses it only if there's no such request, or the caller is neither its author nor a chief.
+- Planning then drops no request, and changes nothing but the firings and the marks.
+
+Which plan the planner chooses:
+- No plan that covers as many requests uses fewer bottles.
+- Before its firings are lowered toward their middles, no plan that ties with it ends at a shallower depth. Lowering a firing takes it out of no request's tolerance.
+- A firing is left above the middle of its requests' shared tolerance only where the margin or the firing below holds it up.
+
+The sheet has one row for each firing of the cast that was read, in reverse of the saved order, which is proved to be shallowest first. Each row has its bottle's number, its depth, and exactly the requests whose tolerance includes that depth.
+
+### Where the proofs stop
+- They end where a cast is handed to the database library, and begin again where one is read back. Locking, saving and the queries are only tested.
+- The compiler checks that only five other functions write to the database, which src/main.stet lists. That those keep to cruises, people and invitations is only tested.
+- They take the caller and their role as given. Working those out is only tested.
+- The sheet's proof ends at its cells. The lab names, how meters and lists are spelled, and the CSV itself are only tested.
+- They're about calls that finish, and say nothing of time.
+
+## What's checked at run time
+- At each commit, the database refuses firings that are out of range, not whole, too close together or more than the bottles, and any mark that's untrue. That covers migrations and statements typed by hand too. It doesn't check that a plan is the best.
+- After saving a cast, the library reads it back, and fails the change unless it's what was planned.
+- The range of each number is checked as it comes in.
 
 ## What's only tested
-
-- That each route saves that plan, and shows it and the sheet as saved, even when changes come at once, or the server or its network fails.
-- That cruises are kept apart, and that each role can do only its own work.
-- Logging in, invitations and reset codes, including late mail.
-- That a plan uses the fewest bottles, and is placed near the depths that were asked for.
+- That the server accepts each valid change, and that the cast, its requests and its sheet then match a plain model that tries every plan. That's on generated steps by every role, in casts up to 1.6 m deep. Casts of 500 requests are checked on the built server.
+- Ties that the deepest firing doesn't settle, and that a firing is below its middle only where the spacing pushes it down. The same model checks both.
+- That changes which come at once all reach the plan, and that a retry adds one request even if the server or its network fails.
+- That cruises are kept apart, that no reply to another cruise depends on what's in a cast, and that only a chief changes a cruise's people.
+- Logging in, invitations and reset codes. That includes late mail, adding someone again while their invitation works, and using one code several times at once.
 - That a full cast is planned within a request's time.
-
-The range of each number is checked as it comes in.
