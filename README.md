@@ -88,7 +88,7 @@ The sheet has one row for each firing of the cast that was read, in reverse of t
 
 ### Where the proofs stop
 - They end where a cast is handed to the database library, and begin again where one is read back. Locking, saving and the queries are only tested.
-- The compiler checks that only five other functions write to the database, which src/main.stet lists. That those keep to cruises, people and invitations is only tested.
+- The compiler checks that only five other functions of ours write to the database, which src/main.stet lists. That those keep to cruises, people and invitations is only tested.
 - They take the caller and their role as given. Working those out is only tested.
 - The sheet's proof ends at its cells. The lab names, how meters and lists are spelled, and the CSV itself are only tested.
 - They're about calls that finish, and say nothing of time.

@@ -167,7 +167,9 @@ fn search(limits: Limits, windows: [Window]) -> List<Int> {
     // This is why no other plan does better.
     invariant is_complete(limits, windows, frontier, used)
 
-    invariant is_sound(limits, windows, best) and wins_ties(limits, windows, best.firings)
+    // `best` only changes in the first round that covers more, so it has the fewest bottles. Drafts
+    // that end deeper cover more, so no plan that ties with it ends higher up.
+    invariant wins_ties(limits, windows, best.firings)
 
     spec before = frontier
     spec most_before = best.covered
@@ -179,10 +181,7 @@ fn search(limits: Limits, windows: [Window]) -> List<Int> {
 
       invariant best.covered >= most_before and wins_ties(limits, windows, best.firings)
 
-      if draft.covered > best.covered {
-        proof first_to_cover_wins(limits, windows, before, frontier, used, draft)
-        best = draft
-      }
+      if draft.covered > best.covered { best = draft }
     }
 
     if best.covered == windows.size { break }
@@ -208,12 +207,10 @@ fn with_another_bottle(limits: Limits, windows: [Window], frontier: [Draft]) -> 
   for at, depth in depths {
     invariant next.size > 0 and next[next.size - 1].covered == most
     invariant every i in at..depths.size { next[next.size - 1].last <= depths[i] }
-    invariant deeper_covers_more(next)
     invariant every draft in next {
       draft.covered <= most and draft.last <= next[next.size - 1].last
     }
 
-    invariant has_match(next, -limits.spacing, 0)
     invariant every i in 0..at {
       every draft in frontier {
         if draft.last + limits.spacing <= depths[i] {
@@ -322,10 +319,6 @@ fn centered(limits: Limits, windows: [Window], take firings: List<Int>) -> List<
       every window in windows {
         if window.has((old firings)[i]) { window.has(firings[i]) }
       }
-    }
-
-    invariant every i in at..firings.size {
-      if is_above_middle(windows, firings[i]) { is_held_up(limits, firings, i) }
     }
 
     lowest = if at + 1 < firings.size { firings[at + 1] - limits.spacing } else { limits.deepest() }

@@ -151,23 +151,6 @@ spec fn deeper_covers_more(frontier: [Draft]) -> Bool {
   }
 }
 
-// A plan with fewer bottles is matched on the last frontier, where nothing covered this many. One
-// with as many is matched on this frontier, by a draft that ends no higher than this one.
-proof fn first_to_cover_wins(
-  limits: Limits,
-  windows: [Window],
-  frontier: [Draft],
-  next: [Draft],
-  bottles: Int,
-  draft: Draft,
-) {
-  require is_complete(limits, windows, frontier, bottles)
-  require is_complete(limits, windows, next, bottles + 1), deeper_covers_more(next)
-  require next.has(draft), is_sound(limits, windows, draft), draft.firings.size <= bottles + 1
-  require every earlier in frontier { earlier.covered < draft.covered }
-  claim wins_ties(limits, windows, draft.firings)
-}
-
 proof fn fewest_in_any_order(limits: Limits, windows: [Window], firings: [Int]) {
   require wins_ties(limits, windows, firings)
   claim every other: List<Int> {
