@@ -236,6 +236,39 @@ test "an invitation that couldn't be mailed is sent by adding the person again" 
   })
 }
 
+test "an invitation that the relay took but never confirmed outlasts a change of role" {
+  with_server(() => {
+    chief = log_in("chief")
+    cruise = add_cruise(chief)
+    set_peer("smtp", :drop)
+    code = mailed_code(() => { _ = add_person(chief, cruise, "ann") })
+    set_peer("smtp", :status(550))
+    wait(1m)
+
+    expect add_person(chief, cruise, "ann", "crew").status() == 201
+    expect set_password(code, password("ann")).status() == 204
+  })
+}
+
+test "an invitation that leaves at its last try isn't ended while the relay has it" {
+  is_asked_for = each(false, true)
+  with_server(() => {
+    chief = log_in("chief")
+    cruise = add_cruise(chief)
+    set_peer("smtp", :down)
+    _ = add_person(chief, cruise, "ann")
+    wait(1m)
+    kill()
+    wait(day * 3)
+    set_peer("smtp", :slow(1m))
+    code = mailed_code(() => start([]))
+
+    if is_asked_for { forgot("ann") } else { _ = add_person(chief, cruise, "ann", "crew") }
+    wait(10s)
+    expect set_password(code, password("ann")).status() == 204
+  })
+}
+
 fn invite_and_change_role(replay: Str = "") {
   with_server(() => {
     chief = log_in("chief")
