@@ -7,6 +7,7 @@ import sql
 import tasks
 import server/access_test { Customer }
 import server/db { Schema }
+import server/password_reset
 import server/scenarios {
   Reply, TestClient, anonymous, as_user, becomes_true, checkpoint, day, kill, last_as_reply,
   mail_relay_address, set_peer, start, wait,
@@ -459,6 +460,53 @@ test "someone who has lost their invitation can ask for another" {
     code = mailed_code(() => forgot("ann"))
     expect set_password(lost, password("ann")).status() == 403
     expect set_password(code, password("ann")).status() == 204
+  })
+}
+
+// The relay takes a mail in the first three of these, though it confirms it at once only in the
+// first.
+fn each_link() -> scenarios.PeerResponse {
+  each<scenarios.PeerResponse>(:ok, :slow(1m), :drop, :down, :status(550))
+}
+
+// Unlike a call of the server, this doesn't use the code up.
+fn still_works(mail: scenarios.OutgoingCall) -> Bool {
+  with db.Pool = db.new_pool(), db.Db = test_db.of_scene() {
+    password_reset.is_valid_code(code_in(mail.body), accounts.store)
+  }
+}
+
+test "whatever the link does and whoever calls, each invitation gets three days to arrive" {
+  set_time_limit(120s)
+  (first_link, pause, next_link) = (each_link(), each(1m, day * 3, day * 30 - 1m), each_link())
+  with_server(() => {
+    (cruise, since) = (add_cruise(log_in("chief")), checkpoint())
+    set_peer("smtp", first_link)
+    for name in ["ann", "bo"] { _ = add_person(log_in("chief"), cruise, name) }
+    wait(3s)
+
+    for (time_off, link) in [(pause, next_link), (71h, scenarios.PeerResponse.down)] {
+      kill()
+      wait(time_off)
+      set_peer("smtp", link, optional: true)  // There may be nothing left to mail.
+      start([])
+      wait(3s)
+      _ = add_person(log_in("chief"), cruise, "ann")
+      forgot("bo")
+      wait(3s)
+      for mail in since.outgoing_calls("MAIL") {
+        if checkpoint().since - mail.at < 72h.ms() { expect still_works(mail) }
+      }
+    }
+
+    // Waiting for those doesn't keep a chief from getting each of them a code in the end.
+    set_peer("smtp", :ok, optional: true)
+    skip(day * 3 + 1m)
+    for name in ["ann", "bo"] {
+      _ = add_person(log_in("chief"), cruise, name)
+      wait(3s)
+      expect since.outgoing_calls("MAIL {address(name)}").any(mail => still_works(mail))
+    }
   })
 }
 
