@@ -24,7 +24,8 @@
 - A chief can't remove or demote themselves, so a cruise always has one. Someone who is removed leaves their requests in the plan. So does someone who is made deck crew, and only a chief can then withdraw them.
 - An account lasts from one cruise to the next, and adding someone who already has a password sends no mail.
 - An invitation works for 30 days from when it's mailed. Adding the person again, in any role or to any cruise, leaves it working and sends no mail. That only sends a new one if the last has expired, or couldn't be mailed.
-- Someone who has lost their invitation asks for a reset code. Once the invitation is 3 days old, and until it expires, that sends a new one and ends the last.
+- An invitation that the relay may have taken, but never confirmed, is given 3 days to arrive. Only then does it count as one that couldn't be mailed.
+- Someone who has lost their invitation asks for a reset code. From 3 days after the invitation was last mailed, and until it expires, that sends a new one and ends the last.
 - A reset code works for 3 days from when it's mailed, and asking for another doesn't end it. At most one is sent an hour. Using one ends the others, and logs the account out everywhere.
 - Mail that can't be sent is tried again for 3 days.
 - A session lasts 30 days. A password has at least 8 characters, and can't be a well-known one.

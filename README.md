@@ -103,5 +103,5 @@ The sheet has one row for each firing of the cast that was read, in reverse of t
 - Ties that the deepest firing doesn't settle, and that a firing is below its middle only where the spacing pushes it down. The same model checks both.
 - That changes which come at once all reach the plan, and that a retry adds one request even if the server or its network fails.
 - That cruises are kept apart, that no reply to another cruise depends on what's in a cast, and that only a chief changes a cruise's people.
-- Logging in, invitations and reset codes. That includes late mail, adding someone again while their invitation works, and using one code several times at once.
+- Logging in, invitations and reset codes. That includes late mail, a link or a server that fails as a mail leaves, adding someone again while their invitation works, and using one code several times at once.
 - That a full cast is planned within a request's time.

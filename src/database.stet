@@ -105,5 +105,7 @@ pub Migrations is db.Schema {
             and abs(firing.depth::numeric - depth_request.depth_dm) <= depth_request.tolerance_dm)
         """,
     ),
+    db.step("add_invitation_arrives_by", "alter table invitation add column arrives_by timestamptz")
+      .ignorable(),
   ]
 }

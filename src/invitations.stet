@@ -1,8 +1,14 @@
 // Inviting someone ends their last invitation, which may still be on its way. So this records how
-// long each has to be left alone: until it expires, or until it's clear that it can't be mailed.
+// long each has to be left alone.
+// - `kept_until` is when it expires, or when it's clear that it can't be mailed. Adding the person
+//   again waits for that.
+// - `arrives_by` is when the last mail that may have left has had time to arrive. Everything waits
+//   for that.
 import error
+import smtp
 import sql
 import server/db { Tx }
+import server/mail
 import server/members
 import server/password_reset
 import ./access
@@ -13,6 +19,9 @@ pub const lifetime = 24h * days
 
 // How long the library keeps trying to send a mail.
 const retry_time = 72h
+
+// How long a mail is given to arrive, before another may replace it.
+pub const arrival_time = 72h
 
 // Returns the account for an address that has no password yet, and invites its owner unless they
 // have an invitation already. Any chief may invite, since the code goes only to the address itself.
@@ -31,23 +40,42 @@ fn try_to_invite(edit tx: Tx, email: Str) -> members.Member {
       insert into {access.invitations()} (member_id, kept_until)
       values ({member.id}, now() + {retry_time})
       on conflict (member_id) do update set kept_until = excluded.kept_until
-      where invitation.kept_until <= now()
+      where greatest(invitation.kept_until, invitation.arrives_by) <= now()
       """)
     if recorded == 0 { nested.rollback() }
     member
   })
 }
 
-// Records how one try at mailing an invitation ended.
-pub fn record_try(member_id: Str, verdict: error.Verdict<Text>) {
-  kept_until: sql.Assign<access.Invitations, sql.Everyone> = match verdict {
-    :done(_) => "kept_until = now() + {lifetime}"
-    :give_up(_, _) => "kept_until = now()"
-    :retry(_) | :busy(_) | :outcome_unknown(_) =>
-      "kept_until = least(kept_until, now() + {retry_time})"
-  }
+// Returns none unless a mail to this member may still be on its way.
+pub fn arrives_by(member_id: Str) -> Moment? {
+  db.one<Moment>("""
+    select arrives_by from {access.invitations()}
+    where member_id = {member_id} and arrives_by > now()
+    """)
+}
 
+// Makes one try at mailing an invitation, and records it. The link or the server may fail once the
+// relay has the mail, so it counts as on its way from the start, until it's known not to have left.
+pub fn try_to_mail(member_id: Str, take message: smtp.Mail) -> error.Verdict<Text> {
+  earlier = arrives_by(member_id)
+  record(member_id, "arrives_by = now() + {arrival_time}")
+
+  verdict = mail.try_send("", message)
+  record(member_id, match verdict {
+    :done(_) => "arrives_by = now() + {arrival_time}, kept_until = now() + {lifetime}"
+    :outcome_unknown(_) =>
+      "arrives_by = now() + {arrival_time}, kept_until = least(kept_until, now() + {retry_time})"
+    :retry(_) | :busy(_) =>
+      "arrives_by = {earlier}, kept_until = least(kept_until, now() + {retry_time})"
+    :give_up(_, _) => "arrives_by = {earlier}, kept_until = now()"
+  })
+
+  verdict
+}
+
+fn record(member_id: Str, changes: sql.Assign<access.Invitations, sql.Everyone>) {
   db.transaction(tx => {
-    tx.execute("update {access.invitations()} set {kept_until} where member_id = {member_id}")
+    tx.execute("update {access.invitations()} set {changes} where member_id = {member_id}")
   })
 }

@@ -31,7 +31,7 @@ claim never uses Db.write except [
   casts.update,
   cruises.add_cruise,
   invitations.invite_once,
-  invitations.record_try,
+  invitations.try_to_mail,
   people.add_person,
   people.remove_person,
 ]

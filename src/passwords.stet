@@ -31,15 +31,20 @@ data Forgot is Json { email: Text }
 
 // The reply is the same whether or not the address has an account.
 fn request_code(_: Anyone<NoLimit>, request: Request, forgot: Forgot) -> Response {
-  // Only the newest invitation works, so the last one gets time to arrive before it's replaced.
-  is_invited = members_sql.by_name(forgot.email) is some(member) and member.invited
-  password_reset.request_code(
-    request,
-    forgot.email,
-    accounts.store,
-    min_interval: if is_invited { reset_lifetime } else { reset_interval },
-  )
+  min_interval = interval_for(forgot.email)
+  password_reset.request_code(request, forgot.email, accounts.store, min_interval: min_interval)
   http.empty(202)
+}
+
+// Only the newest invitation works, so the last one gets time to arrive before it's replaced. While
+// a mail is still being tried, the library counts from when it was asked for, which is too early.
+fn interval_for(email: Str) -> Duration {
+  member = members_sql.by_name(email)
+
+  // This is looked up for any address, so that the reply takes no longer for an invitee's.
+  is_on_its_way = invitations.arrives_by(member?.id else "") is not none
+  if member?.invited != true { return reset_interval }
+  if is_on_its_way { forever } else { invitations.arrival_time }
 }
 
 data NewPassword is Json { code: Text, password: account.Password }
@@ -70,15 +75,20 @@ fn mail_code(sender: smtp.Address, member: members.Member, code: Str) {
     ("Reset your password for the bottle planner", reset_text(code))
   }
 
-  verdict = mail.try_send("", smtp.Mail {
+  message = smtp.Mail {
     sender: smtp.Mailbox { name: "", address: sender },
     to: [smtp.Mailbox { name: "", address }],
     subject,
     text,
-  })
+  }
 
-  if member.invited { invitations.record_try(member.id, verdict) }
-  jobs.require_sent(verdict)
+  jobs.require_sent(
+    if member.invited {
+      invitations.try_to_mail(member.id, message)
+    } else {
+      mail.try_send("", message)
+    }
+  )
 }
 
 fn reset_text(code: Str) -> Text {
