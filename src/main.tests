@@ -314,6 +314,25 @@ test "a code that's used several times at once sets one password" {
   })
 }
 
+test "someone's role can be changed just as they accept their invitation" {
+  with_server(() => {
+    chief = log_in("chief")
+    cruise = add_cruise(chief)
+    code = mailed_code(() => { _ = add_person(chief, cruise, "ann") })
+    statuses = simulate(only: [], () => {
+      tasks.map_index(2, i => {
+        if i == 0 {
+          set_password(code, password("ann")).status()
+        } else {
+          add_person(chief, cruise, "ann", "crew").status()
+        }
+      })
+    })
+
+    expect statuses == [204, 201]
+  })
+}
+
 test "an invitation from before they were recorded is left alone too" {
   test_db.run(
     main,
