@@ -333,6 +333,43 @@ test "someone's role can be changed just as they accept their invitation" {
   })
 }
 
+type Account = unknown | invited | invitation_expired | has_password
+
+test "a person gets each place that they're given, whatever happens to their account meanwhile" {
+  set_time_limit(120s)
+  account = each(Account.all)
+  with_server(() => {
+    places = [(add_cruise(log_in("chief")), "crew"), (add_cruise(log_in("chief")), "chief")]
+    var code = "none yet"
+    if account is not :unknown {
+      code = mailed_code(() => { _ = add_person(log_in("chief"), places[0].0, "ann") })
+      wait(1s)
+    }
+
+    if account is :invitation_expired { skip(day * 31) }
+    if account is :has_password {
+      _ = set_password(code, password("ann"))
+      code = mailed_code(() => forgot("ann"))
+    }
+
+    chief = log_in("chief")
+    _ = simulate(only: [], () => tasks.map_index(4, i => match i {
+      0 => {
+        expect set_password(code, "a new password").status()
+          == if account is :invited | :has_password { 204 } else { 403 }
+      }
+      1 => forgot("ann")
+      else => {
+        expect add_person(chief, places[i - 2].0, "ann", places[i - 2].1).status() == 201
+      }
+    }))
+
+    listed = places.map(((cruise, _)) => chief.get("{cruise}/people"))
+    expect listed.map(people => people.text_at("items.0.role")) == ["crew", "chief"]
+    expect listed[0].text_at("items.0.id") == listed[1].text_at("items.0.id")
+  })
+}
+
 test "an invitation from before they were recorded is left alone too" {
   test_db.run(
     main,
