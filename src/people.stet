@@ -48,8 +48,11 @@ fn add_person(chief: Chief, edit tx: Tx, new: Newcomer) -> Created<Person> {
 
 // A returning visitor keeps their account.
 fn account_for(edit tx: Tx, new: Newcomer) -> members.Member {
-  if new.account is some(member) and not member.invited { return member }
-  invitations.invite_once(edit tx, new.email)
+  member = new.account else return invitations.invite_once(edit tx, new.email)
+  if not member.invited { return member }
+
+  // They can't be invited if they've chosen a password since they were looked up.
+  invitations.invite_once(edit tx, new.email) catch error.Error { status: 409, .. } { member }
 }
 
 fn list_people(caller: Aboard, edit tx: Tx, paging: owned.Wanted<100>) -> Page<Person> {
