@@ -135,6 +135,28 @@ test "an invitation goes only to its address, and works once, even weeks later" 
   })
 }
 
+test "an address is refused unless its invitation can be mailed" {
+  with_server(() => {
+    chief = log_in("chief")
+    (cruise, since) = (add_cruise(chief), checkpoint())
+    for (email, status) in [
+      ("ann@-lab.org", 400),
+      ("ann@lab-.org", 400),
+      ("ann@{"x".repeat(64)}.org", 400),
+      ("ann@my-lab.org", 201),
+      ("o'brien+sea@lab.org", 201),
+      ("ann@müller.de", 201),
+    ] {
+      body = json.object().put("email", email).put("role", "crew").finish()
+      expect chief.post("{cruise}/people", body).status() == status
+    }
+
+    wait(1m)
+    expect since.outgoing_calls("MAIL").size == 3
+    expect chief.get("{cruise}/people").int_at("items.size") == 4
+  })
+}
+
 test "an invitation that has expired is sent again by adding the person again" {
   with_server(() => {
     cruise = add_cruise(log_in("chief"))
