@@ -26,6 +26,11 @@ pub const arrival_time = 72h
 // Returns the account for an address that has no password yet, and invites its owner unless they
 // have an invitation already. Any chief may invite, since the code goes only to the address itself.
 pub fn invite_once(edit tx: Tx, email: Str) -> members.Member {
+  // An account may have some addresses that mail can't be sent to.
+  if smtp.Address.parse_international(email) is none {
+    fail error.bad_request("Mail can't be sent to that address.", code: "bad_name")
+  }
+
   // If another chief was adding the same newcomer just then, a second try finds their account.
   try_to_invite(edit tx, email) catch error.Error { status: 409, .. } {
     try_to_invite(edit tx, email)
