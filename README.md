@@ -74,9 +74,10 @@ Every route that changes a cast or its requests hands the database a plan that k
 - Nobody edits a request, or adds one in another's name. Only its author or a chief removes it.
 - A cast never grows past 500 requests.
 
-Adding and withdrawing a request:
+What each change leaves alone:
 - A request is added just as it was sent, and the other requests and the cast's settings are left as they were. That step refuses it only if the cast is missing or full.
 - A withdrawal removes just the request that was named. That step refuses it only if there's no such request, or the caller is neither its author nor a chief.
+- Revising a cast leaves its requests as they were.
 - Planning then drops no request, and changes nothing but the firings and the marks.
 
 Which plan the planner chooses:
@@ -90,7 +91,8 @@ The sheet has one row for each firing of the cast that was read, in reverse of t
 - They end where a cast is handed to the database library, and begin again where one is read back. Locking, saving and the queries are only tested.
 - The compiler checks that only five other functions of ours write to the database, which src/main.stet lists. That those keep to cruises, people and invitations is only tested.
 - They take the caller and their role as given. Working those out is only tested.
-- The sheet's proof ends at its cells. The lab names, how meters and lists are spelled, and the CSV itself are only tested.
+- They take a cast's bottom, margin, spacing and bottles as saved. That those are what the chief entered, or the cruise's own, is only tested.
+- The sheet's proof ends at its cells. The names, writing out a depth in meters or a row's requests as ids, and the CSV itself are only tested.
 - They're about calls that finish, and say nothing of time.
 
 ## What's checked at run time

@@ -42,7 +42,15 @@ pub fn update(
     Sampling {},
     tables,
     has_no_orphans,
-    group => { change_and_replan(edit group, caller, change) },
+    group => {
+      // The rules see the cast just as it was loaded, and just as it will be saved.
+      claim before change_and_replan(loaded, _, _) { identical(loaded, old group) }
+      claim if succeeds {
+        any change_and_replan(planned, _, _) returned _ { identical(planned, group) }
+      }
+
+      change_and_replan(edit group, caller, change)
+    },
   )
   saved
 }
@@ -141,6 +149,9 @@ pub fn show_cast(caller: Aboard, edit tx: Tx, cast: Int) -> CastView {
 
 fn revise_cast(chief: Chief, edit tx: Tx, cast: Int, patch: http.Patch<Settings>) -> CastView {
   _ = update(edit tx, chief.aboard, cast, (group, who) => {
+    // Revising a cast costs nobody their request.
+    claim identical(group.requests, (old group).requests)
+
     who.check_is_chief()
     edit found = group.cast else fail error.not_found()
     found.settings = patch.applied_to(found.settings)

@@ -45,6 +45,16 @@ fn add_request(caller: Aboard, edit tx: Tx, cast: Int, new: NewRequest) -> Creat
   claim before casts.update(_, _, id, _) { id == cast }
 
   saved = casts.update(edit tx, caller, cast, (group, who) => {
+    // The route makes that one change, and no other.
+    claim if succeeds {
+      any sampling.Sampling.add_request(_, added) returned _ {
+        group.requests.values() == (old group).requests.values() + [added]
+      }
+    }
+
+    claim group.cast == (old group).cast
+    claim every id, before in (old group).requests { group.requests.get(id) == before }
+
     group.add_request(Request {
       author_id: who.id,
       lab: new.lab,
@@ -72,11 +82,15 @@ fn list_requests(caller: Aboard, edit tx: Tx, cast: Int) -> RequestList {
 fn withdraw(caller: Aboard, edit tx: Tx, cast: Int, id: Int) {
   claim before sampling.Sampling.withdraw(_, withdrawn, _, _) { withdrawn == id }
   claim if succeeds { sampling.Sampling.withdraw returned _ }
+  claim before casts.update(_, _, changed, _) { changed == cast }
 
-  _ = casts.update(
-    edit tx,
-    caller,
-    cast,
-    (group, who) => group.withdraw(id, who.id, who.role is :chief),
-  )
+  _ = casts.update(edit tx, caller, cast, (group, who) => {
+    claim if succeeds { not group.requests.has(id) }
+    claim group.cast == (old group).cast
+    claim every other: Int {
+      other == id or group.requests.get(other) == (old group).requests.get(other)
+    }
+
+    group.withdraw(id, who.id, who.role is :chief)
+  })
 }
