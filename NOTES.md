@@ -1,6 +1,9 @@
 # Notes
 
 ## Open questions
+- **Who may replace an invitation?** Only the newest one works, and the spec doesn't say how a lost one is replaced. For now anyone who knows the address can do it after 3 days, by asking for a reset code. That ends the old code even if the new one can't be mailed. The alternative is to let only a chief do it.
+- **Should a chief be told that an invitation couldn't be mailed?** For now only the server's log says so, and the list of people doesn't show who has yet to accept.
+- **Should one person's share be limited?** The spec counts requests, and sets no quota. For now a scientist can win a bottle by repeating a request, or take all 500 of a cast's places. A chief can invite any number of addresses.
 - **Who sets the minimum spacing and the safety margin?** The spec has the chief scientist enter only the bottom depth and the bottle count. For now a cruise is created with both, each new cast takes them from its cruise, and the chief may give a cast its own.
 - **Should a cast be closed once its sheet has gone on deck?** The spec doesn't say so. For now every change replans the cast, so a sheet that was downloaded earlier can be out of date.
 - **Can several labs share one bottle?** The spec has no volumes of water. For now a firing covers every request that it's within tolerance of.
@@ -28,4 +31,6 @@
 - Someone who has lost their invitation asks for a reset code. From 3 days after the invitation was last mailed, and until it expires, that sends a new one and ends the last.
 - A reset code works for 3 days from when it's mailed, and asking for another doesn't end it. At most one is sent an hour. Using one ends the others, and logs the account out everywhere.
 - Mail that can't be sent is tried again for 3 days.
-- A session lasts 30 days. A password has at least 8 characters, and can't be a well-known one.
+- One network address may ask for 60 codes an hour, however many people share it.
+- A session lasts 30 days, and an account has at most 20, so another login ends the one that was used longest ago.
+- A password has at least 8 characters, and can't be a well-known one.

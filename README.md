@@ -9,7 +9,7 @@ An HTTP service that chooses the depths at which a cast fires its bottles, so as
 | Setting | Meaning |
 |-|-|
 | `DATABASE_URL` | The Postgres database |
-| `CHIEF_EMAIL`, `CHIEF_PASSWORD` | An *organizer's* account, which may create cruises. To add another, start with a new address |
+| `CHIEF_EMAIL`, `CHIEF_PASSWORD` | An *organizer's* account, which may create cruises. To add another, start with an address that has no account yet |
 | `SMTP`, `SMTP_LOGIN` | The mail relay's `HOST:PORT`, and `user:password@HOST` if it needs a login. `SMTP=log` prints mail instead |
 | `MAIL_FROM` | The address that mail comes from |
 | `HOST`, `PORT`, `HOSTS` | Where it listens, by default 127.0.0.1:8080, and the names that it answers to |
@@ -44,7 +44,7 @@ Bodies are JSON. Every depth and distance is in whole decimeters, so 5000 is 500
 | `POST /password` | Anyone | `code`, `password`. The code is from that mail, or from an invitation |
 | `POST /cruises` | Organizer | `name`, `spacing_dm`, `margin_dm` |
 | `GET /cruises` | Signed in | The caller's cruises |
-| `GET /healthz` | Anyone | Whether the server is ready |
+| `GET /healthz` | Anyone | Whether the server is taking requests. It doesn't check the database |
 
 These are under `/cruises/:cruise`, and give 404 to anyone who isn't on that cruise.
 
