@@ -3,11 +3,6 @@
 ## Open questions
 - **Who may replace an invitation?** Only the newest one works, and the spec doesn't say how a lost one is replaced. For now anyone who knows the address can do it after 3 days, by asking for a reset code. That ends the old code even if the new one can't be mailed. The alternative is to let only a chief do it.
 - **Should a chief be told that an invitation couldn't be mailed?** For now only the server's log says so, and the list of people doesn't show who has yet to accept.
-- **Should one person's share be limited?** The spec counts requests, and sets no quota. For now a scientist can win a bottle by repeating a request, or take all 500 of a cast's places. A chief can invite any number of addresses.
-- **Who sets the minimum spacing and the safety margin?** The spec has the chief scientist enter only the bottom depth and the bottle count. For now a cruise is created with both, each new cast takes them from its cruise, and the chief may give a cast its own.
-- **Should a cast be closed once its sheet has gone on deck?** The spec doesn't say so. For now every change replans the cast, so a sheet that was downloaded earlier can be out of date.
-- **Can several labs share one bottle?** The spec has no volumes of water. For now a firing covers every request that it's within tolerance of.
-- **May one cruise learn how busy the others are?** The spec doesn't say. For now casts and requests are numbered across all cruises, so a gap in the ids shows how many the others have added, though nothing of what's in them.
 
 ## Rules that must always hold
 1. The rosette is never sent below the bottom less the safety margin, or above the surface.
@@ -19,6 +14,11 @@
 7. Slow mail doesn't lock me out: a code still works when it arrives hours late, and it works only once.
 
 ## Other rules
+- A cruise is created with a spacing and a margin. Each new cast takes them from its cruise, and a chief may give it its own.
+- A cast is planned again at each change, so a sheet that was downloaded earlier can be out of date.
+- Labs may share a bottle: a firing covers every request that it's within tolerance of.
+- There are no quotas. A scientist may repeat a request or take all of a cast's places, and a chief may invite any number of addresses.
+- Casts and requests are numbered across all cruises, so a gap in the ids shows how many the others have added, though nothing of what's in them.
 - Of the plans that cover the most requests, one with the fewest bottles is chosen, so spare bottles stay unfired.
 - No lab or earlier request has priority. Where plans tie, the one whose deepest firing can be shallowest wins. If that ties too, the firing above it decides, and so on.
 - Each firing is as near to the middle of its requests' shared tolerance as the margin and the firing below allow. Its requests are all those that the sheet lists for it, and half a decimeter is rounded toward the surface. It may be deeper than the middle, if the spacing pushes it down.
