@@ -2,7 +2,6 @@
 
 ## Open questions
 - **Who may replace an invitation?** Only the newest one works, and the spec doesn't say how a lost one is replaced. For now anyone who knows the address can do it after 3 days, by asking for a reset code. That ends the old code even if the new one can't be mailed. The alternative is to let only a chief do it.
-- **Should a chief be told that an invitation couldn't be mailed?** For now only the server's log says so, and the list of people doesn't show who has yet to accept.
 
 ## Rules that must always hold
 1. The rosette is never sent below the bottom less the safety margin, or above the surface.
@@ -12,6 +11,7 @@
 5. No other plan for the same cast covers more requests.
 6. Only a cruise's people see its casts. Only a chief changes its casts or its people, and only I or a chief can withdraw my request.
 7. Slow mail doesn't lock me out: a code still works when it arrives hours late, and it works only once.
+8. The list of people says `active` exactly for those who have a password.
 
 ## Other rules
 - A cruise is created with a spacing and a margin. Each new cast takes them from its cruise, and a chief may give it its own.

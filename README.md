@@ -50,7 +50,7 @@ These are under `/cruises/:cruise`, and give 404 to anyone who isn't on that cru
 
 | Route | Who | Body, or what it gives |
 |-|-|-|
-| `GET` the cruise itself, `/people`, `/casts`, `/casts/:cast` | Any role | A cast has its `firings_dm`, shallowest first |
+| `GET` the cruise itself, `/people`, `/casts`, `/casts/:cast` | Any role | A person has a `status`. A cast has its `firings_dm`, shallowest first |
 | `POST /people` | Chief | `email`, `role`. It invites a newcomer, or changes a role. An invitation that still works is left alone |
 | `DELETE /people/:id` | Chief | |
 | `POST /casts` | Chief | `name`, `bottom_dm`, `bottles`, and optionally `spacing_dm` and `margin_dm` |
@@ -62,6 +62,18 @@ These are under `/cruises/:cruise`, and give 404 to anyone who isn't on that cru
 | `GET /casts/:cast/sheet.csv` | Any role | A row for each bottle, deepest first, with the labs and requests that it serves |
 
 Lists of cruises, people and casts come 100 at a time: pass a page's `next` as `?after=`. A write under /cruises that's sent again with the same `idempotency-key` header is done once.
+
+A person's `status` is the same on each of their cruises.
+
+| Status | Meaning |
+|-|-|
+| `active` | They have a password |
+| `sending` | The relay hasn't confirmed their newest invitation, but it's still being tried, or may have left in the last 3 days |
+| `invited` | The relay confirmed it, and it hasn't expired |
+| `expired` | The relay confirmed it, and its 30 days are over |
+| `not_mailed` | The relay refused it for good, or its 3 days of tries ran out, and no try may have left in the last 3 days |
+
+An invitation from before there were statuses counts as confirmed if the old server was keeping it for its code's full 30 days, and otherwise as unconfirmed. Stop that server before you start this one. It wouldn't keep the statuses true, so it won't start on the upgraded database.
 
 ## What's proved
 
@@ -89,7 +101,7 @@ The sheet has one row for each firing of the cast that was read, in reverse of t
 
 ### Where the proofs stop
 - They end where a cast is handed to the database library, and begin again where one is read back. Locking, saving and the queries are only tested.
-- The compiler checks that only five other functions of ours write to the database, which src/main.stet lists. That those keep to cruises, people and invitations is only tested.
+- The compiler checks that only six other functions of ours write to the database, which src/main.stet lists. That those keep to cruises, people and invitations is only tested.
 - They take the caller and their role as given. Working those out is only tested.
 - They take a cast's bottom, margin, spacing and bottles as saved. That those are what the chief entered, or the cruise's own, is only tested.
 - The sheet's proof ends at its cells. The names, writing out a depth in meters or a row's requests as ids, and the CSV itself are only tested.

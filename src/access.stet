@@ -130,7 +130,7 @@ pub fn Aboard.cast_key(self, id: Int) -> db_group.Key {
 
 // ## Invitations
 
-// An invitation belongs to an account, whichever cruises it's on. No reply shows one.
+// An invitation belongs to an account, whichever cruises it's on. A reply shows only its status.
 pub type Invitations {}
 Invitations is tables.Shared { name = "invitation" }
 

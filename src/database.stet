@@ -107,5 +107,24 @@ pub Migrations is db.Schema {
     ),
     db.step("add_invitation_arrives_by", "alter table invitation add column arrives_by timestamptz")
       .ignorable(),
+
+    // Before this, the sign of a confirmed mail was that it was kept as long as its newest code.
+    // Such a mail left 30 days before `kept_until`, so it had arrived 27 days (648 hours) before.
+    // An older build wouldn't keep the statuses true, so it mustn't start.
+    db.step(
+      "add_invitation_status",
+      """
+        alter table invitation add column is_confirmed boolean not null default false;
+        delete from invitation where member_id in (select id from st_member where login <> 'invited');
+        insert into invitation (member_id, kept_until)
+        select id, coalesce((select max(expires_at) from st_reset_code where member_id = id), now())
+        from st_member where login = 'invited'
+        on conflict do nothing;
+        update invitation
+        set is_confirmed = true, arrives_by = coalesce(arrives_by, kept_until - interval '648 hours')
+        where kept_until + interval '1 hour'
+          > (select max(expires_at) from st_reset_code where member_id = invitation.member_id)
+        """,
+    ).block_rollback(),
   ]
 }

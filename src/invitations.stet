@@ -1,12 +1,15 @@
-// Inviting someone ends their last invitation, which may still be on its way. So this records how
-// long each has to be left alone.
+// Inviting someone ends their last invitation, which may still be on its way. So this records what
+// became of each, and how long it has to be left alone. An account has a row until it has a
+// password.
 // - `kept_until` is when it expires, or when it's clear that it can't be mailed. Adding the person
 //   again waits for that.
 // - `arrives_by` is when the last mail that may have left has had time to arrive. Everything waits
 //   for that.
+// - `is_confirmed` is whether the relay has confirmed the newest invitation.
 import error
+import json { Json }
 import smtp
-import sql
+import sql { Row }
 import server/db { Tx }
 import server/mail
 import server/members
@@ -22,6 +25,28 @@ const retry_time = 72h
 
 // How long a mail is given to arrive, before another may replace it.
 pub const arrival_time = 72h
+
+pub type Status = active | sending | invited | expired | not_mailed
+pub Status is Json, Row
+
+pub data Pending is Row { member_id: Text, status: Status }
+
+// Has a row for each account that has no password yet. The others are `active`.
+pub fn pending() -> sql.Rows<Pending> {
+  """
+    select member_id, case
+      when is_confirmed and kept_until > now() then 'invited'
+      when is_confirmed then 'expired'
+      when greatest(kept_until, arrives_by) > now() then 'sending'
+      else 'not_mailed' end as status
+    from {access.invitations()}
+    """
+}
+
+// Call this in the change that sets their password.
+pub fn accept(edit tx: Tx, member_id: Str) {
+  tx.execute("delete from {access.invitations()} where member_id = {member_id}")
+}
 
 // Returns the account for an address that has no password yet, and invites its owner unless they
 // have an invitation already. Any chief may invite, since the code goes only to the address itself.
@@ -44,7 +69,7 @@ fn try_to_invite(edit tx: Tx, email: Str) -> members.Member {
     recorded = nested.execute_and_count("""
       insert into {access.invitations()} (member_id, kept_until)
       values ({member.id}, now() + {retry_time})
-      on conflict (member_id) do update set kept_until = excluded.kept_until
+      on conflict (member_id) do update set kept_until = excluded.kept_until, is_confirmed = false
       where greatest(invitation.kept_until, invitation.arrives_by) <= now()
       """)
     if recorded == 0 { nested.rollback() }
@@ -63,12 +88,14 @@ pub fn arrives_by(member_id: Str) -> Moment? {
 // Makes one try at mailing an invitation, and records it. The link or the server may fail once the
 // relay has the mail, so it counts as on its way from the start, until it's known not to have left.
 pub fn try_to_mail(member_id: Str, take message: smtp.Mail) -> error.Verdict<Text> {
+  expires_at = Clock.now() + lifetime  // The code was made just now, however long the relay takes.
   earlier = arrives_by(member_id)
   record(member_id, "arrives_by = now() + {arrival_time}")
 
   verdict = mail.try_send("", message)
   record(member_id, match verdict {
-    :done(_) => "arrives_by = now() + {arrival_time}, kept_until = now() + {lifetime}"
+    :done(_) =>
+      "arrives_by = now() + {arrival_time}, kept_until = {expires_at}, is_confirmed = true"
     :outcome_unknown(_) =>
       "arrives_by = now() + {arrival_time}, kept_until = least(kept_until, now() + {retry_time})"
     :retry(_) | :busy(_) =>

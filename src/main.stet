@@ -30,6 +30,7 @@ import ./requests
 claim never uses Db.write except [
   casts.update,
   cruises.add_cruise,
+  invitations.accept,
   invitations.invite_once,
   invitations.try_to_mail,
   people.add_person,

@@ -459,6 +459,155 @@ test "a cruise keeps a chief, even if two remove each other at once" {
   })
 }
 
+// ## What became of an invitation
+
+data Listed is json.Json { id: Text, email: Text, status: Text }
+
+fn entry_of(viewer: TestClient, cruise: Str, name: Str) -> Listed {
+  people = json.decode<List<Listed>>(viewer.get("{cruise}/people").json_at("items"))
+  people.first_where(person => person.email == address(name)) else panic("they aren't listed")
+}
+
+// This logs in afresh, since a session ends after 30 days.
+fn status_of(cruise: Str, name: Str) -> Text { entry_of(log_in("chief"), cruise, name).status }
+
+// Returns the cruise's path, once the first try at Ann's mail has had time to end.
+fn cruise_with_ann() -> Text {
+  chief = log_in("chief")
+  cruise = add_cruise(chief)
+  expect add_person(chief, cruise, "ann").status() == 201
+  wait(2s)
+  cruise
+}
+
+fn codes_for(name: Str, since: scenarios.Checkpoint) -> List<Text> {
+  since.outgoing_calls("MAIL {address(name)}").map(mail => code_in(mail.body))
+}
+
+test "every role sees who has a password, on each of their cruises" {
+  with_server(() => {
+    (since, chief) = (checkpoint(), log_in("chief"))
+    cruises = [cruise_with_ann(), add_cruise(chief)]
+    expect not add_person(chief, cruises[1], "ann", "crew").contains("invited")
+    viewers = [join(chief, cruises[0], "bo", "crew"), join(chief, cruises[1], "cy")]
+    code = codes_for("ann", since)[0]
+
+    expect set_password(code, "short").status() == 400
+    for i, viewer in viewers {
+      expect entry_of(viewer, cruises[i], "ann").status == "invited"
+      expect entry_of(viewer, cruises[i], "chief").status == "active"
+    }
+
+    expect set_password(code, password("ann")).status() == 204
+    for i, viewer in viewers {
+      expect entry_of(viewer, cruises[i], "ann").status == "active"
+    }
+  })
+}
+
+test "an invitation's status follows its mail, from the first try until it expires" {
+  (link, statuses) = each<(scenarios.PeerResponse, [Str; 4])>(
+    (:ok, ["invited", "invited", "invited", "expired"]),
+    (:down, ["sending", "sending", "not_mailed", "not_mailed"]),
+    (:status(550), ["not_mailed", "not_mailed", "not_mailed", "not_mailed"]),
+    // The last try, at 73 hours, may have left too.
+    (:drop, ["sending", "sending", "sending", "not_mailed"]),
+  )
+  with_server(() => {
+    set_peer("smtp", link)
+    cruise = cruise_with_ann()
+    for i, time in [1m, 71h, 2h, day * 27] {
+      skip(time)
+      wait(2s)
+      expect status_of(cruise, "ann") == statuses[i]
+    }
+  })
+}
+
+test "an invitation that's confirmed late is listed as expired when its code stops working" {
+  with_server(() => {
+    since = checkpoint()
+    set_peer("smtp", :slow(5m))
+    cruise = cruise_with_ann()
+    expect status_of(cruise, "ann") == "sending"
+    wait(6m)
+
+    skip(day * 30 - 7m)
+    mail = since.outgoing_calls("MAIL")[0]
+    expect status_of(cruise, "ann") == "invited" and still_works(mail)
+    skip(2m)
+    expect status_of(cruise, "ann") == "expired" and not still_works(mail)
+  })
+}
+
+test "the list says active exactly if a password was set, whatever fails meanwhile" {
+  set_time_limit(120s)
+  with_server(() => {
+    (since, cruise) = (checkpoint(), cruise_with_ann())
+    _ = simulate(() => set_password(codes_for("ann", since)[0], password("ann")))
+    wait(2m)
+    has_password = try_login("ann", password("ann")).status() == 200
+    expect status_of(cruise, "ann") == if has_password { "active" } else { "invited" }
+  })
+}
+
+test "invitations from before there were statuses get theirs from what was saved" {
+  test_db.run(
+    main,
+    database.Migrations.steps[..16],
+    settings: server_settings(),
+    inserts: [
+      // The times are in days from now. With no `kept_until`, the invitation wasn't recorded.
+      """
+        create table saved as select * from (values
+          ('accepted', 'password', null, 26, -1, 'active'),
+          ('confirmed', 'invited', 26, 26, -1, 'invited'),
+          ('ending', 'invited', 1, 1, null, 'invited'),
+          ('ended', 'invited', -1, -1, -28, 'expired'),
+          ('queued', 'invited', null, 3, -28, 'sending'),
+          ('retrying', 'invited', 29, 2, null, 'sending'),
+          ('unconfirmed', 'invited', 28, -1, 1, 'sending'),
+          ('refused', 'invited', 29, -1, null, 'not_mailed'),
+          ('refused.long.ago', 'invited', -10, -40, null, 'not_mailed'),
+          ('unrecorded', 'invited', 29, null, null, 'invited'),
+          ('untried', 'invited', null, null, null, 'not_mailed')
+        ) saved (id, login, expires_at, kept_until, arrives_by, status)
+        """,
+      """
+        insert into st_member (id, name, login_name, stamp, login)
+        select id, id || '@example.org', id || '@example.org', 's', login from saved
+        """,
+      """
+        insert into st_reset_code
+        select id, id, 's', now() + (expires_at - 30) * interval '24h', now() + expires_at * interval '24h'
+        from saved where expires_at is not null
+        """,
+      """
+        insert into invitation
+        select id, now() + kept_until * interval '24h', now() + arrives_by * interval '24h'
+        from saved where kept_until is not null
+        """,
+    ],
+    () => {
+      cruise = add_cruise(log_in("chief"))
+
+      // Adding them by the route would invite some of them again.
+      with db.Pool = db.new_pool(), db.Db = test_db.of_scene() {
+        _ = db.execute(
+          db.unchecked(
+            "insert into st_seat (tenant, who, role) select cruise.id, saved.id, 'crew' from cruise, saved"
+          )
+        )
+      }
+
+      for row in test_db.rows("select id, status from saved") {
+        [some(name), some(status)] = row else panic("each row has both")
+        expect status_of(cruise, name) == status
+      }
+    },
+  )
+}
+
 // ## Forgotten passwords
 
 fn forgot(name: Str) {

@@ -50,7 +50,10 @@ fn interval_for(email: Str) -> Duration {
 data NewPassword is Json { code: Text, password: account.Password }
 
 fn set_password(_: Anyone<NoLimit>, request: Request, new: NewPassword) -> Response {
-  password_reset.finish(request, new.code, new.password, accounts.store, (_, _) => http.empty(204))
+  password_reset.finish(request, new.code, new.password, accounts.store, (tx, member) => {
+    invitations.accept(edit tx, member.id)
+    http.empty(204)
+  })
 }
 
 // Sends the queued mail until the server stops.

@@ -18,7 +18,7 @@ pub fn add_routes(edit router: http.Router<Text>) {
   router.change("DELETE /cruises/:cruise/people/:id", remove_person)
 }
 
-data Person is Json, Row { id: Text, email: Text, role: Role }
+data Person is Json { id: Text, email: Text, role: Role }
 
 // A repeated reply shows a chief only the address that they sent.
 Person is row_ids.Searchable {
@@ -55,12 +55,16 @@ fn account_for(edit tx: Tx, new: Newcomer) -> members.Member {
   invitations.invite_once(edit tx, new.email) catch error.Error { status: 409, .. } { member }
 }
 
-fn list_people(caller: Aboard, edit tx: Tx, paging: owned.Wanted<100>) -> Page<Person> {
-  people: sql.Rows<Person> = """
-    select member.id, member.name as email, st_seat.role
+data Listed is Json, Row { id: Text, email: Text, role: Role, status: invitations.Status }
+
+fn list_people(caller: Aboard, edit tx: Tx, paging: owned.Wanted<100>) -> Page<Listed> {
+  people: sql.Rows<Listed> = """
+    select member.id, member.name as email, st_seat.role,
+      coalesce(pending.status, {invitations.Status.active}) as status
     from {caller.seats()} join {members_sql.member_names()} member on member.id = st_seat.who
+      left join {invitations.pending()} pending on pending.member_id = member.id
     """
-  tx.page<Person>(people, "email, id", paging.page())
+  tx.page<Listed>(people, "email, id", paging.page())
 }
 
 // Their requests stay, for a chief to keep or withdraw.
