@@ -12,6 +12,7 @@
 6. Only a cruise's people see its casts. Only a chief changes its casts or its people, and only I or a chief can withdraw my request.
 7. Slow mail doesn't lock me out: a code still works when it arrives hours late, and it works only once.
 8. The list of people says `active` exactly for those who have a password.
+9. Even a chief can't end an invitation that may have left in the last 3 days.
 
 ## Other rules
 - A cruise is created with a spacing and a margin. Each new cast takes them from its cruise, and a chief may give it its own.

@@ -53,6 +53,7 @@ These are under `/cruises/:cruise`, and give 404 to anyone who isn't on that cru
 | `GET` the cruise itself, `/people`, `/casts`, `/casts/:cast` | Any role | A person has a `status`. A cast has its `firings_dm`, shallowest first |
 | `POST /people` | Chief | `email`, `role`. It invites a newcomer, or changes a role. An invitation that still works is left alone |
 | `DELETE /people/:id` | Chief | |
+| `POST /people/:id/invitation` | Chief | No body. It ends their code, mails them a new one, and gives 202. It gives 409 `has_password` if they have one, or 409 `on_its_way` while they're `sending` and for 3 days from when their last invitation may have left |
 | `POST /casts` | Chief | `name`, `bottom_dm`, `bottles`, and optionally `spacing_dm` and `margin_dm` |
 | `PATCH /casts/:cast` | Chief | Any of those |
 | `DELETE /casts/:cast` | Chief | Its requests go too |
@@ -101,7 +102,7 @@ The sheet has one row for each firing of the cast that was read, in reverse of t
 
 ### Where the proofs stop
 - They end where a cast is handed to the database library, and begin again where one is read back. Locking, saving and the queries are only tested.
-- The compiler checks that only six other functions of ours write to the database, which src/main.stet lists. That those keep to cruises, people and invitations is only tested.
+- The compiler checks that only seven other functions of ours write to the database, which src/main.stet lists. That those keep to cruises, people and invitations is only tested.
 - They take the caller and their role as given. Working those out is only tested.
 - They take a cast's bottom, margin, spacing and bottles as saved. That those are what the chief entered, or the cruise's own, is only tested.
 - The sheet's proof ends at its cells. The names, writing out a depth in meters or a row's requests as ids, and the CSV itself are only tested.

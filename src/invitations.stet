@@ -77,6 +77,28 @@ fn try_to_invite(edit tx: Tx, email: Str) -> members.Member {
   })
 }
 
+// Ends an invitation and queues a new one. A refusal fails the change, which undoes both. Inviting
+// comes first because it locks the account, so chiefs of different cruises take turns.
+pub fn invite_again(edit tx: Tx, email: Str) {
+  member = password_reset.invite(
+    edit tx,
+    email,
+    members.allowed_by_app(),
+    accounts.store,
+  ) catch error.Error { status: 409, .. } {
+    fail error.conflict("They already have a password.", code: "has_password")
+  }
+
+  recorded = tx.execute_and_count("""
+    update {access.invitations()} set kept_until = now() + {retry_time}, is_confirmed = false
+    where member_id = {member.id}
+      and (is_confirmed or kept_until <= now()) and (arrives_by is null or arrives_by <= now())
+    """)
+  if recorded == 0 {
+    fail error.conflict("Their last invitation may still be on its way.", code: "on_its_way")
+  }
+}
+
 // Returns none unless a mail to this member may still be on its way.
 pub fn arrives_by(member_id: Str) -> Moment? {
   db.one<Moment>("""

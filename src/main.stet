@@ -31,6 +31,7 @@ claim never uses Db.write except [
   casts.update,
   cruises.add_cruise,
   invitations.accept,
+  invitations.invite_again,
   invitations.invite_once,
   invitations.try_to_mail,
   people.add_person,

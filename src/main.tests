@@ -608,6 +608,175 @@ test "invitations from before there were statuses get theirs from what was saved
   )
 }
 
+// ## Replacing an invitation
+
+fn replace_path(cruise: Str, name: Str) -> Text {
+  "{cruise}/people/{entry_of(log_in("chief"), cruise, name).id}/invitation"
+}
+
+// Returns the status, and a conflict's code.
+fn outcome(reply: Reply) -> Text {
+  if reply.status() == 409 { "409 {reply.text_at("code")}" } else { "{reply.status()}" }
+}
+
+fn ask_to_replace(cruise: Str, name: Str) -> Text {
+  outcome(log_in("chief").post(replace_path(cruise, name), ""))
+}
+
+fn expect_bad_code(code: Str) {
+  reply = set_password(code, "a late password")
+  expect reply.status() == 403 and reply.text_at("code") == "bad_code"
+}
+
+// Ann gets one more mail, and its code works.
+fn expect_replaced(cruise: Str) {
+  since = checkpoint()
+  expect ask_to_replace(cruise, "ann") == "202"
+  wait(1m)
+  expect status_of(cruise, "ann") == "invited"
+  [code] = codes_for("ann", since) else panic("there should be one mail")
+  expect set_password(code, password("ann")).status() == 204
+}
+
+test "a chief replaces an invitation once it has had three days to arrive" {
+  with_server(() => {
+    (since, cruise) = (checkpoint(), cruise_with_ann())
+    skip(71h)
+    expect ask_to_replace(cruise, "ann") == "409 on_its_way"
+    skip(2h)
+    reply = log_in("chief").post(replace_path(cruise, "ann"), "")
+    expect reply.status() == 202 and reply.body == ""
+    expect ask_to_replace(cruise, "ann") == "409 on_its_way"
+    wait(1m)
+    expect ask_to_replace(cruise, "ann") == "409 on_its_way"
+
+    [first, second] = codes_for("ann", since) else panic("there should be two mails")
+    expect since.places_reached(second) == [:mail(address("ann"))]
+    expect_bad_code(first)
+    skip(day * 29)
+    expect set_password(second, password("ann")).status() == 204
+  })
+}
+
+test "only a chief of their cruise replaces an invitation, and only if they have no password" {
+  with_server(() => {
+    (chief, before) = (log_in("chief"), checkpoint())
+    (cruise, other) = (cruise_with_ann(), add_cruise(chief))
+    (bob, cy) = (join(chief, cruise, "bob"), join(chief, other, "cy", "chief"))
+    expect ask_to_replace(cruise, "bob") == "409 has_password"
+    skip(day * 4)
+
+    (since, path) = (checkpoint(), replace_path(cruise, "ann"))
+    expect outcome(anonymous().post(path, "")) == "401"
+    expect outcome(bob.post(path, "")) == "403"
+    expect outcome(bob.post("{cruise}/people/nobody/invitation", "")) == "403"
+    expect outcome(cy.post(path, "")) == "404"
+    expect outcome(cy.post(path.replace(cruise, other), "")) == "404"
+    expect outcome(cy.post("{other}/people/{id_of("bob")}/invitation", "")) == "404"
+    for name in ["bob", "chief"] { expect ask_to_replace(cruise, name) == "409 has_password" }
+    expect chief.delete(path.trim_suffix("/invitation")).status() == 204
+    expect outcome(chief.post(path, "")) == "404"
+
+    wait(1m)
+    expect since.outgoing_calls("MAIL").is_empty()
+    expect set_password(codes_for("ann", before)[0], password("ann")).status() == 204
+  })
+}
+
+test "an invitation that can't reach the relay is replaced once its tries have run out" {
+  with_server(() => {
+    set_peer("smtp", :down)
+    cruise = cruise_with_ann()
+    skip(1h)
+    wait(2s)
+    expect status_of(cruise, "ann") == "sending"
+    expect ask_to_replace(cruise, "ann") == "409 on_its_way"
+    skip(day * 5)
+    wait(2s)
+    expect status_of(cruise, "ann") == "not_mailed"
+
+    set_peer("smtp", :ok)
+    expect_replaced(cruise)
+  })
+}
+
+test "an invitation that the relay refuses for good is replaced at once" {
+  with_server(() => {
+    set_peer("smtp", :status(550))
+    cruise = cruise_with_ann()
+    expect status_of(cruise, "ann") == "not_mailed"
+    set_peer("smtp", :ok)
+    expect_replaced(cruise)
+  })
+}
+
+test "an invitation that has expired is replaced" {
+  with_server(() => {
+    (since, cruise) = (checkpoint(), cruise_with_ann())
+    skip(day * 31)
+    expect status_of(cruise, "ann") == "expired"
+    expect_bad_code(codes_for("ann", since)[0])
+    expect_replaced(cruise)
+  })
+}
+
+test "two cruises' chiefs who ask at once to replace an invitation cause one mail" {
+  with_server(() => {
+    cruises = [cruise_with_ann(), add_cruise(log_in("chief"))]
+    chiefs = [log_in("chief"), join(log_in("chief"), cruises[1], "cy", "chief")]
+    _ = add_person(chiefs[1], cruises[1], "ann")
+    skip(day * 4)
+
+    (since, paths) = (checkpoint(), cruises.map(cruise => replace_path(cruise, "ann")))
+    outcomes = simulate(only: [], () => {
+      tasks.map_index(2, i => outcome(chiefs[i].post(paths[i], "")))
+    })
+
+    expect outcomes.sorted() == ["202", "409 on_its_way"]
+    wait(1m)
+    [code] = codes_for("ann", since) else panic("there should be one mail")
+    expect set_password(code, password("ann")).status() == 204
+    for i, chief in chiefs { expect entry_of(chief, cruises[i], "ann").status == "active" }
+  })
+}
+
+test "an invitation that's used just as it's replaced is either used or replaced" {
+  with_server(() => {
+    (since, cruise) = (checkpoint(), cruise_with_ann())
+    skip(day * 4)
+    (chief, path) = (log_in("chief"), replace_path(cruise, "ann"))
+    code = codes_for("ann", since)[0]
+    outcomes = simulate(only: [], () => tasks.map_index(2, i => {
+      outcome(if i == 0 { set_password(code, password("ann")) } else { chief.post(path, "") })
+    }))
+
+    wait(1m)
+    after = (status_of(cruise, "ann"), codes_for("ann", since).size)
+    if outcomes[0] == "204" {
+      expect outcomes[1] == "409 has_password" and after == ("active", 1)
+    } else {
+      expect outcomes == ["403", "202"] and after == ("invited", 2)
+    }
+  })
+}
+
+test "a replacement that's sent again with its key is done once" {
+  with_server(() => {
+    (since, cruise) = (checkpoint(), cruise_with_ann())
+    skip(day * 4)
+    retrying = log_in("chief").with_header("idempotency-key", "k")
+
+    // Without the key, a refused mail could be replaced again.
+    set_peer("smtp", :status(550))
+    expect retrying.post(replace_path(cruise, "ann"), "").status() == 202
+    wait(2s)
+    set_peer("smtp", :ok)
+    expect retrying.post(replace_path(cruise, "ann"), "").status() == 202
+    wait(1m)
+    expect status_of(cruise, "ann") == "not_mailed" and codes_for("ann", since).size == 1
+  })
+}
+
 // ## Forgotten passwords
 
 fn forgot(name: Str) {
@@ -1164,11 +1333,20 @@ fn set_up_cruise(name: Str) -> Customer {
   for person in [chief, scientist] { _ = ask(person, cast, 300, 10, name) }
   _ = chief.patch(cast, `{"bottles":12}`)
 
+  // An invitation that's refused each time can always be replaced.
+  set_peer("smtp", :status(550))
+  unreached = add_person(chief, cruise, "{name}.unreached").text_at("id")
+  wait(2s)
+  expect chief.post("{cruise}/people/{unreached}/invitation", "").status() == 202
+  wait(2s)
+  set_peer("smtp", :ok)
+
   Customer {
     people: [chief, scientist, crew],
     refused: [(crew, "POST PUT PATCH DELETE /cruises/:cruise/*")],
     never_changes: [
       ([scientist, crew], "select * from st_seat"),
+      ([scientist, crew], "select member_id, kept_until from invitation"),
       (
         [scientist, crew],
         "select id, name, bottom_dm, margin_dm, spacing_dm, bottles from ctd_cast",
@@ -1217,5 +1395,6 @@ test "nothing that another cruise's people are sent depends on what's in a cast"
     stolen = cast.replace(ours, theirs)
     worlds.also_get([stolen, "{stolen}/requests", "{stolen}/sheet.csv"])
     _ = ask(outsider, stolen, 300)
+    _ = outsider.post(replace_path(theirs, "bo"), "")
   })
 }

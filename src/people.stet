@@ -16,6 +16,7 @@ pub fn add_routes(edit router: http.Router<Text>) {
   router.change_after("POST /cruises/:cruise/people", look_up, add_person)
   router.query("GET /cruises/:cruise/people", list_people)
   router.change("DELETE /cruises/:cruise/people/:id", remove_person)
+  router.change("POST /cruises/:cruise/people/:id/invitation", replace_invitation)
 }
 
 data Person is Json { id: Text, email: Text, role: Role }
@@ -65,6 +66,16 @@ fn list_people(caller: Aboard, edit tx: Tx, paging: owned.Wanted<100>) -> Page<L
       left join {invitations.pending()} pending on pending.member_id = member.id
     """
   tx.page<Listed>(people, "email, id", paging.page())
+}
+
+fn replace_invitation(chief: Chief, edit tx: Tx, id: Str) -> http.Response {
+  email = error.found(tx.one<Text>("""
+    select member.name
+    from {chief.aboard.seats()} join {members_sql.member_names()} member on member.id = st_seat.who
+    where member.id = {id}
+    """))
+  invitations.invite_again(edit tx, email)
+  http.empty(202)
 }
 
 // Their requests stay, for a chief to keep or withdraw.
