@@ -848,6 +848,23 @@ test "asking doesn't fill an inbox, mail a stranger, or end an invitation that's
   })
 }
 
+test "asking for a reset code leaves an invitation alone, and works once it's been used" {
+  with_server(() => {
+    (since, cruise) = (checkpoint(), cruise_with_ann())
+    expect status_of(cruise, "ann") == "invited" and status_of(cruise, "chief") == "active"
+    for days in [4, 6, 19] {
+      skip(day * days)
+      forgot("ann")
+      wait(1m)
+    }
+
+    expect set_password(codes_for("ann", since)[0], password("ann")).status() == 204
+    expect codes_for("ann", since).size == 1
+    expect status_of(cruise, "ann") == "active"
+    expect set_password(mailed_code(() => forgot("ann")), "a new password").status() == 204
+  })
+}
+
 test "someone who has lost their invitation can ask for another" {
   with_server(() => {
     chief = log_in("chief")
