@@ -13,6 +13,7 @@ import server/http
 import server/mail
 import server/members
 import server/members_sql
+import server/password_reset
 import server/session
 import server/session_sql
 import ./accounts
@@ -37,6 +38,23 @@ claim never uses Db.write except [
   people.add_person,
   people.remove_person,
 ]
+
+// The library has these ways to give someone a new invitation, and each ends their last. Only a
+// chief's two routes invite, and a reset code is only asked for someone who has a password.
+claim never uses password_reset.invite except [people.add_person, people.replace_invitation]
+
+claim never uses password_reset.queue_code except [
+  password_reset.invite,
+  password_reset.request_code,
+]
+
+claim never uses password_reset.invite_by_hand
+
+claim before password_reset.request_code(name: name) {
+  name == "" or any members_sql.by_name(_) returned some(member) {
+    member.name == name and not member.invited
+  }
+}
 
 fn add_routes(edit router: http.Router<Text>, sender: smtp.Address) {
   accounts.add_routes(edit router)

@@ -923,6 +923,64 @@ test "whatever the link does and whoever calls, each invitation gets three days 
   })
 }
 
+type Caller = stranger | scientist | other_chief | chief
+type Pause = minute | under_three_days | four_days | under_thirty_days
+
+type Event = asks_for_code(is_respelled: Bool) | guesses | adds_her(Caller) | replaces(Caller)
+
+// The other chief's cruise is one that Ann was taken off.
+test "an invitation works for 30 days, whatever anyone does, unless her chief replaces it" (
+  events: [(Pause, Event); 6],
+) {
+  set_time_limit(120s)
+  with_server(() => {
+    (since, chief) = (checkpoint(), log_in("chief"))
+    (cruise, other) = (cruise_with_ann(), add_cruise(chief))
+    _ = join(chief, cruise, "scientist")
+    _ = join(chief, other, "other_chief", "chief")
+    ann = add_person(chief, other, "ann").text_at("id")
+    expect chief.delete("{other}/people/{ann}").status() == 204
+
+    var mail_count = 1
+    for (pause, event) in events {
+      skip([1m, 71h, day * 4, day * 29][Int(pause)])
+      age = checkpoint().since - since.outgoing_calls("MAIL {address("ann")}")[mail_count - 1].at
+      match event {
+        :asks_for_code(is_respelled) => forgot(if is_respelled { " ANN" } else { "ann" })
+        :guesses => {
+          expect_bad_code("a guess")
+          expect try_login("ann", "a wrong guess").status() != 200
+        }
+        :adds_her(caller) => {
+          _ = add_person(client_of(caller), cruise, "ann", "crew")
+          if caller is :chief and age >= (day * 30).ms() { mail_count += 1 }
+        }
+        :replaces(caller) => {
+          for path in [cruise, other] {
+            _ = client_of(caller).post("{path}/people/{ann}/invitation", "")
+          }
+
+          if caller is :chief and age >= 72h.ms() { mail_count += 1 }
+        }
+      }
+
+      wait(2s)
+      mails = since.outgoing_calls("MAIL {address("ann")}")
+      expect mails.size == mail_count
+      is_fresh = checkpoint().since - mails[mail_count - 1].at < (day * 30).ms()
+      for i, mail in mails {
+        expect still_works(mail) == (is_fresh and i == mail_count - 1)
+      }
+
+      expect status_of(cruise, "ann") == if is_fresh { "invited" } else { "expired" }
+    }
+  })
+}
+
+fn client_of(caller: Caller) -> TestClient {
+  if caller is :stranger { anonymous() } else { log_in(caller.name) }
+}
+
 test "logging out ends the session" {
   with_server(() => {
     chief = log_in("chief")
