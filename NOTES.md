@@ -1,8 +1,5 @@
 # Notes
 
-## Open questions
-- **Who may replace an invitation?** Only the newest one works, and the spec doesn't say how a lost one is replaced. For now anyone who knows the address can do it after 3 days, by asking for a reset code. That ends the old code even if the new one can't be mailed. The alternative is to let only a chief do it.
-
 ## Rules that must always hold
 1. The rosette is never sent below the bottom less the safety margin, or above the surface.
 2. Firings are at whole decimeters, and at least the minimum spacing apart.
@@ -13,6 +10,7 @@
 7. Slow mail doesn't lock me out: a code still works when it arrives hours late, and it works only once.
 8. The list of people says `active` exactly for those who have a password.
 9. Even a chief can't end an invitation that may have left in the last 3 days.
+10. My invitation works until I use it, it expires, or a chief of one of my cruises replaces it. Nothing that anyone else does ends it.
 
 ## Other rules
 - A cruise is created with a spacing and a margin. Each new cast takes them from its cruise, and a chief may give it its own.
@@ -29,7 +27,7 @@
 - An account lasts from one cruise to the next, and adding someone who already has a password sends no mail.
 - An invitation works for 30 days from when it's mailed. Adding the person again, in any role or to any cruise, leaves it working and sends no mail. That only sends a new one if the last has expired, or couldn't be mailed.
 - An invitation that the relay may have taken, but never confirmed, is given 3 days to arrive. Only then does it count as one that couldn't be mailed.
-- Someone who has lost their invitation asks for a reset code. From 3 days after the invitation was last mailed, and until it expires, that sends a new one and ends the last.
+- Asking for a reset code sends nothing to someone who has no password yet, however old their invitation is.
 - A reset code works for 3 days from when it's mailed, and asking for another doesn't end it. At most one is sent an hour. Using one ends the others, and logs the account out everywhere.
 - Mail that can't be sent is tried again for 3 days.
 - One network address may ask for 60 codes an hour, however many people share it.

@@ -40,7 +40,7 @@ Bodies are JSON. Every depth and distance is in whole decimeters, so 5000 is 500
 |-|-|-|
 | `POST /login` | Anyone | `email`, `password`. It gives a bearer `token` |
 | `POST /logout` | Signed in | |
-| `POST /password/forgot` | Anyone | `email`. It mails a code |
+| `POST /password/forgot` | Anyone | `email`. It mails a code, if that address has a password |
 | `POST /password` | Anyone | `code`, `password`. The code is from that mail, or from an invitation |
 | `POST /cruises` | Organizer | `name`, `spacing_dm`, `margin_dm` |
 | `GET /cruises` | Signed in | The caller's cruises |

@@ -24,7 +24,7 @@ pub const lifetime = 24h * days
 const retry_time = 72h
 
 // How long a mail is given to arrive, before another may replace it.
-pub const arrival_time = 72h
+const arrival_time = 72h
 
 pub type Status = active | sending | invited | expired | not_mailed
 pub Status is Json, Row
@@ -100,7 +100,7 @@ pub fn invite_again(edit tx: Tx, email: Str) {
 }
 
 // Returns none unless a mail to this member may still be on its way.
-pub fn arrives_by(member_id: Str) -> Moment? {
+fn arrives_by(member_id: Str) -> Moment? {
   db.one<Moment>("""
     select arrives_by from {access.invitations()}
     where member_id = {member_id} and arrives_by > now()

@@ -224,15 +224,18 @@ test "a newcomer who is added to several cruises at once gets one invitation" {
   })
 }
 
-test "an invitation is left alone for its whole life, if it was mailed late or asked for again" {
-  was_asked_for = each(false, true)
+test "an invitation is left alone for its whole life, if it was mailed late or replaced" {
+  was_replaced = each(false, true)
   with_server(() => {
     cruise = add_cruise(log_in("chief"))
-    if not was_asked_for { set_peer("smtp", :down) }
+    if not was_replaced { set_peer("smtp", :down) }
     _ = add_person(log_in("chief"), cruise, "ann")
     wait(1m)
-    skip(day * if was_asked_for { 4 } else { 2 })
-    code = mailed_code(() => if was_asked_for { forgot("ann") } else { set_peer("smtp", :ok) })
+    skip(day * if was_replaced { 4 } else { 2 })
+    code = mailed_code(() => {
+      if was_replaced { _ = ask_to_replace(cruise, "ann") } else { set_peer("smtp", :ok) }
+    })
+
     wait(1m)
 
     skip(day * 29)
@@ -286,7 +289,13 @@ test "an invitation that leaves at its last try isn't ended while the relay has 
     set_peer("smtp", :slow(1m))
     code = mailed_code(() => start([]))
 
-    if is_asked_for { forgot("ann") } else { _ = add_person(chief, cruise, "ann", "crew") }
+    if is_asked_for {
+      forgot("ann")
+      expect ask_to_replace(cruise, "ann") == "409 on_its_way"
+    } else {
+      _ = add_person(chief, cruise, "ann", "crew")
+    }
+
     wait(10s)
     expect set_password(code, password("ann")).status() == 204
   })
@@ -696,6 +705,10 @@ test "an invitation that can't reach the relay is replaced once its tries have r
     expect status_of(cruise, "ann") == "not_mailed"
 
     set_peer("smtp", :ok)
+    since = checkpoint()
+    forgot("ann")
+    wait(1m)
+    expect since.outgoing_calls("MAIL").is_empty()
     expect_replaced(cruise)
   })
 }
@@ -865,14 +878,13 @@ test "asking for a reset code leaves an invitation alone, and works once it's be
   })
 }
 
-test "someone who has lost their invitation can ask for another" {
+test "asking for an invitee's code counts toward the hourly limit, as for any address" {
+  name = each("ann", "chief", "nobody")
   with_server(() => {
-    chief = log_in("chief")
-    lost = mailed_code(() => { _ = add_person(chief, add_cruise(chief), "ann") })
-    skip(day * 4)
-    code = mailed_code(() => forgot("ann"))
-    expect set_password(lost, password("ann")).status() == 403
-    expect set_password(code, password("ann")).status() == 204
+    _ = cruise_with_ann()
+    body = json.object().put("email", address(name)).finish()
+    statuses = List.filled_by(70, _ => anonymous().post("/password/forgot", body).status())
+    expect statuses == List.filled(60, 202) + List.filled(10, 429)
   })
 }
 
@@ -896,6 +908,7 @@ test "whatever the link does and whoever calls, each invitation gets three days 
     (cruise, since) = (add_cruise(log_in("chief")), checkpoint())
     set_peer("smtp", first_link)
     for name in ["ann", "bo"] { _ = add_person(log_in("chief"), cruise, name) }
+    replace_bo = replace_path(cruise, "bo")
     wait(3s)
 
     for (time_off, link) in [(pause, next_link), (71h, scenarios.PeerResponse.down)] {
@@ -904,8 +917,10 @@ test "whatever the link does and whoever calls, each invitation gets three days 
       set_peer("smtp", link, optional: true)  // There may be nothing left to mail.
       start([])
       wait(3s)
-      _ = add_person(log_in("chief"), cruise, "ann")
+      chief = log_in("chief")
+      _ = add_person(chief, cruise, "ann")
       forgot("bo")
+      _ = chief.post(replace_bo, "")
       wait(3s)
       for mail in since.outgoing_calls("MAIL") {
         if checkpoint().since - mail.at < 72h.ms() { expect still_works(mail) }

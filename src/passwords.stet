@@ -29,22 +29,16 @@ pub fn add_routes(edit router: http.Router<Text>) {
 
 data Forgot is Json { email: Text }
 
-// The reply is the same whether or not the address has an account.
+// The library would replace an invitee's invitation, so it's only told of someone with a password.
+// It's called for any address, so that the reply, its time and the limit don't give one away.
 fn request_code(_: Anyone<NoLimit>, request: Request, forgot: Forgot) -> Response {
-  min_interval = interval_for(forgot.email)
-  password_reset.request_code(request, forgot.email, accounts.store, min_interval: min_interval)
+  name = match members_sql.by_name(forgot.email) {
+    some(member) if not member.invited => member.name
+    else => ""
+  }
+
+  password_reset.request_code(request, name, accounts.store, min_interval: reset_interval)
   http.empty(202)
-}
-
-// Only the newest invitation works, so the last one gets time to arrive before it's replaced. While
-// a mail is still being tried, the library counts from when it was asked for, which is too early.
-fn interval_for(email: Str) -> Duration {
-  member = members_sql.by_name(email)
-
-  // This is looked up for any address, so that the reply takes no longer for an invitee's.
-  is_on_its_way = invitations.arrives_by(member?.id else "") is not none
-  if member?.invited != true { return reset_interval }
-  if is_on_its_way { forever } else { invitations.arrival_time }
 }
 
 data NewPassword is Json { code: Text, password: account.Password }
