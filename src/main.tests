@@ -601,13 +601,9 @@ test "invitations from before there were statuses get theirs from what was saved
       cruise = add_cruise(log_in("chief"))
 
       // Adding them by the route would invite some of them again.
-      with db.Pool = db.new_pool(), db.Db = test_db.of_scene() {
-        _ = db.execute(
-          db.unchecked(
-            "insert into st_seat (tenant, who, role) select cruise.id, saved.id, 'crew' from cruise, saved"
-          )
-        )
-      }
+      run_sql(
+        "insert into st_seat (tenant, who, role) select cruise.id, saved.id, 'crew' from cruise, saved"
+      )
 
       for row in test_db.rows("select id, status from saved") {
         [some(name), some(status)] = row else panic("each row has both")
@@ -615,6 +611,38 @@ test "invitations from before there were statuses get theirs from what was saved
       }
     },
   )
+}
+
+fn run_sql(statement: Sql) {
+  with db.Pool = db.new_pool(), db.Db = test_db.of_scene() {
+    _ = db.execute(db.unchecked(statement))
+  }
+}
+
+// Leaves things as they are if the server dies once it has recorded a confirmed mail, but before
+// the library has ended that mail's job. The server is left off. Returns the cruise's path.
+fn crash_after_confirmation() -> Text {
+  set_peer("smtp", :slow(3s))
+  cruise = cruise_with_ann()
+  run_sql("create table unfinished as select * from st_call")
+  wait(5s)
+  expect status_of(cruise, "ann") == "invited"
+  kill()
+  run_sql("insert into st_call overriding system value select * from unfinished")
+  cruise
+}
+
+test "a confirmed invitation outlasts a crash, though a second try at its mail is refused" {
+  with_server(() => {
+    (since, cruise) = (checkpoint(), crash_after_confirmation())
+    set_peer("smtp", :status(550))
+    start([])
+    wait(1m)
+
+    skip(day * 4)
+    expect add_person(log_in("chief"), cruise, "ann", "crew").status() == 201
+    expect set_password(codes_for("ann", since)[0], password("ann")).status() == 204
+  })
 }
 
 // ## Replacing an invitation
