@@ -645,6 +645,24 @@ test "a confirmed invitation outlasts a crash, though a second try at its mail i
   })
 }
 
+test "once it's confirmed, an invitation keeps its 30 days, whatever becomes of later tries" {
+  link = each_link()
+  with_server(() => {
+    (since, cruise) = (checkpoint(), crash_after_confirmation())
+    set_peer("smtp", link)
+    start([])
+    wait(2m)
+
+    for days in [4, 25] {
+      skip(day * days)
+      wait(3s)
+      expect status_of(cruise, "ann") == "invited"
+      _ = add_person(log_in("chief"), cruise, "ann")
+      expect since.outgoing_calls("MAIL").all(mail => still_works(mail))
+    }
+  })
+}
+
 // ## Replacing an invitation
 
 fn replace_path(cruise: Str, name: Str) -> Text {
