@@ -126,5 +126,15 @@ pub Migrations is db.Schema {
           > (select max(expires_at) from st_reset_code where member_id = invitation.member_id)
         """,
     ).block_rollback(),
+
+    // An older build could be stopped while it replaced an invitation, and leave the last one's
+    // time.
+    db.step(
+      "limit_unconfirmed_invitations",
+      """
+        update invitation set kept_until = least(kept_until, now() + interval '72 hours')
+        where not is_confirmed
+        """,
+    ),
   ]
 }

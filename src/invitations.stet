@@ -118,11 +118,12 @@ pub fn try_to_mail(member_id: Str, take message: smtp.Mail) -> error.Verdict<Tex
   record(member_id, match verdict {
     :done(_) =>
       "arrives_by = now() + {arrival_time}, kept_until = {expires_at}, is_confirmed = true"
-    :outcome_unknown(_) =>
-      "arrives_by = now() + {arrival_time}, kept_until = least(kept_until, now() + {retry_time})"
-    :retry(_) | :busy(_) =>
-      "arrives_by = {earlier}, kept_until = least(kept_until, now() + {retry_time})"
-    :give_up(_, _) => "arrives_by = {earlier}, kept_until = now()"
+    :outcome_unknown(_) => "arrives_by = now() + {arrival_time}"
+    :retry(_) | :busy(_) => "arrives_by = {earlier}"
+
+    // After a crash, the library may try again though the relay has confirmed an earlier try.
+    :give_up(_, _) =>
+      "arrives_by = {earlier}, kept_until = case when is_confirmed then kept_until else now() end"
   })
 
   verdict

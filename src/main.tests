@@ -576,6 +576,7 @@ test "invitations from before there were statuses get theirs from what was saved
           ('queued', 'invited', null, 3, -28, 'sending'),
           ('retrying', 'invited', 29, 2, null, 'sending'),
           ('unconfirmed', 'invited', 28, -1, 1, 'sending'),
+          ('interrupted', 'invited', 30, 20, 3, 'sending'),
           ('refused', 'invited', 29, -1, null, 'not_mailed'),
           ('refused.long.ago', 'invited', -10, -40, null, 'not_mailed'),
           ('unrecorded', 'invited', 29, null, null, 'invited'),
@@ -609,6 +610,14 @@ test "invitations from before there were statuses get theirs from what was saved
         [some(name), some(status)] = row else panic("each row has both")
         expect status_of(cruise, name) == status
       }
+
+      for name in ["confirmed", "ending"] { expect ask_to_replace(cruise, name) == "202" }
+      for name in ["unrecorded", "unconfirmed"] {
+        expect ask_to_replace(cruise, name) == "409 on_its_way"
+      }
+
+      skip(day * 3 + 1m)
+      expect status_of(cruise, "interrupted") == "not_mailed"
     },
   )
 }
