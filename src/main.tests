@@ -828,6 +828,45 @@ test "an invitation that's used just as it's replaced is either used or replaced
   })
 }
 
+// A mail that couldn't leave gets its last try, three days later and with this link. A busy
+// database holds that up once it has its code, and `action` gets in first.
+fn during_last_try(link: scenarios.PeerResponse, action: concurrent fn()) {
+  kill()
+  wait(day * 3)
+  set_peer("smtp", link)
+  set_peer("sql", :slow(50ms))
+  _ = tasks.map_index(2, i => {
+    if i == 0 { return lock_invitations_for_a_while() }
+    wait(300ms)
+    start([])
+    wait(1s)
+    action()
+  })
+
+  set_peer("sql", :ok)
+}
+
+// A transaction can't sleep, so this takes its time by calling a slow database.
+fn lock_invitations_for_a_while() {
+  with db.Pool = db.new_pool(), db.Db = test_db.of_scene() {
+    db.transaction(tx => {
+      tx.execute(db.unchecked("lock table invitation"))
+      for _ in 0..100 { _ = tx.one<Int>("select 1") }
+    })
+  }
+}
+
+test "an invitation that's replaced just as its last try begins isn't mailed" {
+  with_server(() => {
+    set_peer("smtp", :down)
+    (since, cruise) = (checkpoint(), cruise_with_ann())
+    (chief, path) = (log_in("chief"), replace_path(cruise, "ann"))
+    during_last_try(:ok, () => { expect chief.post(path, "").status() == 202 })
+    wait(1m)
+    expect since.outgoing_calls("MAIL").map(mail => still_works(mail)) == [true]
+  })
+}
+
 test "a replacement that's sent again with its key is done once" {
   with_server(() => {
     (since, cruise) = (checkpoint(), cruise_with_ann())
