@@ -867,6 +867,23 @@ test "an invitation that's replaced just as its last try begins isn't mailed" {
   })
 }
 
+test "no mail leaves with a dead code, however a chief invites again and whatever the link does" {
+  (is_added_again, link) = (each(false, true), each_link())
+  with_server(() => {
+    set_peer("smtp", :down)
+    (since, cruise) = (checkpoint(), cruise_with_ann())
+    (chief, path) = (log_in("chief"), replace_path(cruise, "ann"))
+    during_last_try(link, () => {
+      _ = if is_added_again { add_person(chief, cruise, "ann") } else { chief.post(path, "") }
+    })
+
+    wait(2m)
+    expect since.outgoing_calls("MAIL").all(mail => still_works(mail))
+    is_confirmed = link is :ok | :slow(_)
+    expect (status_of(cruise, "ann") == "invited") == is_confirmed
+  })
+}
+
 test "a replacement that's sent again with its key is done once" {
   with_server(() => {
     (since, cruise) = (checkpoint(), cruise_with_ann())
