@@ -109,10 +109,15 @@ fn arrives_by(member_id: Str) -> Moment? {
 
 // Makes one try at mailing an invitation, and records it. The link or the server may fail once the
 // relay has the mail, so it counts as on its way from the start, until it's known not to have left.
-pub fn try_to_mail(member_id: Str, take message: smtp.Mail) -> error.Verdict<Text> {
+pub fn try_to_mail(member_id: Str, code: Str, take message: smtp.Mail) -> error.Verdict<Text> {
   expires_at = Clock.now() + lifetime  // The code was made just now, however long the relay takes.
   earlier = arrives_by(member_id)
   record(member_id, "arrives_by = now() + {arrival_time}")
+
+  // Nobody can replace it now, but a chief may have done so since the code was made.
+  if not password_reset.is_valid_code(code, accounts.store) {
+    return :give_up(error.other("the invitation has been replaced or used"), none)
+  }
 
   verdict = mail.try_send("", message)
   record(member_id, match verdict {

@@ -81,7 +81,7 @@ fn mail_code(sender: smtp.Address, member: members.Member, code: Str) {
 
   jobs.require_sent(
     if member.invited {
-      invitations.try_to_mail(member.id, message)
+      invitations.try_to_mail(member.id, code, message)
     } else {
       mail.try_send("", message)
     }
