@@ -901,6 +901,25 @@ test "a replacement that's sent again with its key is done once" {
   })
 }
 
+test "whatever fails while an invitation is replaced, a retry ends in a code that works" {
+  set_time_limit(120s)
+  with_server(() => {
+    (before, cruise) = (checkpoint(), cruise_with_ann())
+    skip(day * 4)
+    (since, path) = (checkpoint(), replace_path(cruise, "ann"))
+    retrying = log_in("chief").with_header("idempotency-key", "k")
+    simulate(() => {
+      _ = retrying.post(path, "")
+      wait(2s)
+    })
+
+    expect becomes_true(5m, () => retrying.post(path, "").end is :status(202))
+    expect becomes_true(20m, () => not codes_for("ann", since).is_empty())
+    expect_bad_code(codes_for("ann", before)[0])
+    expect set_password(codes_for("ann", since)[0], password("ann")).status() == 204
+  })
+}
+
 // ## Forgotten passwords
 
 fn forgot(name: Str) {
