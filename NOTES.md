@@ -1,5 +1,8 @@
 # Notes
 
+## Open questions
+- **Should a chief need someone's consent to add them?** For now any chief can add any address to their own cruise. That makes them a chief of one of that person's cruises, so they see the status, and can replace an invitation once it has had its 3 days. The new code still goes only to that address.
+
 ## Rules that must always hold
 1. The rosette is never sent below the bottom less the safety margin, or above the surface.
 2. Firings are at whole decimeters, and at least the minimum spacing apart.
@@ -26,7 +29,7 @@
 - A chief can't remove or demote themselves, so a cruise always has one. Someone who is removed leaves their requests in the plan. So does someone who is made deck crew, and only a chief can then withdraw them.
 - An account lasts from one cruise to the next, and adding someone who already has a password sends no mail.
 - An invitation works for 30 days from when it's mailed. Adding the person again, in any role or to any cruise, leaves it working and sends no mail. That only sends a new one if the last has expired, or couldn't be mailed.
-- An invitation that the relay may have taken, but never confirmed, is given 3 days to arrive. Only then does it count as one that couldn't be mailed.
+- An invitation that the relay may have taken, but never confirmed, is given 3 days to arrive. Only then does it count as one that couldn't be mailed. One that the relay has confirmed keeps its 30 days, even if it's mailed again after a crash and that try fails.
 - Asking for a reset code sends nothing to someone who has no password yet, however old their invitation is.
 - A reset code works for 3 days from when it's mailed, and asking for another doesn't end it. At most one is sent an hour. Using one ends the others, and logs the account out everywhere.
 - Mail that can't be sent is tried again for 3 days.

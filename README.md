@@ -69,7 +69,7 @@ A person's `status` is the same on each of their cruises.
 | Status | Meaning |
 |-|-|
 | `active` | They have a password |
-| `sending` | The relay hasn't confirmed their newest invitation, but it's still being tried, or may have left in the last 3 days |
+| `sending` | The relay hasn't confirmed their newest invitation, and it doesn't yet count as `not_mailed` |
 | `invited` | The relay confirmed it, and it hasn't expired |
 | `expired` | The relay confirmed it, and its 30 days are over |
 | `not_mailed` | The relay refused it for good, or its 3 days of tries ran out, and no try may have left in the last 3 days |
@@ -100,10 +100,13 @@ Which plan the planner chooses:
 
 The sheet has one row for each firing of the cast that was read, in reverse of the saved order, which is proved to be shallowest first. Each row has its bottle's number, its depth, and exactly the requests whose tolerance includes that depth.
 
+Only two routes issue an invitation: adding a person, and replacing theirs. A reset code is only asked for an account that had a password when it was looked up.
+
 ### Where the proofs stop
 - They end where a cast is handed to the database library, and begin again where one is read back. Locking, saving and the queries are only tested.
 - The compiler checks that only seven other functions of ours write to the database, which src/main.stet lists. That those keep to cruises, people and invitations is only tested.
 - They take the caller and their role as given. Working those out is only tested.
+- They say which routes may issue an invitation. That only a chief may call those, when they leave an invitation working, and that nothing else ends one are only tested.
 - They take a cast's bottom, margin, spacing and bottles as saved. That those are what the chief entered, or the cruise's own, is only tested.
 - The sheet's proof ends at its cells. The names, writing out a depth in meters or a row's requests as ids, and the CSV itself are only tested.
 - They're about calls that finish, and say nothing of time.
@@ -119,4 +122,6 @@ The sheet has one row for each firing of the cast that was read, in reverse of t
 - That changes which come at once all reach the plan, and that a retry adds one request even if the server or its network fails.
 - That cruises are kept apart, that no reply to another cruise depends on what's in a cast, and that only a chief changes a cruise's people.
 - Logging in, invitations and reset codes. That includes late mail, a link or a server that fails as a mail leaves, adding someone again while their invitation works, and using one code several times at once.
+- That an invitation works until it's used, expires or is replaced by one of that person's chiefs, on generated calls by strangers, scientists and chiefs. That none is replaced within 3 days of when it may have left, and that two chiefs who ask at once cause one mail.
+- Each person's status, including that it's `active` exactly if they have a password, and the statuses of invitations from before there were any.
 - That a full cast is planned within a request's time.
