@@ -809,15 +809,20 @@ test "two cruises' chiefs who ask at once to replace an invitation cause one mai
 }
 
 test "an invitation that's used just as it's replaced is either used or replaced" {
+  head_start = 10ms * each(0..12)  // The chief's, over a database that takes 10 ms to answer.
   with_server(() => {
     (since, cruise) = (checkpoint(), cruise_with_ann())
     skip(day * 4)
     (chief, path) = (log_in("chief"), replace_path(cruise, "ann"))
     code = codes_for("ann", since)[0]
+    set_peer("sql", :slow(10ms))
     outcomes = simulate(only: [], () => tasks.map_index(2, i => {
-      outcome(if i == 0 { set_password(code, password("ann")) } else { chief.post(path, "") })
+      if i == 1 { return outcome(chief.post(path, "")) }
+      wait(head_start)
+      outcome(set_password(code, password("ann")))
     }))
 
+    set_peer("sql", :ok)
     wait(1m)
     after = (status_of(cruise, "ann"), codes_for("ann", since).size)
     if outcomes[0] == "204" {
