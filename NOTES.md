@@ -1,7 +1,8 @@
 # Notes
 
 ## Open questions
-- **Should a chief need someone's consent to add them?** For now any chief can add any address to their own cruise. That makes them a chief of one of that person's cruises, so they see the status, and can replace an invitation once it has had its 3 days. The new code still goes only to that address.
+- **What should `"bottle_ml": null` mean for a new cruise or cast?** The ticket only gives `null` a meaning in a revision. For now it's the same as leaving it out, as it is for a new cast's spacing and margin. So that cast takes its cruise's, and it takes a revision to remove it.
+- **Should a chief be able to revise a cruise's `bottle_ml`?** For now only a cast's can be revised, since nothing else of a cruise can. So on a cruise from before there were budgets, each cast has to be given its own.
 
 ## Rules that must always hold
 1. The rosette is never sent below the bottom less the safety margin, or above the surface.
@@ -14,19 +15,29 @@
 8. The list of people says `active` exactly for those who have a password.
 9. Even a chief can't end an invitation that may have left in the last 3 days.
 10. My invitation works until I use it, it expires, or a chief of one of my cruises replaces it. Nothing that anyone else does ends it.
+11. If my request is marked supplied, the sheet gives me exactly my volume, from one depth within my tolerance. No bottle gives more than it holds.
+12. A cast never closes more bottles than it has, and no other sharing of them among its firings supplies more requests from their sources.
+13. No volume or bottle size ever moves a firing, or changes which requests are covered.
 
 ## Other rules
-- A cruise is created with a spacing and a margin. Each new cast takes them from its cruise, and a chief may give it its own.
-- A cast is planned again at each change, so a sheet that was downloaded earlier can be out of date.
+- A cruise is created with a spacing and a margin, and may have a `bottle_ml`. Each new cast takes them from its cruise, and a chief may give it its own.
+- A cast is planned and budgeted again at each change, so a sheet that was downloaded earlier can be out of date.
 - Labs may share a bottle: a firing covers every request that it's within tolerance of.
 - There are no quotas. A scientist may repeat a request or take all of a cast's places, and a chief may invite any number of addresses.
 - Casts and requests are numbered across all cruises, so a gap in the ids shows how many the others have added, though nothing of what's in them.
-- Of the plans that cover the most requests, one with the fewest bottles is chosen, so spare bottles stay unfired.
-- No lab or earlier request has priority. Where plans tie, the one whose deepest firing can be shallowest wins. If that ties too, the firing above it decides, and so on.
-- Each firing is as near to the middle of its requests' shared tolerance as the margin and the firing below allow. Its requests are all those that the sheet lists for it, and half a decimeter is rounded toward the surface. It may be deeper than the middle, if the spacing pushes it down.
+- Of the plans that cover the most requests, one with the fewest firings is chosen.
+- No lab or earlier request has priority in choosing the firings. Where plans tie, the one whose deepest firing can be shallowest wins. If that ties too, the firing above it decides, and so on.
+- Each firing is as near to the middle of its requests' shared tolerance as the margin and the firing below allow. Its requests are all those that it's within tolerance of, and half a decimeter is rounded toward the surface. It may be deeper than the middle, if the spacing pushes it down.
 - A request that no firing can reach is accepted, and marked not covered. A margin larger than the bottom depth leaves a cast with no firings.
+- A covered request draws only from its *source*: the firing nearest to the depth that it named, or the deeper of two that are equally near.
+- The bottles of one firing pool their water. Its requests are taken smallest volume first, and oldest first where volumes are equal. Each is *supplied* if its whole volume is still there, and otherwise gets nothing.
+- Each firing closes at least one bottle, even if nobody draws from it. Spare bottles are shared so that the most requests are supplied, and then so that the fewest are closed. If that ties, the deepest firing gets the most, then the next deepest, and so on.
+- On the sheet, supplied requests draw in the order that they were taken, and empty one bottle before starting the next. A request for 0 ml is on its source's first row.
+- A cast with no `bottle_ml` has no budget. Each firing closes one bottle, and every `is_supplied` is `null`, though requests still show their source.
+- A `bottle_ml` is 1 to 100,000. A `volume_ml` is 0 to 1,000,000, and 0 if it's left out.
 - A depth, a tolerance or a margin is 0 to 120,000 dm, and the spacing is 1 to 120,000. A cast has 1 to 64 bottles and at most 500 requests. A name is 1 to 100 characters.
 - A chief can't remove or demote themselves, so a cruise always has one. Someone who is removed leaves their requests in the plan. So does someone who is made deck crew, and only a chief can then withdraw them.
+- A chief needs nobody's consent to add them to a cruise. That makes them a chief of one of that person's cruises, who sees their status and may replace their invitation.
 - An account lasts from one cruise to the next, and adding someone who already has a password sends no mail.
 - An invitation works for 30 days from when it's mailed. Adding the person again, in any role or to any cruise, leaves it working and sends no mail. That only sends a new one if the last has expired, or couldn't be mailed.
 - An invitation that the relay may have taken, but never confirmed, is given 3 days to arrive. Only then does it count as one that couldn't be mailed. One that the relay has confirmed keeps its 30 days, even if it's mailed again after a crash and that try fails.
