@@ -9,6 +9,7 @@ import server/owned
 import server/row_ids { Id }
 import server/verbs { Verbs }
 import ./access { Aboard, Casts, Chief }
+import ./budget { BottleSize }
 import ./cruises
 import ./planner { Bottles, Decimeters, Spacing }
 import ./sampling { Cast, Depths, Name, Request, Sampling, Settings }
@@ -107,10 +108,12 @@ pub data CastView {
   margin_dm: Int,
   spacing_dm: Int,
   bottles: Int,
+  bottle_ml: BottleSize?,
   firings_dm: Depths,
 }
 
-pub CastView is Json, Row
+pub CastView is Json { writes_null = true }
+pub CastView is Row
 
 data NewCast is Json {
   name: Name,
@@ -118,6 +121,7 @@ data NewCast is Json {
   bottles: Bottles,
   margin_dm: Decimeters? = none,
   spacing_dm: Spacing? = none,
+  bottle_ml: BottleSize? = none,
 }
 
 fn add_cast(chief: Chief, edit tx: Tx, new: NewCast) -> Created<CastView> {
@@ -128,6 +132,7 @@ fn add_cast(chief: Chief, edit tx: Tx, new: NewCast) -> Created<CastView> {
     margin_dm: new.margin_dm else cruise.margin_dm,
     spacing_dm: new.spacing_dm else cruise.spacing_dm,
     bottles: new.bottles,
+    bottle_ml: new.bottle_ml else cruise.bottle_ml,
   }
 
   id = db_group.next_id(edit tx, "ctd_cast (id)")

@@ -8,6 +8,7 @@ import server/row
 import server/row_ids { Id }
 import server/verbs { Verbs }
 import ./access { Aboard, Cruises, Organizer }
+import ./budget { BottleSize }
 import ./planner { Decimeters, Spacing }
 import ./sampling { Name }
 
@@ -17,17 +18,30 @@ pub fn add_routes(edit router: http.Router<Text>) {
   router.query("GET /cruises/:cruise", show_cruise)
 }
 
-// The spacing and the margin are what each new cast starts with.
-pub data Cruise { id: Id<Cruises>, name: Text, spacing_dm: Spacing, margin_dm: Decimeters }
-pub Cruise is Json, Row
+// The spacing, the margin and the bottle size are what each new cast starts with.
+pub data Cruise {
+  id: Id<Cruises>,
+  name: Text,
+  spacing_dm: Spacing,
+  margin_dm: Decimeters,
+  bottle_ml: BottleSize?,
+}
 
-data NewCruise is Json { name: Name, spacing_dm: Spacing, margin_dm: Decimeters }
+pub Cruise is Json { writes_null = true }
+pub Cruise is Row
+
+data NewCruise is Json {
+  name: Name,
+  spacing_dm: Spacing,
+  margin_dm: Decimeters,
+  bottle_ml: BottleSize? = none,
+}
 
 fn add_cruise(organizer: Organizer, edit tx: Tx, new: NewCruise) -> Created<Cruise> {
   cruises = access.new_cruise(edit tx, organizer)
   Created(row.required(tx.execute_one<Cruise>("""
-    insert into {cruises} (name, spacing_dm, margin_dm)
-    values ({new.name}, {new.spacing_dm}, {new.margin_dm}) returning *
+    insert into {cruises} (name, spacing_dm, margin_dm, bottle_ml)
+    values ({new.name}, {new.spacing_dm}, {new.margin_dm}, {new.bottle_ml}) returning *
     """)))
 }
 

@@ -136,5 +136,14 @@ pub Migrations is db.Schema {
         where not is_confirmed
         """,
     ),
+    db.step(
+      "add_volumes",
+      """
+        alter table cruise add column bottle_ml bigint check (bottle_ml between 1 and 100000);
+        alter table ctd_cast add column bottle_ml bigint check (bottle_ml between 1 and 100000);
+        alter table depth_request
+          add column volume_ml bigint not null default 0 check (volume_ml between 0 and 1000000)
+        """,
+    ),
   ]
 }

@@ -1391,6 +1391,75 @@ test "the deck crew's sheet has a bottle for each firing, deepest first" {
   })
 }
 
+// ## The water budget
+
+// Returns the path of a cruise whose bottles give 10 liters each.
+fn add_cruise_with_budget(chief: TestClient) -> Text {
+  body = `{"name":"AT50","spacing_dm":20,"margin_dm":100,"bottle_ml":10000}`
+  "/cruises/{chief.post("/cruises", body).text_at("id")}"
+}
+
+// Returns the cast's path. The bottom is at 1,200 m.
+fn add_deep_cast(chief: TestClient, cruise: Str, bottles: Int) -> Text {
+  body = json.object().put("name", "Deep").put("bottom_dm", 12_000).put("bottles", bottles)
+  "{cruise}/casts/{chief.post("{cruise}/casts", body.finish()).int_at("id")}"
+}
+
+fn ask_for(person: TestClient, cast: Str, lab: Str, depth: Int, tolerance: Int, ml: Int) -> Reply {
+  body = json.object().put("lab", lab).put("depth_dm", depth).put("tolerance_dm", tolerance)
+  person.post("{cast}/requests", body.put("volume_ml", ml).finish())
+}
+
+test "a cast has its cruise's bottle size, unless the chief gives it another or removes it" {
+  with_server(() => {
+    chief = log_in("chief")
+    (cruise, plain) = (add_cruise_with_budget(chief), add_cruise(chief, "Plain"))
+    expect chief.get(cruise).int_at("bottle_ml") == 10_000
+    expect chief.get("/cruises").json_at("items.1.bottle_ml") == "null"
+    expect chief.get(add_cast(chief, plain)).json_at("bottle_ml") == "null"
+
+    cast = add_deep_cast(chief, cruise, 4)
+    expect chief.patch(cast, `{"bottles":2}`).int_at("bottle_ml") == 10_000
+    expect chief.patch(cast, `{"bottle_ml":100000}`).int_at("bottle_ml") == 100_000
+    expect chief.patch(cast, `{"bottle_ml":null}`).json_at("bottle_ml") == "null"
+    expect chief.patch(cast, `{"bottles":3}`).json_at("bottle_ml") == "null"
+
+    for (given, shown) in [("1", 1), ("null", 10_000)] {
+      body = `{"name":"x","bottom_dm":9,"bottles":1,"bottle_ml":?}`.replace("?", given)
+      expect chief.post("{cruise}/casts", body).int_at("bottle_ml") == shown
+    }
+
+    expect ask(chief, cast, 100).int_at("volume_ml") == 0
+    expect ask_for(chief, cast, "DNA", 100, 0, 1_000_000).int_at("volume_ml") == 1_000_000
+  })
+}
+
+test "a bad bottle size or volume is refused, as is a scientist's revision, and nothing changes" {
+  with_server(() => {
+    chief = log_in("chief")
+    cruise = add_cruise_with_budget(chief)
+    (cast, ann) = (add_deep_cast(chief, cruise, 4), join(chief, cruise, "ann"))
+    paths: List<Text> = ["/cruises", "{cruise}/casts", "{cast}/requests"]
+    before = paths.map(path => chief.get(path).body)
+
+    for bad in ["0", "100001", "2.5", `"7"`] {
+      new_cruise = `{"name":"x","spacing_dm":1,"margin_dm":0,"bottle_ml":?}`
+      new_cast = `{"name":"x","bottom_dm":9,"bottles":1,"bottle_ml":?}`
+      expect chief.post("/cruises", new_cruise.replace("?", bad)).status() == 400
+      expect chief.post("{cruise}/casts", new_cast.replace("?", bad)).status() == 400
+      expect chief.patch(cast, `{"bottle_ml":?}`.replace("?", bad)).status() == 400
+    }
+
+    for bad in ["-1", "1000001", "2.5", "null"] {
+      request = `{"lab":"x","depth_dm":9,"tolerance_dm":0,"volume_ml":?}`
+      expect ann.post("{cast}/requests", request.replace("?", bad)).status() == 400
+    }
+
+    expect ann.patch(cast, `{"bottle_ml":5000}`).status() == 403
+    expect paths.map(path => chief.get(path).body) == before
+  })
+}
+
 // ## The server against a plain model
 // Its casts are at most 1.6 m deep, so that the model can try every plan.
 
@@ -1574,11 +1643,11 @@ fn set_up_cruise(name: Str) -> Customer {
       ([scientist, crew], "select member_id, kept_until from invitation"),
       (
         [scientist, crew],
-        "select id, name, bottom_dm, margin_dm, spacing_dm, bottles from ctd_cast",
+        "select id, name, bottom_dm, margin_dm, spacing_dm, bottles, bottle_ml from ctd_cast",
       ),
       (
         [scientist],
-        "select id, lab, depth_dm, tolerance_dm from depth_request where author_id = {id_of("{name}.chief")}",
+        "select id, lab, depth_dm, tolerance_dm, volume_ml from depth_request where author_id = {id_of("{name}.chief")}",
       ),
     ],
     leavers: [

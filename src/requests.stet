@@ -8,6 +8,7 @@ import server/http { Created }
 import server/row_ids { Id }
 import server/verbs { Verbs }
 import ./access { Aboard, Requests }
+import ./budget { Volume }
 import ./casts
 import ./planner { Decimeters }
 import ./sampling { Name, Request }
@@ -24,12 +25,18 @@ pub data RequestView {
   lab: Text,
   depth_dm: Decimeters,
   tolerance_dm: Decimeters,
+  volume_ml: Volume,
   is_covered: Bool,
 }
 
 pub RequestView is Json, Row
 
-data NewRequest is Json { lab: Name, depth_dm: Decimeters, tolerance_dm: Decimeters }
+data NewRequest is Json {
+  lab: Name,
+  depth_dm: Decimeters,
+  tolerance_dm: Decimeters,
+  volume_ml: Volume = 0,
+}
 
 // A request that no firing can reach is kept, uncovered, since the chief may yet revise the bottom.
 fn add_request(caller: Aboard, edit tx: Tx, cast: Int, new: NewRequest) -> Created<RequestView> {
@@ -39,6 +46,7 @@ fn add_request(caller: Aboard, edit tx: Tx, cast: Int, new: NewRequest) -> Creat
       and added.lab == new.lab
       and added.depth_dm == new.depth_dm
       and added.tolerance_dm == new.tolerance_dm
+      and added.volume_ml == new.volume_ml
   }
 
   claim if succeeds { sampling.Sampling.add_request returned _ }
@@ -60,6 +68,7 @@ fn add_request(caller: Aboard, edit tx: Tx, cast: Int, new: NewRequest) -> Creat
       lab: new.lab,
       depth_dm: new.depth_dm,
       tolerance_dm: new.tolerance_dm,
+      volume_ml: new.volume_ml,
     })
   })
 

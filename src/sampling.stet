@@ -3,6 +3,7 @@ import error
 import json { Json }
 import maps
 import sql { Row }
+import ./budget { BottleSize, Volume }
 import ./planner { Bottles, Decimeters, Limits, Spacing, Window }
 
 // All of a cast's requests are loaded and planned again at each change.
@@ -17,6 +18,7 @@ pub data Settings {
   margin_dm: Decimeters,
   spacing_dm: Spacing,
   bottles: Bottles,
+  bottle_ml: BottleSize? = none,  // Without it, the cast has no budget.
 }
 
 pub Settings is Json, Row
@@ -32,6 +34,7 @@ pub data Request {
   lab: Name,
   depth_dm: Decimeters,
   tolerance_dm: Decimeters,
+  volume_ml: Volume = 0,
   is_covered: Bool = false,
 }
 
