@@ -75,7 +75,7 @@ fn change_and_replan(
   claim every id, before in (old group).requests {
     if succeeds {
       if group.requests.get(id) is some(after) {
-        after == Request { ..before, is_covered: after.is_covered }
+        after.as_sent() == before.as_sent()
       } else {
         caller.role is :chief or before.author_id == caller.id
       }

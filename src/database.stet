@@ -145,5 +145,19 @@ pub Migrations is db.Schema {
           add column volume_ml bigint not null default 0 check (volume_ml between 0 and 1000000)
         """,
     ),
+
+    // An older build would move firings and leave the sources behind, so it mustn't start.
+    db.step(
+      "add_sources",
+      """
+        alter table depth_request add column source_dm bigint;
+        update depth_request set source_dm = (select firing.depth::bigint
+          from ctd_cast, jsonb_array_elements_text(ctd_cast.firings_dm) firing (depth)
+          where ctd_cast.id = depth_request.cast_id
+          order by abs(firing.depth::bigint - depth_request.depth_dm), firing.depth::bigint desc
+          limit 1)
+        where is_covered
+        """,
+    ).block_rollback(),
   ]
 }

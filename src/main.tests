@@ -1460,6 +1460,53 @@ test "a bad bottle size or volume is refused, as is a scientist's revision, and 
   })
 }
 
+// Returns one field of each of the cast's requests, as JSON, oldest first.
+fn each_request(person: TestClient, cast: Str, field: Str) -> Text {
+  listed = person.get("{cast}/requests")
+  List.filled_by(listed.int_at("items.size"), i => listed.json_at("items.{i}.{field}")).join(" ")
+}
+
+test "a cast from before there were budgets has none, and keeps its sheet" {
+  test_db.run(
+    main,
+    database.Migrations.steps[..18],
+    settings: server_settings(),
+    inserts: [
+      "insert into cruise values ('tenant:old', 'AT49', 20, 100)",
+      """
+        insert into ctd_cast (cruise_id, name, bottom_dm, margin_dm, spacing_dm, bottles, firings_dm)
+        values ('tenant:old', 'Old', 12000, 100, 20, 3, '[1000, 2000]'),
+          ('tenant:old', 'Empty', 900, 0, 1, 1, '[]')
+        """,
+      """
+        insert into depth_request (cruise_id, cast_id, author_id, lab, depth_dm, tolerance_dm, is_covered)
+        select 'tenant:old', 1, 'ann', * from (values
+          ('A', 1000, 0, true), ('B', 2000, 0, true), ('C', 1500, 500, true), ('D', 1400, 600, true),
+          ('E', 11950, 20, false)) asked
+        """,
+    ],
+    () => {
+      (chief, cast) = (log_in("chief"), "/cruises/tenant:old/casts/1")
+      run_sql(
+        "insert into st_seat (tenant, who, role) select 'tenant:old', id, 'chief' from st_member"
+      )
+      for path in ["/cruises/tenant:old", cast] {
+        expect chief.get(path).json_at("bottle_ml") == "null"
+      }
+
+      expect each_request(chief, cast, "volume_ml") == "0 0 0 0 0"
+      expect each_request(chief, cast, "source_dm") == "1000 2000 2000 1000 null"
+
+      lines: List<Text> = [
+        "\u{feff}cast,bottle,depth_m,depth_dm,labs,requests",
+        `"Old","1","200.0","2000","B; C; D","2; 3; 4"`,
+        `"Old","2","100.0","1000","A; C; D","1; 3; 4"`,
+      ]
+      expect chief.get("{cast}/sheet.csv").body == lines.join("\r\n") + "\r\n"
+    },
+  )
+}
+
 // ## The server against a plain model
 // Its casts are at most 1.6 m deep, so that the model can try every plan.
 
@@ -1486,6 +1533,7 @@ data Shown is json.Json {
   depth_dm: Int,
   tolerance_dm: Int,
   is_covered: Bool,
+  source_dm: Int?,
 }
 
 data Asked { id: Int, who: Who, author_id: Text, window: Window }
@@ -1542,6 +1590,7 @@ fn ModelCast.shown(self) -> List<Shown> {
     depth_dm: asked.window.depth,
     tolerance_dm: asked.window.tolerance,
     is_covered: firings.any(firing => model.is_within(asked.window, firing)),
+    source_dm: model.source(asked.window, firings),
   })
 }
 

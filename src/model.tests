@@ -43,3 +43,16 @@ pub fn plan(limits: Limits, windows: [Window]) -> List<Int> {
 
   firings
 }
+
+// ## The water budget
+
+// Looks outward from the depth that was named, a decimeter at a time, and below it first.
+pub fn source(window: Window, firings: [Int]) -> Int? {
+  for distance in 0..=window.tolerance {
+    for depth in [window.depth + distance, window.depth - distance] {
+      if firings.has(depth) { return depth }
+    }
+  }
+
+  none
+}

@@ -27,9 +27,11 @@ pub data RequestView {
   tolerance_dm: Decimeters,
   volume_ml: Volume,
   is_covered: Bool,
+  source_dm: Int?,
 }
 
-pub RequestView is Json, Row
+pub RequestView is Json { writes_null = true }
+pub RequestView is Row
 
 data NewRequest is Json {
   lab: Name,

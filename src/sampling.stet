@@ -36,6 +36,7 @@ pub data Request {
   tolerance_dm: Decimeters,
   volume_ml: Volume = 0,
   is_covered: Bool = false,
+  source_dm: Int? = none,
 }
 
 pub Request is Row
@@ -48,6 +49,11 @@ fn Settings.limits(self) -> Limits {
   claim result.spacing == @spacing_dm and result.bottles == @bottles
 
   Limits { bottom: @bottom_dm, margin: @margin_dm, spacing: @spacing_dm, bottles: @bottles }
+}
+
+// The request as its author sent it, without what planning has marked on it.
+pub spec fn Request.as_sent(self) -> Request {
+  Request { ..self, is_covered: false, source_dm: none }
 }
 
 pub fn Request.window(self) -> Window {
@@ -89,8 +95,7 @@ pub fn Sampling.replan(edit self) {
   claim @requests.size == (old @requests).size
   claim every id: Int { @requests.has(id) == (old @requests).has(id) }
   claim every id, request in @requests {
-    (old @requests).get(id) is some(before)
-      and request == Request { ..before, is_covered: request.is_covered }
+    (old @requests).get(id) is some(before) and request.as_sent() == before.as_sent()
   }
 
   edit cast = @cast else return
@@ -98,6 +103,11 @@ pub fn Sampling.replan(edit self) {
   firings = planner.plan(cast.settings.limits(), windows)
   for _, edit request in @requests {
     request.is_covered = firings.any(firing => request.window().has(firing))
+    request.source_dm = if request.is_covered {
+      budget.source(firings, request.depth_dm)
+    } else {
+      none
+    }
   }
 
   cast.firings_dm.value = firings
