@@ -56,3 +56,46 @@ pub fn source(window: Window, firings: [Int]) -> Int? {
 
   none
 }
+
+// Lists of these are oldest first.
+pub data Order { source: Int?, volume: Int }
+
+// Returns the positions of the orders that `firing` supplies from `water`, as they're taken.
+pub fn taken(orders: [Order], firing: Int, water: Int) -> List<Int> {
+  var left = water, supplied = List<Int>()
+  for at in List.filled_by(orders.size, at => at).sorted_by(at => (orders[at].volume, at)) {
+    if orders[at].source == firing and orders[at].volume <= left {
+      left -= orders[at].volume
+      supplied.push(at)
+    }
+  }
+
+  supplied
+}
+
+pub fn all_taken(orders: [Order], firings: [Int], bottles_at: [Int], bottle_ml: Int) -> List<Int> {
+  var supplied = List<Int>()
+  for at, firing in firings {
+    supplied += taken(orders, firing, bottles_at[at] * bottle_ml)
+  }
+
+  supplied
+}
+
+// Every way to close at most `bottles` at this many firings, with at least one at each.
+fn sharings(firings: Int, bottles: Int) -> List<List<Int>> {
+  if firings == 0 { return [[]] }
+  var all = List<List<Int>>()
+  for last in 1..=bottles {
+    for rest in sharings(firings - 1, bottles - last) { all.push(rest + [last]) }
+  }
+
+  all
+}
+
+// Higher is better: more requests, then fewer bottles, then more bottles from the deepest up.
+pub fn share(orders: [Order], firings: [Int], bottles: Int, bottle_ml: Int) -> List<Int> {
+  sharings(firings.size, bottles)
+      .max_by(way => (all_taken(orders, firings, way, bottle_ml).size, -way.sum(), way.reversed()))
+    else panic("there are more firings than bottles")
+}
