@@ -12,7 +12,7 @@ import ./access { Aboard, Casts, Chief }
 import ./budget { BottleSize }
 import ./cruises
 import ./planner { Bottles, Decimeters, Spacing }
-import ./sampling { Cast, Depths, Name, Request, Sampling, Settings }
+import ./sampling { Cast, Counts, Depths, Name, Request, Sampling, Settings }
 
 // For the routes that call `update`. The hardest full cast takes longer to plan than a request's
 // usual 250 ms, and a cast that couldn't be planned couldn't be changed at all.
@@ -92,6 +92,7 @@ fn change_and_replan(
 
   change(edit group, caller)
   group.replan()
+  group.rebudget()
 }
 
 fn tables(edit group: Sampling, edit declared: db_group.Tables) {
@@ -110,6 +111,7 @@ pub data CastView {
   bottles: Int,
   bottle_ml: BottleSize?,
   firings_dm: Depths,
+  bottles_at: Counts,
 }
 
 pub CastView is Json { writes_null = true }

@@ -159,5 +159,13 @@ pub Migrations is db.Schema {
         where is_covered
         """,
     ).block_rollback(),
+    db.step(
+      "add_budgets",
+      """
+        alter table depth_request add column is_supplied boolean;
+        alter table ctd_cast add column bottles_at jsonb not null default '[]';
+        update ctd_cast set bottles_at = to_jsonb(array_fill(1, array[jsonb_array_length(firings_dm)]))
+        """,
+    ).block_rollback(),
   ]
 }

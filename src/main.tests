@@ -1466,6 +1466,130 @@ fn each_request(person: TestClient, cast: Str, field: Str) -> Text {
   List.filled_by(listed.int_at("items.size"), i => listed.json_at("items.{i}.{field}")).join(" ")
 }
 
+// Returns the cast's `firings_dm` and `bottles_at`, and each request's `is_supplied`.
+fn budget_of(person: TestClient, cast: Str) -> Text {
+  shown = person.get(cast)
+  "{shown.json_at("firings_dm")} {shown.json_at("bottles_at")} {each_request(person, cast, "is_supplied")}"
+}
+
+// Returns the path of a cast whose requests have the ids 1 to 4.
+fn cast_of_four_labs(chief: TestClient) -> Text {
+  cast = add_deep_cast(chief, add_cruise_with_budget(chief), 4)
+  _ = ask_for(chief, cast, "Oxygen", 5000, 50, 1000)
+  _ = ask_for(chief, cast, "DNA", 5000, 50, 12_000)
+  _ = ask_for(chief, cast, "POC", 5000, 50, 4000)
+  _ = ask_for(chief, cast, "Nutrients", 250, 10, 250)
+  cast
+}
+
+test "a spare bottle is closed where water runs short, and the budget follows each revision" {
+  with_server(() => {
+    chief = log_in("chief")
+    cast = cast_of_four_labs(chief)
+    expect budget_of(chief, cast) == "[250,5000] [1,2] true true true true"
+
+    _ = chief.patch(cast, `{"bottles":2}`)
+    expect budget_of(chief, cast) == "[250,5000] [1,1] true false true true"
+    expect each_request(chief, cast, "is_covered") == "true true true true"
+    expect each_request(chief, cast, "source_dm") == "5000 5000 5000 250"
+
+    _ = chief.patch(cast, `{"bottle_ml":16999}`)
+    expect budget_of(chief, cast) == "[250,5000] [1,1] true false true true"
+    _ = chief.patch(cast, `{"bottle_ml":17000}`)
+    expect budget_of(chief, cast) == "[250,5000] [1,1] true true true true"
+    _ = chief.patch(cast, `{"bottle_ml":null}`)
+    expect budget_of(chief, cast) == "[250,5000] [1,1] null null null null"
+  })
+}
+
+test "spares supply the most requests, with the fewest bottles that can" {
+  with_server(() => {
+    chief = log_in("chief")
+    cast = add_deep_cast(chief, add_cruise_with_budget(chief), 3)
+    _ = ask_for(chief, cast, "Thorium", 1000, 0, 25_000)
+    _ = ask_for(chief, cast, "Salts", 3000, 0, 500)
+    expect budget_of(chief, cast) == "[1000,3000] [1,1] false true"
+
+    _ = chief.patch(cast, `{"bottles":4}`)
+    expect budget_of(chief, cast) == "[1000,3000] [3,1] true true"
+    _ = ask_for(chief, cast, "DNA", 3000, 0, 15_000)
+    expect budget_of(chief, cast) == "[1000,3000] [1,2] false true true"
+    _ = chief.patch(cast, `{"bottles":5}`)
+    expect budget_of(chief, cast) == "[1000,3000] [3,2] true true true"
+  })
+}
+
+test "a spare that would help either firing goes to the deeper, until it isn't needed there" {
+  with_server(() => {
+    chief = log_in("chief")
+    cast = add_deep_cast(chief, add_cruise_with_budget(chief), 3)
+    for (lab, depth) in [("A", 1000), ("B", 1000), ("C", 3000), ("D", 3000)] {
+      _ = ask_for(chief, cast, lab, depth, 0, 6000)
+    }
+
+    expect budget_of(chief, cast) == "[1000,3000] [1,2] true false true true"
+    expect chief.delete("{cast}/requests/3").status() == 204
+    expect budget_of(chief, cast) == "[1000,3000] [2,1] true true true"
+  })
+}
+
+test "of equal volumes the oldest is supplied, as requests come and go" {
+  with_server(() => {
+    chief = log_in("chief")
+    cast = add_deep_cast(chief, add_cruise_with_budget(chief), 1)
+    marks = ["A", "B", "C", "D"].map(
+      lab => ask_for(chief, cast, lab, 1000, 0, 6000).json_at("is_supplied")
+    )
+
+    expect marks == ["true", "false", "false", "false"]
+    expect chief.delete("{cast}/requests/1").status() == 204
+    expect budget_of(chief, cast) == "[1000] [1] true false false"
+  })
+}
+
+test "a request draws only from its source, though another firing in its tolerance has water" {
+  with_server(() => {
+    chief = log_in("chief")
+    cast = add_deep_cast(chief, add_cruise_with_budget(chief), 2)
+    _ = ask_for(chief, cast, "A", 1000, 0, 4000)
+    _ = ask_for(chief, cast, "B", 2000, 0, 1000)
+    _ = ask_for(chief, cast, "C", 1500, 500, 1000)
+    _ = ask_for(chief, cast, "D", 1400, 600, 8000)
+    _ = ask_for(chief, cast, "E", 11_950, 20, 100)
+    expect budget_of(chief, cast) == "[1000,2000] [1,1] true true true false false"
+    expect each_request(chief, cast, "source_dm") == "1000 2000 2000 1000 null"
+    expect each_request(chief, cast, "is_covered") == "true true true true false"
+  })
+}
+
+test "a new firing takes back a spare, even for a request that needs no water" {
+  with_server(() => {
+    chief = log_in("chief")
+    cast = add_deep_cast(chief, add_cruise_with_budget(chief), 2)
+    _ = ask_for(chief, cast, "DNA", 1000, 0, 15_000)
+    expect budget_of(chief, cast) == "[1000] [2] true"
+
+    expect ask(chief, cast, 3000, 0, "Salts").int_at("volume_ml") == 0
+    expect budget_of(chief, cast) == "[1000,3000] [1,1] false true"
+    expect each_request(chief, cast, "is_covered") == "true true"
+  })
+}
+
+test "requests that come at once aren't promised the same water" {
+  with_server(() => {
+    chief = log_in("chief")
+    cruise = add_cruise_with_budget(chief)
+    (cast, ann) = (add_deep_cast(chief, cruise, 2), join(chief, cruise, "ann"))
+    marks = tasks.map_index(5, i => {
+      ask_for(if i % 2 == 0 { ann } else { chief }, cast, "DNA", 1000, 0, 6000)
+        .json_at("is_supplied")
+    })
+
+    expect marks.sorted() == ["false", "false", "true", "true", "true"]
+    expect budget_of(chief, cast) == "[1000] [2] true true true false false"
+  })
+}
+
 test "a cast from before there were budgets has none, and keeps its sheet" {
   test_db.run(
     main,
@@ -1496,6 +1620,8 @@ test "a cast from before there were budgets has none, and keeps its sheet" {
 
       expect each_request(chief, cast, "volume_ml") == "0 0 0 0 0"
       expect each_request(chief, cast, "source_dm") == "1000 2000 2000 1000 null"
+      expect budget_of(chief, cast) == "[1000,2000] [1,1] null null null null null"
+      expect chief.get("/cruises/tenant:old/casts/2").json_at("bottles_at") == "[]"
 
       lines: List<Text> = [
         "\u{feff}cast,bottle,depth_m,depth_dm,labs,requests",
@@ -1503,6 +1629,9 @@ test "a cast from before there were budgets has none, and keeps its sheet" {
         `"Old","2","100.0","1000","A; C; D","1; 3; 4"`,
       ]
       expect chief.get("{cast}/sheet.csv").body == lines.join("\r\n") + "\r\n"
+
+      _ = chief.patch(cast, `{"bottle_ml":1}`)
+      expect budget_of(chief, cast) == "[1000,2000] [1,1] true true true true false"
     },
   )
 }

@@ -28,6 +28,7 @@ pub data RequestView {
   volume_ml: Volume,
   is_covered: Bool,
   source_dm: Int?,
+  is_supplied: Bool?,
 }
 
 pub RequestView is Json { writes_null = true }

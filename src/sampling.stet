@@ -3,7 +3,7 @@ import error
 import json { Json }
 import maps
 import sql { Row }
-import ./budget { BottleSize, Volume }
+import ./budget { BottleSize, Demand, Supply, Volume }
 import ./planner { Bottles, Decimeters, Limits, Spacing, Window }
 
 // All of a cast's requests are loaded and planned again at each change.
@@ -26,7 +26,15 @@ pub Settings is Json, Row
 // Shallowest first. A group can only store a list as JSON.
 pub type Depths = json.AsText<List<Int>>
 
-pub data Cast { settings: Settings, firings_dm: Depths = json.AsText([]) }
+// How many bottles each firing closes, in the same order.
+pub type Counts = json.AsText<List<Int>>
+
+pub data Cast {
+  settings: Settings,
+  firings_dm: Depths = json.AsText([]),
+  bottles_at: Counts = json.AsText([]),
+}
+
 pub Cast is Row
 
 pub data Request {
@@ -37,6 +45,7 @@ pub data Request {
   volume_ml: Volume = 0,
   is_covered: Bool = false,
   source_dm: Int? = none,
+  is_supplied: Bool? = none,
 }
 
 pub Request is Row
@@ -53,13 +62,19 @@ fn Settings.limits(self) -> Limits {
 
 // The request as its author sent it, without what planning has marked on it.
 pub spec fn Request.as_sent(self) -> Request {
-  Request { ..self, is_covered: false, source_dm: none }
+  Request { ..self, is_covered: false, source_dm: none, is_supplied: none }
 }
 
 pub fn Request.window(self) -> Window {
   claim result.depth == @depth_dm and result.tolerance == @tolerance_dm
 
   Window { depth: @depth_dm, tolerance: @tolerance_dm }
+}
+
+// Age goes by id, since a withdrawal reorders the Map. A request that has no id yet is the newest.
+fn Request.demand(self, id: Int) -> Demand {
+  serial = if maps.is_temporary(id) { Int.max_value() } else { id }
+  Demand { source: @source_dm, volume: @volume_ml, serial }
 }
 
 // The firings keep the cast's limits, each mark is true, and no other firings would earn more
@@ -141,6 +156,25 @@ proof fn marks_are_best(limits: Limits, requests: [Request], windows: [Window], 
     planner.coverage(windows, other)
       == requests.count(request => planner.is_covered(request.window(), other))
   }
+}
+
+// Shares the bottles among the firings that `replan` chose, and marks who is supplied.
+pub fn Sampling.rebudget(edit self) {
+  edit cast = @cast else return
+  bottle_ml = cast.settings.bottle_ml else {
+    cast.bottles_at.value = List.filled(cast.firings_dm.value.size, 1)
+    for _, edit request in @requests { request.is_supplied = none }
+    return
+  }
+
+  supply = Supply { firings: cast.firings_dm.value, bottles: cast.settings.bottles, bottle_ml }
+  demands = @requests.map((id, request) => request.demand(id))
+  bottles_at = budget.share(supply, demands)
+  for id, edit request in @requests {
+    request.is_supplied = budget.is_supplied(supply, bottles_at, demands, request.demand(id))
+  }
+
+  cast.bottles_at.value = bottles_at
 }
 
 pub fn Sampling.add_request(edit self, request: Request) {
