@@ -5,8 +5,10 @@ import server/http
 import server/sheets
 import server/verbs { Verbs }
 import ./access { Aboard }
+import ./budget { BottleSize }
 import ./casts { CastView }
 import ./planner { Window }
+import ./pouring { Draw }
 import ./requests { RequestView }
 
 pub fn add_routes(edit router: http.Router<Text>) {
@@ -31,8 +33,13 @@ fn download(caller: Aboard, edit tx: Tx, cast: Int) -> http.Response {
   sheets.download("cast-{cast}.csv", write_sheet(planned, asked))
 }
 
-// Bottles are fired on the way up, so the first is the deepest.
 fn write_sheet(planned: CastView, asked: [RequestView]) -> csv.Writer {
+  bottle_ml = planned.bottle_ml else return write_plain_sheet(planned, asked)
+  write_budget_sheet(planned, bottle_ml, asked)
+}
+
+// Bottles are fired on the way up, so the first is the deepest.
+fn write_plain_sheet(planned: CastView, asked: [RequestView]) -> csv.Writer {
   // Below the header there's one row for each firing, with its bottle's number and its depth.
   claim csv.Writer.write_row.calls.size == 1 + planned.firings_dm.value.size
   claim before csv.Writer.write_row(_, cells) {
@@ -53,16 +60,46 @@ fn write_sheet(planned: CastView, asked: [RequestView]) -> csv.Writer {
   sheet.write_row(["cast", "bottle", "depth_m", "depth_dm", "labs", "requests"])
   for at, depth in planned.firings_dm.value.reversed() {
     served = served_at(depth, asked)
-    var labs = served.map(request => request.lab).sorted()
-    labs.dedup()
-
     sheet.write_row([
       planned.name,
       "{at + 1}",
       Meters.units(depth).text(),
       "{depth}",
-      labs.join("; "),
+      labs_of(served),
       ids_of(served),
+    ])
+  }
+
+  sheet
+}
+
+fn write_budget_sheet(
+  planned: CastView,
+  bottle_ml: BottleSize,
+  asked: [RequestView],
+) -> csv.Writer {
+  var sheet = csv.Writer.for_people(',', [
+    :words,
+    :general,
+    :general,
+    :general,
+    :words,
+    :words,
+    :words,
+    :general,
+  ])
+  sheet.write_row(["cast", "bottle", "depth_m", "depth_dm", "labs", "requests", "draws", "left_ml"])
+  for at, bottle in pouring.bottles(planned, bottle_ml, asked) {
+    served = bottle.draws.map(draw => draw.request)
+    sheet.write_row([
+      planned.name,
+      "{at + 1}",
+      Meters.units(bottle.depth).text(),
+      "{bottle.depth}",
+      labs_of(served),
+      ids_of(served),
+      amounts_of(bottle.draws),
+      "{bottle.left_ml}",
     ])
   }
 
@@ -87,6 +124,16 @@ fn served_at(depth: Int, asked: [RequestView]) -> List<RequestView> {
   asked.filter(
     request => Window { depth: request.depth_dm, tolerance: request.tolerance_dm }.has(depth)
   )
+}
+
+fn labs_of(served: [RequestView]) -> Text {
+  var labs = served.map(request => request.lab).sorted()
+  labs.dedup()
+  labs.join("; ")
+}
+
+fn amounts_of(draws: [Draw]) -> Text {
+  draws.map(draw => "{draw.request.lab}: {draw.ml}").join("; ")
 }
 
 fn ids_of(served: [RequestView]) -> Text { served.map(request => "{request.id.value}").join("; ") }

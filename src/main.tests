@@ -1502,6 +1502,71 @@ test "a spare bottle is closed where water runs short, and the budget follows ea
   })
 }
 
+data DrawnRow is csv.Csv {
+  cast: Text,
+  bottle: Int,
+  depth_m: Text,
+  depth_dm: Int,
+  labs: Text,
+  requests: Text,
+  draws: Text,
+  left_ml: Int,
+}
+
+// Like `sheet_lines`, with the two columns that a budget adds.
+fn drawn_lines(reply: Reply) -> List<Text> {
+  (starts, rows) = (sheet_lines(reply), csv.decode<DrawnRow>(reply.body, ','))
+  List.filled_by(rows.size, at => "{starts[at]} | {rows[at].draws} | {rows[at].left_ml}")
+}
+
+test "with a budget, the sheet has a row for each bottle, and says who draws how much from it" {
+  with_server(() => {
+    chief = log_in("chief")
+    cast = cast_of_four_labs(chief)
+    sheet = "{cast}/sheet.csv"
+    expect chief.get(sheet).body
+      .starts_with("\u{feff}cast,bottle,depth_m,depth_dm,labs,requests,draws,left_ml\r\n")
+    expect drawn_lines(chief.get(sheet)) == [
+      "Deep | 1 | 500.0 | 5000 | DNA; Oxygen; POC | 1; 3; 2 | Oxygen: 1000; POC: 4000; DNA: 5000 | 0",
+      "Deep | 2 | 500.0 | 5000 | DNA | 2 | DNA: 7000 | 3000",
+      "Deep | 3 | 25.0 | 250 | Nutrients | 4 | Nutrients: 250 | 9750",
+    ]
+
+    _ = chief.patch(cast, `{"bottles":2}`)
+    expect drawn_lines(chief.get(sheet)) == [
+      "Deep | 1 | 500.0 | 5000 | Oxygen; POC | 1; 3 | Oxygen: 1000; POC: 4000 | 5000",
+      "Deep | 2 | 25.0 | 250 | Nutrients | 4 | Nutrients: 250 | 9750",
+    ]
+
+    _ = chief.patch(cast, `{"bottle_ml":17000}`)
+    expect drawn_lines(chief.get(sheet))[0].ends_with("POC: 4000; DNA: 12000 | 0")
+
+    _ = chief.patch(cast, `{"bottle_ml":null}`)
+    expect chief.get(sheet).body
+      .starts_with("\u{feff}cast,bottle,depth_m,depth_dm,labs,requests\r\n")
+    expect sheet_lines(chief.get(sheet))[0]
+      == "Deep | 1 | 500.0 | 5000 | DNA; Oxygen; POC | 1; 2; 3"
+  })
+}
+
+test "nobody is listed on a bottle that they take nothing from, unless they asked for nothing" {
+  with_server(() => {
+    chief = log_in("chief")
+    cast = add_deep_cast(chief, add_cruise_with_budget(chief), 24)
+    expect drawn_lines(chief.get("{cast}/sheet.csv")) == []
+
+    for (lab, ml) in [("DNA", 20_000), ("DNA", 10_000), ("=1+1", 0), ("DNA", 0)] {
+      _ = ask_for(chief, cast, lab, 1000, 0, ml)
+    }
+
+    expect drawn_lines(chief.get("{cast}/sheet.csv")) == [
+      "Deep | 1 | 100.0 | 1000 | '=1+1; DNA | 3; 4; 2 | '=1+1: 0; DNA: 0; DNA: 10000 | 0",
+      "Deep | 2 | 100.0 | 1000 | DNA | 1 | DNA: 10000 | 0",
+      "Deep | 3 | 100.0 | 1000 | DNA | 1 | DNA: 10000 | 0",
+    ]
+  })
+}
+
 test "spares supply the most requests, with the fewest bottles that can" {
   with_server(() => {
     chief = log_in("chief")
@@ -1559,6 +1624,10 @@ test "a request draws only from its source, though another firing in its toleran
     expect budget_of(chief, cast) == "[1000,2000] [1,1] true true true false false"
     expect each_request(chief, cast, "source_dm") == "1000 2000 2000 1000 null"
     expect each_request(chief, cast, "is_covered") == "true true true true false"
+    expect drawn_lines(chief.get("{cast}/sheet.csv")) == [
+      "Deep | 1 | 200.0 | 2000 | B; C | 2; 3 | B: 1000; C: 1000 | 8000",
+      "Deep | 2 | 100.0 | 1000 | A | 1 | A: 4000 | 6000",
+    ]
   })
 }
 
@@ -1572,6 +1641,10 @@ test "a new firing takes back a spare, even for a request that needs no water" {
     expect ask(chief, cast, 3000, 0, "Salts").int_at("volume_ml") == 0
     expect budget_of(chief, cast) == "[1000,3000] [1,1] false true"
     expect each_request(chief, cast, "is_covered") == "true true"
+    expect drawn_lines(chief.get("{cast}/sheet.csv")) == [
+      "Deep | 1 | 300.0 | 3000 | Salts | 2 | Salts: 0 | 10000",
+      "Deep | 2 | 100.0 | 1000 |  |  |  | 10000",
+    ]
   })
 }
 
