@@ -1716,10 +1716,10 @@ type Who = chief | ann | bo | deck
 type Shallow = Int where 0 <= it <= 16
 type Slack = Int where 0 <= it <= 5
 type Few = Int where 1 <= it <= 4
-type Revision = bottom(Shallow) | margin(Slack) | spacing(Few) | bottles(Few)
+type Revision = bottom(Shallow) | margin(Slack) | spacing(Few) | bottles(Few) | bottle_ml(Few?)
 
 type Action =
-  | request(depth: Shallow, tolerance: Slack)
+  | request(depth: Shallow, tolerance: Slack, volume: Slack)
   | withdraw(nth: Slack)
   | revise(Revision)
   | start_over
@@ -1734,12 +1734,14 @@ data Shown is json.Json {
   lab: Text,
   depth_dm: Int,
   tolerance_dm: Int,
+  volume_ml: Int,
   is_covered: Bool,
   source_dm: Int?,
+  is_supplied: Bool?,
 }
 
-data Asked { id: Int, who: Who, author_id: Text, window: Window }
-data ModelCast { path: Text, limits: Limits, asked: List<Asked> = [] }
+data Asked { id: Int, who: Who, author_id: Text, window: Window, volume: Int }
+data ModelCast { path: Text, limits: Limits, bottle_ml: Int? = none, asked: List<Asked> = [] }
 
 fn add_shallow_cast(chief: TestClient, cruise: Str) -> ModelCast {
   body = `{"name":"Pond","bottom_dm":14,"margin_dm":1,"spacing_dm":3,"bottles":2}`
@@ -1750,12 +1752,19 @@ fn add_shallow_cast(chief: TestClient, cruise: Str) -> ModelCast {
 }
 
 // Each person's lab is named after them.
-fn ModelCast.request(edit self, person: TestClient, who: Who, author_id: Str, window: Window) {
-  reply = ask(person, @path, window.depth, window.tolerance, who.name)
+fn ModelCast.request(
+  edit self,
+  person: TestClient,
+  who: Who,
+  author_id: Str,
+  window: Window,
+  volume: Int,
+) {
+  reply = ask_for(person, @path, who.name, window.depth, window.tolerance, volume)
   expect reply.status() == if who is :deck { 403 } else { 201 }
   if who is :deck { return }
 
-  @asked.push(Asked { id: reply.int_at("id"), who, author_id, window })
+  @asked.push(Asked { id: reply.int_at("id"), who, author_id, window, volume })
   expect json.decode<Shown>(reply.body) == @shown().last()
 }
 
@@ -1770,39 +1779,81 @@ fn ModelCast.withdraw(edit self, person: TestClient, who: Who, nth: Int) {
 
 fn ModelCast.revise(edit self, person: TestClient, who: Who, revision: Revision) {
   (field, value, limits) = match revision {
-    :bottom(bottom) => ("bottom_dm", Int(bottom), Limits { ..@limits, bottom })
-    :margin(margin) => ("margin_dm", Int(margin), Limits { ..@limits, margin })
-    :spacing(spacing) => ("spacing_dm", Int(spacing), Limits { ..@limits, spacing })
-    :bottles(bottles) => ("bottles", Int(bottles), Limits { ..@limits, bottles })
+    :bottom(bottom) => ("bottom_dm", "{bottom}", Limits { ..@limits, bottom })
+    :margin(margin) => ("margin_dm", "{margin}", Limits { ..@limits, margin })
+    :spacing(spacing) => ("spacing_dm", "{spacing}", Limits { ..@limits, spacing })
+    :bottles(bottles) => ("bottles", "{bottles}", Limits { ..@limits, bottles })
+    :bottle_ml(size) => ("bottle_ml", json.encode(size), @limits)
   }
 
-  status = person.patch(@path, json.object().put(field, value).finish()).status()
+  status = person.patch(@path, "\{\"{field}\":{value}\}").status()
   expect status == if who is :chief { 200 } else { 403 }
-  if who is :chief { @limits = limits }
+  if who is not :chief { return }
+
+  @limits = limits
+  if revision is :bottle_ml(size) { @bottle_ml = size.map(ml => Int(ml)) }
 }
 
 fn ModelCast.firings(self) -> List<Int> { model.plan(@limits, @asked.map(asked => asked.window)) }
 
+fn ModelCast.orders(self) -> List<model.Order> {
+  firings = @firings()
+  @asked.map(asked => model.Order {
+    source: model.source(asked.window, firings),
+    volume: asked.volume,
+  })
+}
+
+fn ModelCast.bottles_at(self) -> List<Int> {
+  bottle_ml = @bottle_ml else return @firings().map(_ => 1)
+  model.share(@orders(), @firings(), @limits.bottles, bottle_ml)
+}
+
 fn ModelCast.shown(self) -> List<Shown> {
   firings = @firings()
+  supplied = @bottle_ml.map(
+    ml => model.all_taken(@orders(), firings, @bottles_at(), ml).map(at => @asked[at].id)
+  )
+
   @asked.map(asked => Shown {
     id: asked.id,
     author_id: asked.author_id,
     lab: asked.who.name,
     depth_dm: asked.window.depth,
     tolerance_dm: asked.window.tolerance,
+    volume_ml: asked.volume,
     is_covered: firings.any(firing => model.is_within(asked.window, firing)),
     source_dm: model.source(asked.window, firings),
+    is_supplied: supplied.map(ids => ids.has(asked.id)),
   })
+}
+
+fn model_line(bottle: Int, depth: Int, served: [Asked]) -> Text {
+  labs = Set.of(served.map(asked => "{asked.who.name}")).keys().sorted().join("; ")
+  ids = served.map(asked => "{asked.id}").join("; ")
+  "Pond | {bottle} | {depth / 10}.{depth % 10} | {depth} | {labs} | {ids}"
 }
 
 fn ModelCast.sheet(self) -> List<Text> {
   var lines = List<Text>()
   for depth in reverse @firings() {
     served = @asked.filter(asked => model.is_within(asked.window, depth))
-    labs = Set.of(served.map(asked => "{asked.who.name}")).keys().sorted().join("; ")
-    ids = served.map(asked => "{asked.id}").join("; ")
-    lines.push("Pond | {lines.size + 1} | {depth / 10}.{depth % 10} | {depth} | {labs} | {ids}")
+    lines.push(model_line(lines.size + 1, depth, served))
+  }
+
+  lines
+}
+
+fn ModelCast.budget_sheet(self, bottle_ml: Int) -> List<Text> {
+  (orders, bottles_at) = (@orders(), @bottles_at())
+  var lines = List<Text>()
+  for place, depth in reverse @firings() {
+    for nth in 0..bottles_at[place] {
+      draws = model.draws(orders, depth, bottles_at[place], bottle_ml, nth)
+      start = model_line(lines.size + 1, depth, draws.map(((at, _)) => @asked[at]))
+      amounts = draws.map(((at, ml)) => "{@asked[at].who.name}: {ml}").join("; ")
+      lines.push("{start} | {amounts} | {bottle_ml - draws.sum(((_, ml)) => ml)}")
+    }
   }
 
   lines
@@ -1814,11 +1865,20 @@ fn ModelCast.compare(self, reader: TestClient) {
     == [@limits.bottom, @limits.margin, @limits.spacing, @limits.bottles]
   expect json.decode<List<Int>>(cast.json_at("firings_dm")) == @firings()
   expect json.decode<List<Shown>>(reader.get("{@path}/requests").json_at("items")) == @shown()
-  expect sheet_lines(reader.get("{@path}/sheet.csv")) == @sheet()
+  expect json.decode<Int?>(cast.json_at("bottle_ml")) == @bottle_ml
+  expect json.decode<List<Int>>(cast.json_at("bottles_at")) == @bottles_at()
+
+  sheet = reader.get("{@path}/sheet.csv")
+  if @bottle_ml is some(ml) {
+    expect drawn_lines(sheet) == @budget_sheet(ml)
+  } else {
+    expect sheet_lines(sheet) == @sheet()
+  }
 }
 
 test "after every step, each cast, its requests and its sheet are as the model has them" (
-  first_requests: [(Shallow, Slack); 4],
+  first_requests: [(Shallow, Slack, Slack); 4],
+  bottle_ml: Few,
   steps: Steps,
 ) {
   set_time_limit(120s)
@@ -1835,16 +1895,23 @@ test "after every step, each cast, its requests and its sheet are as the model h
     var pair = [add_shallow_cast(chief, cruise), add_shallow_cast(chief, cruise)]
 
     // With more requests than bottles, most steps move the plan.
-    for (depth, tolerance) in first_requests {
-      pair[0].request(people[1], :ann, ids[1], Window { depth, tolerance })
+    for (depth, tolerance, volume) in first_requests {
+      for edit cast in pair {
+        cast.request(people[1], :ann, ids[1], Window { depth, tolerance }, volume)
+      }
+    }
+
+    // The second begins with a budget, and usually with bottles to spare.
+    for revision in [Revision.bottle_ml(bottle_ml), :bottles(4)] {
+      pair[1].revise(chief, :chief, revision)
     }
 
     for step in steps {
       (who, person) = (step.who, people[Int(step.who)])
       edit cast = pair[if step.is_second_cast { 1 } else { 0 }]
       match step.action {
-        :request(depth, tolerance) =>
-          cast.request(person, who, ids[Int(who)], Window { depth, tolerance })
+        :request(depth, tolerance, volume) =>
+          cast.request(person, who, ids[Int(who)], Window { depth, tolerance }, volume)
         :withdraw(nth) => cast.withdraw(person, who, nth)
         :revise(revision) => cast.revise(person, who, revision)
         :start_over => {

@@ -99,3 +99,26 @@ pub fn share(orders: [Order], firings: [Int], bottles: Int, bottle_ml: Int) -> L
       .max_by(way => (all_taken(orders, firings, way, bottle_ml).size, -way.sum(), way.reversed()))
     else panic("there are more firings than bottles")
 }
+
+// Hands out a firing's water a milliliter at a time. Returns the position and the amount of each
+// order that draws from its `nth` bottle, counting from 0.
+pub fn draws(
+  orders: [Order],
+  firing: Int,
+  bottles: Int,
+  bottle_ml: Int,
+  nth: Int,
+) -> List<(Int, Int)> {
+  var poured = 0, drawn = List<(Int, Int)>()
+  for at in taken(orders, firing, bottles * bottle_ml) {
+    var ml = 0
+    for _ in 0..orders[at].volume {
+      if poured / bottle_ml == nth { ml += 1 }
+      poured += 1
+    }
+
+    if ml > 0 or (orders[at].volume == 0 and nth == 0) { drawn.push((at, ml)) }
+  }
+
+  drawn
+}
