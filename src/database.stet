@@ -167,5 +167,35 @@ pub Migrations is db.Schema {
         update ctd_cast set bottles_at = to_jsonb(array_fill(1, array[jsonb_array_length(firings_dm)]))
         """,
     ).block_rollback(),
+
+    // The routes are proved to keep these too.
+    db_rules.always(
+      "closed_bottles_exist",
+      "ctd_cast",
+      """
+        jsonb_array_length(bottles_at) = jsonb_array_length(firings_dm)
+          and (select count(*) filter (where closed.bottles::bigint >= 1) = count(*)
+              and coalesce(sum(closed.bottles::bigint), 0) <= ctd_cast.bottles
+            from jsonb_array_elements_text(ctd_cast.bottles_at) closed (bottles))
+        """,
+    ),
+    db_rules.always(
+      "supplied_water_exists",
+      "ctd_cast",
+      """
+        not exists (select 1
+          from (select source_dm, sum(volume_ml) as ml,
+              bool_and(abs(source_dm - depth_dm) <= tolerance_dm) as is_in_tolerance
+            from depth_request
+            where depth_request.cruise_id = ctd_cast.cruise_id and depth_request.cast_id = ctd_cast.id
+              and is_supplied
+            group by source_dm) drawn
+          where not exists (select 1
+            from jsonb_array_elements_text(ctd_cast.firings_dm) with ordinality firing (depth, place)
+            where firing.depth::numeric = drawn.source_dm and drawn.is_in_tolerance
+              and drawn.ml
+                <= (ctd_cast.bottles_at ->> (firing.place::int - 1))::bigint * ctd_cast.bottle_ml))
+        """,
+    ),
   ]
 }

@@ -1324,13 +1324,13 @@ test "the database refuses a statement that breaks a cast's limits or its marks"
       bad: List<Sql> = [
         "update ctd_cast set bottom_dm = 999",
         "update ctd_cast set margin_dm = 101",
-        "update ctd_cast set firings_dm = '[-1, 100, 110, 900]'",
-        "update ctd_cast set firings_dm = '[null, 100, 110, 900]'",
-        "update ctd_cast set firings_dm = '[0.5, 100, 110, 900]'",
-        "update ctd_cast set firings_dm = '[100, 110, 900, 105]'",
+        "update ctd_cast set firings_dm = '[-1, 100, 110, 900]', bottles_at = '[1, 1, 1, 1]'",
+        "update ctd_cast set firings_dm = '[null, 100, 110, 900]', bottles_at = '[1, 1, 1, 1]'",
+        "update ctd_cast set firings_dm = '[0.5, 100, 110, 900]', bottles_at = '[1, 1, 1, 1]'",
+        "update ctd_cast set firings_dm = '[100, 110, 900, 105]', bottles_at = '[1, 1, 1, 1]'",
         "update ctd_cast set spacing_dm = 11",
         "update ctd_cast set bottles = 2",
-        "update ctd_cast set firings_dm = '[100, 110]'",
+        "update ctd_cast set firings_dm = '[100, 110]', bottles_at = '[1, 1]'",
         "update depth_request set is_covered = true",
         "update depth_request set tolerance_dm = 1",
       ]
@@ -1660,6 +1660,37 @@ test "requests that come at once aren't promised the same water" {
 
     expect marks.sorted() == ["false", "false", "true", "true", "true"]
     expect budget_of(chief, cast) == "[1000] [2] true true true false false"
+  })
+}
+
+test "the database refuses a statement that promises bottles or water that a cast doesn't have" {
+  with_server(() => {
+    chief = log_in("chief")
+    cast = cast_of_four_labs(chief)
+    _ = ask_for(chief, cast, "Mud", 11_950, 0, 0)
+
+    bad: List<Sql> = [
+      "update ctd_cast set bottles = 2",
+      "update ctd_cast set bottles_at = '[1, 4]'",
+      "update ctd_cast set bottles_at = '[1, 2, 1]'",
+      "update ctd_cast set bottles_at = '[1, 2.5]'",
+      "update ctd_cast set bottles_at = '[2, 1]'",
+      "update ctd_cast set firings_dm = '[250, 5000, 6000]', bottles_at = '[1, 2, 0]'",
+      "update ctd_cast set firings_dm = '[250, 5000, 6000]', bottles_at = '[1, 2, null]'",
+      "update ctd_cast set firings_dm = '[250, 5001]'",
+      "update ctd_cast set bottle_ml = 8499",
+      "update ctd_cast set bottle_ml = null",
+      "update depth_request set volume_ml = 4001 where lab = 'Oxygen'",
+      "update depth_request set source_dm = 250 where lab = 'Oxygen'",
+      "update depth_request set source_dm = 5001 where lab = 'Oxygen'",
+      "update depth_request set is_supplied = true where lab = 'Mud'",
+    ]
+    for statement in bad {
+      expect run_sql(statement) fails error.Error { status: 500, .. }
+    }
+
+    run_sql("update ctd_cast set bottles = 3, bottle_ml = 8500")
+    expect budget_of(chief, cast) == "[250,5000] [1,2] true true true true false"
   })
 }
 
