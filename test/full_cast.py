@@ -1,6 +1,7 @@
 #!/usr/bin/env python3
 # Fills casts to their limits on the built server, from several clients at once, and checks the
-# plans. It needs the program's path in PROGRAM, a free PORT and an empty database in DATABASE_URL.
+# plans and budgets. It needs the program's path in PROGRAM, a free PORT and an empty database in
+# DATABASE_URL.
 import csv
 import http.client
 import json
@@ -47,7 +48,7 @@ def call(method, path, body=None, status=200):
     return json.loads(text) if text.startswith("{") else text
 
 
-def full_cast(cruise, windows, settings):
+def full_cast(cruise, windows, settings, volume=lambda window: 0):
     """Returns the path of a new cast that has these requests. Its bottles come last, for speed."""
     made = call("POST", f"{cruise}/casts", {"name": "Full", **settings, "bottles": 1}, 201)
     cast = f"{cruise}/casts/{made['id']}"
@@ -55,7 +56,7 @@ def full_cast(cruise, windows, settings):
     def ask(window, status=201):
         lab = f"{window[0]} ".ljust(100, "\U0001f30a")
         body = {"lab": lab, "depth_dm": window[0], "tolerance_dm": window[1]}
-        call("POST", f"{cast}/requests", body, status)
+        call("POST", f"{cast}/requests", {**body, "volume_ml": volume(window)}, status)
 
     with ThreadPoolExecutor(4) as clients:
         list(clients.map(ask, windows))
@@ -81,6 +82,32 @@ def count_covered(path):
     sheet = csv.DictReader(call("GET", f"{path}/sheet.csv").splitlines())
     assert [int(row["depth_dm"]) for row in sheet] == firings[::-1]
     return sum(request["is_covered"] for request in requests)
+
+
+def check_budget(path):
+    """Checks the sheet against the marks. Returns `bottles_at`, the requests and the rows."""
+    cast, requests = call("GET", path), call("GET", f"{path}/requests")["items"]
+    rows = list(csv.DictReader(call("GET", f"{path}/sheet.csv").splitlines()))
+    assert len(rows) == sum(cast["bottles_at"]) <= cast["bottles"]
+
+    drawn = {request["id"]: [] for request in requests}
+    for row in rows:
+        ids = [int(id) for id in row["requests"].split("; ") if id]
+        amounts = [int(draw.split(": ")[1]) for draw in row["draws"].split("; ") if draw]
+        assert len(ids) == len(amounts)
+        assert 0 <= int(row["left_ml"]) == cast["bottle_ml"] - sum(amounts)
+        for id, ml in zip(ids, amounts):
+            drawn[id].append((int(row["depth_dm"]), ml))
+
+    for request in requests:
+        draws = drawn[request["id"]]
+        if request["is_supplied"]:
+            assert {depth for depth, _ in draws} == {request["source_dm"]}, request
+            assert abs(request["source_dm"] - request["depth_dm"]) <= request["tolerance_dm"]
+            assert sum(ml for _, ml in draws) == request["volume_ml"], request
+        else:
+            assert not draws, request
+    return cast["bottles_at"], requests, rows
 
 
 def most_coverable(windows, deepest, spacing, bottles):
@@ -110,8 +137,28 @@ try:
     # the top of each wide window.
     windows = [(20 * i, 0) for i in range(64)] + [(100_000, 98_000 - 20 * i) for i in range(436)]
     draw.shuffle(windows)
-    slowest = full_cast(cruise, windows, {"bottom_dm": 120_000, "bottles": 64})
+    slowest = full_cast(cruise, windows, {"bottom_dm": 120_000, "bottles": 64}, lambda w: w[1])
     assert count_covered(slowest) == 499
+
+    # With every bottle fired, and then with a wider spacing that leaves many to share.
+    for spacing in [13, 61]:
+        plain = call("PATCH", slowest, {"spacing_dm": spacing, "bottle_ml": None})
+        began = time.monotonic()
+        budgeted = call("PATCH", slowest, {"bottle_ml": 100_000})
+        print(f"planned and budgeted them in {time.monotonic() - began:.2f} s")
+        assert budgeted["firings_dm"] == plain["firings_dm"]
+        bottles_at, _, _ = check_budget(slowest)
+        assert sum(bottles_at) == 64
+
+    settings = {"bottom_dm": 12_000, "bottles": 64, "bottle_ml": 7500}
+    thirsty = full_cast(cruise, [(5000, 0)] * 500, settings, lambda _: 1000)
+    bottles_at, requests, rows = check_budget(thirsty)
+    assert call("GET", thirsty)["firings_dm"] == [5000] and bottles_at == [64]
+    assert [request["is_supplied"] for request in requests] == [True] * 480 + [False] * 20
+    assert all(row["left_ml"] == "0" for row in rows)
+    for row, place in [(rows[0], -1), (rows[1], 0)]:
+        assert row["requests"].split("; ")[place] == str(requests[7]["id"])
+        assert row["draws"].split("; ")[place].endswith(": 500")
 
     server.kill()
     server.wait()
