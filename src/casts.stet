@@ -66,6 +66,23 @@ fn change_and_replan(
     sampling.is_best_plan(cast, group.requests.values()) and cast.firings_dm.value.is_sorted()
   }
 
+  claim if succeeds and group.cast is some(cast) {
+    every _, request in group.requests { sampling.has_true_source(request, cast.firings_dm.value) }
+  }
+
+  claim if succeeds and group.cast is some(cast) {
+    sampling.is_best_budget(cast, group.requests)
+      and sampling.keeps_promises(cast, group.requests.values())
+  }
+
+  // The planner isn't told any volume or bottle size, and what it chooses is what's saved.
+  claim if succeeds and group.cast is some(cast) {
+    cast.firings_dm.value == planner.plan(
+      cast.settings.limits(),
+      group.requests.values().map(request => request.window()),
+    )
+  }
+
   // Only a chief creates, revises or deletes a cast.
   claim if succeeds and caller.role is not :chief {
     group.cast?.settings == (old group).cast?.settings

@@ -53,7 +53,7 @@ pub Request is Row
 // `cast` is none before the cast is created, and once it's deleted.
 pub data Sampling { cast: Cast? = none, requests: Map<Int, Request> = Map() }
 
-fn Settings.limits(self) -> Limits {
+pub fn Settings.limits(self) -> Limits {
   claim result.bottom == @bottom_dm and result.margin == @margin_dm
   claim result.spacing == @spacing_dm and result.bottles == @bottles
 
@@ -73,8 +73,22 @@ pub fn Request.window(self) -> Window {
 
 // Age goes by id, since a withdrawal reorders the Map. A request that has no id yet is the newest.
 fn Request.demand(self, id: Int) -> Demand {
+  claim result.source == @source_dm and result.volume == @volume_ml
+  claim result.serial == if maps.is_temporary(id) { Int.max_value() } else { id }
+
   serial = if maps.is_temporary(id) { Int.max_value() } else { id }
   Demand { source: @source_dm, volume: @volume_ml, serial }
+}
+
+fn demands_of(requests: Map<Int, Request>) -> List<Demand> {
+  requests.entry_list().map(entry => entry.value.demand(entry.key))
+}
+
+fn Cast.supply(self, bottle_ml: BottleSize) -> Supply {
+  claim result.firings == @firings_dm.value
+  claim result.bottles == @settings.bottles and result.bottle_ml == bottle_ml
+
+  Supply { firings: @firings_dm.value, bottles: @settings.bottles, bottle_ml }
 }
 
 // The firings keep the cast's limits, each mark is true, and no other firings would earn more
@@ -92,10 +106,68 @@ pub spec fn is_best_plan(cast: Cast, requests: [Request]) -> Bool {
     }
 }
 
+// Just the covered requests have a source. It's their nearest firing, and within their tolerance.
+pub spec fn has_true_source(request: Request, firings: [Int]) -> Bool {
+  opaque
+  source = request.source_dm else return not request.is_covered
+  request.is_covered
+    and budget.is_source(firings, request.depth_dm, source)
+    and (source - request.depth_dm).abs() <= request.tolerance_dm
+}
+
+// No other sharing of the bottles is better, and each mark is true.
+pub spec fn is_best_budget(cast: Cast, requests: Map<Int, Request>) -> Bool {
+  sharing = cast.bottles_at.value
+  bottle_ml = cast.settings.bottle_ml
+    else return sharing.size == cast.firings_dm.value.size
+      and (every bottles in sharing { bottles == 1 })
+      and every _, request in requests { request.is_supplied is none }
+
+  budget.is_best_sharing(cast.supply(bottle_ml), sharing, demands_of(requests))
+    and every id, request in requests {
+      request.is_supplied == budget.gets_water(
+        cast.supply(bottle_ml),
+        sharing,
+        demands_of(requests),
+        request.demand(id),
+      )
+    }
+}
+
+// Nobody is promised a bottle or a milliliter that won't come up.
+pub spec fn keeps_promises(cast: Cast, requests: [Request]) -> Bool {
+  cast.bottles_at.value.size == cast.firings_dm.value.size
+    and cast.bottles_at.value.sum() <= cast.settings.bottles
+    and (every request in requests {
+      if request.is_supplied == true { request.source_dm is not none }
+    })
+    and every at, firing in cast.firings_dm.value {
+      promised_at(requests, firing) <= cast.bottles_at.value[at] * (cast.settings.bottle_ml else 0)
+    }
+}
+
+spec fn promised_at(requests: [Request], firing: Int) -> Int {
+  requests.sum(request => if request.is_supplied == true and request.source_dm == firing {
+    request.volume_ml
+  } else {
+    0
+  })
+}
+
 // Chooses the firings again, and marks each request.
 pub fn Sampling.replan(edit self) {
   claim if @cast is some(cast) {
     is_best_plan(cast, @requests.values()) and cast.firings_dm.value.is_sorted()
+  }
+
+  claim if @cast is some(cast) {
+    every _, request in @requests { has_true_source(request, cast.firings_dm.value) }
+  }
+
+  // The firings depend on nothing but the limits and the windows, so not on any volume.
+  claim if @cast is some(cast) {
+    cast.firings_dm.value
+      == planner.plan(cast.settings.limits(), @requests.values().map(request => request.window()))
   }
 
   // The rosette never hits the seabed.
@@ -116,19 +188,20 @@ pub fn Sampling.replan(edit self) {
   edit cast = @cast else return
   windows = @requests.values().map(request => request.window())
   firings = planner.plan(cast.settings.limits(), windows)
-  for _, edit request in @requests {
-    request.is_covered = firings.any(firing => request.window().has(firing))
-    request.source_dm = if request.is_covered {
-      budget.source(firings, request.depth_dm)
-    } else {
-      none
-    }
-  }
-
+  for _, edit request in @requests { request.mark(firings) }
   cast.firings_dm.value = firings
 
   spec marked = @requests.values()
   proof marks_are_best(cast.settings.limits(), marked, windows, cast.firings_dm.value)
+}
+
+fn Request.mark(edit self, firings: [Int]) {
+  proved require every firing in firings { firing >= 0 }
+  claim @is_covered == planner.is_covered(@window(), firings) and has_true_source(self, firings)
+  claim self == Request { ..old self, is_covered: @is_covered, source_dm: @source_dm }
+
+  @is_covered = firings.any(firing => @window().has(firing))
+  @source_dm = if @is_covered { budget.source(firings, @depth_dm) } else { none }
 }
 
 proof fn marks_are_best(limits: Limits, requests: [Request], windows: [Window], firings: [Int]) {
@@ -160,6 +233,26 @@ proof fn marks_are_best(limits: Limits, requests: [Request], windows: [Window], 
 
 // Shares the bottles among the firings that `replan` chose, and marks who is supplied.
 pub fn Sampling.rebudget(edit self) {
+  proved require if @cast is some(cast) {
+    planner.is_allowed(cast.settings.limits(), cast.firings_dm.value)
+      and cast.firings_dm.value.is_sorted()
+  }
+
+  claim if @cast is some(cast) { is_best_budget(cast, @requests) }
+  claim if @cast is some(cast) { keeps_promises(cast, @requests.values()) }
+
+  // Nothing else changes, so no firing moves, and no request gains or loses its cover.
+  claim @cast?.settings == (old @cast)?.settings
+  claim @cast?.firings_dm == (old @cast)?.firings_dm
+  claim @requests.size == (old @requests).size
+  claim every at in 0..@requests.size {
+    @requests.key_at(at) == (old @requests).key_at(at)
+      and @requests.value_at(at) == Request {
+        ..(old @requests).value_at(at),
+        is_supplied: @requests.value_at(at).is_supplied,
+      }
+  }
+
   edit cast = @cast else return
   bottle_ml = cast.settings.bottle_ml else {
     cast.bottles_at.value = List.filled(cast.firings_dm.value.size, 1)
@@ -167,11 +260,18 @@ pub fn Sampling.rebudget(edit self) {
     return
   }
 
-  supply = Supply { firings: cast.firings_dm.value, bottles: cast.settings.bottles, bottle_ml }
-  demands = @requests.map((id, request) => request.demand(id))
+  supply = cast.supply(bottle_ml)
+  demands = demands_of(@requests)
   bottles_at = budget.share(supply, demands)
   for id, edit request in @requests {
     request.is_supplied = budget.is_supplied(supply, bottles_at, demands, request.demand(id))
+  }
+
+  prove demands_of(@requests) == demands
+  prove every at in 0..supply.firings.size {
+    promised_at(@requests.values(), supply.firings[at]) <= bottles_at[at] * bottle_ml
+  } by {
+    budget.never_overdraws(supply, bottles_at, demands, at)
   }
 
   cast.bottles_at.value = bottles_at
