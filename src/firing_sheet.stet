@@ -8,7 +8,7 @@ import ./access { Aboard }
 import ./budget { BottleSize }
 import ./casts { CastView }
 import ./planner { Window }
-import ./pouring { Draw }
+import ./pouring { Bottle, Draw }
 import ./requests { RequestView }
 
 pub fn add_routes(edit router: http.Router<Text>) {
@@ -16,6 +16,16 @@ pub fn add_routes(edit router: http.Router<Text>) {
 }
 
 type Meters = Decimal(1)
+
+// For the six columns that every sheet has.
+const column_formats: List<csv.ColumnFormat> = [
+  :words,
+  :general,
+  :general,
+  :general,
+  :words,
+  :words,
+]
 
 fn download(caller: Aboard, edit tx: Tx, cast: Int) -> http.Response {
   // The sheet is made from the saved cast that was asked for, and that cast's requests.
@@ -34,6 +44,16 @@ fn download(caller: Aboard, edit tx: Tx, cast: Int) -> http.Response {
 }
 
 fn write_sheet(planned: CastView, asked: [RequestView]) -> csv.Writer {
+  claim if planned.bottle_ml is some(size) {
+    any write_budget_sheet(shown, ml, listed) returned written {
+      identical(shown, planned) and ml == size and listed == asked and identical(result, written)
+    }
+  } else {
+    any write_plain_sheet(shown, listed) returned written {
+      identical(shown, planned) and listed == asked and identical(result, written)
+    }
+  }
+
   bottle_ml = planned.bottle_ml else return write_plain_sheet(planned, asked)
   write_budget_sheet(planned, bottle_ml, asked)
 }
@@ -56,7 +76,7 @@ fn write_plain_sheet(planned: CastView, asked: [RequestView]) -> csv.Writer {
         and cells[5] == ids_of(served))
   }
 
-  var sheet = csv.Writer.for_people(',', [:words, :general, :general, :general, :words, :words])
+  var sheet = csv.Writer.for_people(',', column_formats)
   sheet.write_row(["cast", "bottle", "depth_m", "depth_dm", "labs", "requests"])
   for at, depth in planned.firings_dm.value.reversed() {
     served = served_at(depth, asked)
@@ -78,18 +98,27 @@ fn write_budget_sheet(
   bottle_ml: BottleSize,
   asked: [RequestView],
 ) -> csv.Writer {
-  var sheet = csv.Writer.for_people(',', [
-    :words,
-    :general,
-    :general,
-    :general,
-    :words,
-    :words,
-    :words,
-    :general,
-  ])
+  // Below the header there's one row for each bottle that's poured, with what's drawn from it.
+  claim before pouring.bottles(shown, ml, listed) {
+    identical(shown, planned) and ml == bottle_ml and listed == asked
+  }
+
+  claim last pouring.bottles returned closed and csv.Writer.write_row.calls.size == 1 + closed.size
+  claim before csv.Writer.write_row(_, cells) {
+    csv.Writer.write_row.calls.size == 0
+      or (last pouring.bottles returned closed
+        and closed.get(csv.Writer.write_row.calls.size - 1) is some(bottle)
+        and shows(bottle, csv.Writer.write_row.calls.size, cells)
+        and cells[5] == ids_of(bottle.draws.map(draw => draw.request))
+        and cells[6] == amounts_of(bottle.draws))
+  }
+
+  bottles = pouring.bottles(planned, bottle_ml, asked)
+  var sheet = csv.Writer.for_people(',', column_formats + [:words, :general])
   sheet.write_row(["cast", "bottle", "depth_m", "depth_dm", "labs", "requests", "draws", "left_ml"])
-  for at, bottle in pouring.bottles(planned, bottle_ml, asked) {
+  for at, bottle in bottles {
+    invariant csv.Writer.write_row.calls.size == 1 + at
+
     served = bottle.draws.map(draw => draw.request)
     sheet.write_row([
       planned.name,
@@ -104,6 +133,14 @@ fn write_budget_sheet(
   }
 
   sheet
+}
+
+spec fn shows(bottle: Bottle, number: Int, cells: [Text]) -> Bool {
+  cells.size == 8
+    and cells[1] == "{number}"
+    and cells[2] == Meters.units(bottle.depth).text()
+    and cells[3] == "{bottle.depth}"
+    and cells[7] == "{bottle.left_ml}"
 }
 
 spec fn is_row_of(firings: [Int], bottle: Int, cells: [Text]) -> Bool {
