@@ -140,13 +140,11 @@ pub fn share(supply: Supply, demands: [Demand]) -> List<Int> {
 
     spec before = best
     best = List.filled_by(spares + 1, allowed => with_another_firing(best, gains, allowed))
-    prove every extra, each in gains { each == gain(supply, needs, firing, 1 + extra) }
     prove every allowed, draft in best { is_best(supply, needs, draft, at + 1, allowed) } by {
       stays_best(supply, needs, before, gains, at, allowed, draft)
     }
   }
 
-  prove is_best(supply, needs, best[spares], supply.firings.size, spares)
   prove every sharing: List<Int> {
     score(supply, needs, sharing) == count_supplied(supply, sharing, demands)
   }
@@ -165,9 +163,6 @@ fn with_another_firing(best: [Draft], gains: [Int], allowed: Int) -> Draft {
     invariant 0 <= chosen < extra
       and supplied == best[allowed - chosen].supplied + gains[chosen]
       and closed == best[allowed - chosen].closed + 1 + chosen
-    invariant every tried in 0..extra {
-      is_ahead(supplied, closed, chosen, best[allowed - tried], gains[tried], tried)
-    }
 
     above = best[allowed - extra]
     (now_supplied, now_closed) = (above.supplied + gains[extra], above.closed + 1 + extra)

@@ -117,8 +117,6 @@ fn write_budget_sheet(
   var sheet = csv.Writer.for_people(',', column_formats + [:words, :general])
   sheet.write_row(["cast", "bottle", "depth_m", "depth_dm", "labs", "requests", "draws", "left_ml"])
   for at, bottle in bottles {
-    invariant csv.Writer.write_row.calls.size == 1 + at
-
     served = bottle.draws.map(draw => draw.request)
     sheet.write_row([
       planned.name,

@@ -76,11 +76,7 @@ pub fn bottles(planned: CastView, bottle_ml: BottleSize, asked: [RequestView]) -
 
   var closed = List<Bottle>()
   for at, depth in reverse planned.firings_dm.value {
-    invariant every bottle in closed { is_honest(bottle, bottle_ml, asked) }
-    invariant if has_enough(planned, bottle_ml, asked) {
-      closed.size == planned.bottles_at.value[at..].sum()
-    }
-
+    // Everyone who is supplied from the firings that are done has had all their water.
     invariant every id: Int {
       if has_enough(planned, bottle_ml, asked) {
         given_to(id, closed) == owed_to(id, planned.firings_dm.value[at..], asked)
@@ -130,7 +126,6 @@ fn pour(line: [Draw], depth: Int, count: Int, bottle_ml: BottleSize) -> List<Bot
   var poured = List<Bottle>(), waiting = copy line
   for done in 0..count {
     invariant poured.size == done and are_among(waiting, line)
-    invariant every bottle in poured { is_poured(bottle, depth, bottle_ml, line) }
     invariant total(waiting) == max(total(line) - done * bottle_ml, 0)
     invariant every id: Int {
       given_to(id, poured) + share_of(id, waiting) == share_of(id, line)
@@ -139,7 +134,6 @@ fn pour(line: [Draw], depth: Int, count: Int, bottle_ml: BottleSize) -> List<Bot
     poured.push(pour_one(edit waiting, depth, bottle_ml))
   }
 
-  prove every id: Int { 0 <= share_of(id, waiting) <= total(waiting) }
   poured
 }
 
@@ -168,8 +162,9 @@ fn pour_one(edit waiting: List<Draw>, depth: Int, bottle_ml: BottleSize) -> Bott
   for at, owed in waiting {
     invariant left_ml >= 0 and total(draws) + left_ml == bottle_ml
     invariant total(draws) + total(still_waiting) == total(waiting[..at])
+
+    // Nobody is left waiting while the bottle has water.
     invariant left_ml == 0 or total(still_waiting) == 0
-    invariant are_among(draws, waiting) and are_among(still_waiting, waiting)
     invariant every id: Int {
       share_of(id, draws) + share_of(id, still_waiting) == share_of(id, waiting[..at])
     }

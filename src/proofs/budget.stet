@@ -66,17 +66,6 @@ proof fn adds_gain(supply: Supply, needs: [Need], sharing: [Int], bottles: Int) 
   require is_valid(supply), sharing.size < supply.firings.size
   claim score(supply, needs, sharing + [bottles])
     == score(supply, needs, sharing) + gain(supply, needs, supply.firings[sharing.size], bottles)
-
-  prove every need in needs {
-    is_met(supply, sharing + [bottles], need)
-      == (is_met(supply, sharing, need)
-        or (need.source == supply.firings[sharing.size] and need.ml <= bottles * supply.bottle_ml))
-  }
-}
-
-proof fn has_one_each(sharing: [Int]) {
-  require every bottles in sharing { bottles >= 1 }
-  claim sharing.sum() >= sharing.size
 }
 
 // Without its deepest firing, `other` is beaten by one of `best`.
@@ -100,23 +89,12 @@ proof fn beats_one(
 
   spec start = other[..at]
   spec extra = other[at] - 1
-  prove other == start + [1 + extra]
-  prove other.sum() == start.sum() + 1 + extra
-  has_one_each(start)
-  prove fits(start, at, allowed - extra)
   spec rival = best[allowed - extra]
   spec base = best[allowed - chosen]
-  prove is_best(supply, needs, rival, at, allowed - extra)
-  prove is_best(supply, needs, base, at, allowed - chosen)
   prove beats(supply, needs, rival.bottles_at, start)
   prove is_ahead(draft.supplied, draft.closed, chosen, rival, gains[extra], extra)
   adds_gain(supply, needs, start, 1 + extra)
   adds_gain(supply, needs, base.bottles_at, 1 + chosen)
-  prove draft.bottles_at[..at] == base.bottles_at
-  prove draft.bottles_at.sum() == draft.closed
-  prove if chosen > extra or (chosen == extra and leans_deeper(base.bottles_at, start)) {
-    leans_deeper(draft.bottles_at, other)
-  }
 }
 
 proof fn stays_best(
@@ -135,7 +113,6 @@ proof fn stays_best(
   claim is_best(supply, needs, draft, at + 1, allowed)
 
   spec chosen = extra_of(draft)
-  prove is_best(supply, needs, best[allowed - chosen], at, allowed - chosen)
   adds_gain(supply, needs, best[allowed - chosen].bottles_at, 1 + chosen)
   prove every other: List<Int> {
     if fits(other, at + 1, allowed) { beats(supply, needs, draft.bottles_at, other) }
