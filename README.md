@@ -1,6 +1,6 @@
 # CTD Bottle Trip Planner
 
-An HTTP service that chooses the depths at which a cast fires its bottles, so as to cover as many of the scientists' requests as any plan could. It plans again at every change, marks each request as covered or not, and gives the deck crew a firing sheet. Its data is in Postgres 14 or later.
+An HTTP service that chooses the depths at which a cast fires its bottles, so as to cover as many of the scientists' requests as any plan could. If it knows the bottles' size, it also budgets the water, and closes spare bottles where that runs short. It plans again at every change, marks each request as covered and supplied or not, and gives the deck crew a firing sheet. Its data is in Postgres 14 or later.
 
 ## Running it
 
@@ -25,16 +25,16 @@ Then, in another shell:
     token=$(curl -s 127.0.0.1:8080/login --json '{"email": "chief@example.org", "password": "a long password"}' | field token)
     api() { curl -s -H "Authorization: Bearer $token" "127.0.0.1:8080$@"; }
 
-    cruise=/cruises/$(api /cruises --json '{"name": "AT50", "spacing_dm": 20, "margin_dm": 100}' | field id)
+    cruise=/cruises/$(api /cruises --json '{"name": "AT50", "spacing_dm": 20, "margin_dm": 100, "bottle_ml": 10000}' | field id)
     api $cruise/people --json '{"email": "ann@example.org", "role": "scientist"}'
     cast=$cruise/casts/$(api $cruise/casts --json '{"name": "Station 1", "bottom_dm": 12000, "bottles": 24}' | field id)
-    api $cast/requests --json '{"lab": "Oxygen", "depth_dm": 5000, "tolerance_dm": 50}'
-    api $cast/requests --json '{"lab": "Nutrients", "depth_dm": 250, "tolerance_dm": 10}'
+    api $cast/requests --json '{"lab": "Oxygen", "depth_dm": 5000, "tolerance_dm": 50, "volume_ml": 12000}'
+    api $cast/requests --json '{"lab": "Nutrients", "depth_dm": 250, "tolerance_dm": 10, "volume_ml": 250}'
     api $cast/sheet.csv
 
 ## Routes
 
-Bodies are JSON. Every depth and distance is in whole decimeters, so 5000 is 500 m. A person's role on a cruise is `chief`, `scientist` or `crew`, and whoever creates a cruise is its first chief.
+Bodies are JSON. Every depth and distance is in whole decimeters, so 5000 is 500 m, and every volume is in whole milliliters. A person's role on a cruise is `chief`, `scientist` or `crew`, and whoever creates a cruise is its first chief.
 
 | Route | Who | Body, or what it gives |
 |-|-|-|
@@ -42,7 +42,7 @@ Bodies are JSON. Every depth and distance is in whole decimeters, so 5000 is 500
 | `POST /logout` | Signed in | |
 | `POST /password/forgot` | Anyone | `email`. It mails a code, if that address has a password |
 | `POST /password` | Anyone | `code`, `password`. The code is from that mail, or from an invitation |
-| `POST /cruises` | Organizer | `name`, `spacing_dm`, `margin_dm` |
+| `POST /cruises` | Organizer | `name`, `spacing_dm`, `margin_dm`, and optionally `bottle_ml`, the water that one bottle gives |
 | `GET /cruises` | Signed in | The caller's cruises |
 | `GET /healthz` | Anyone | Whether the server is taking requests. It doesn't check the database |
 
@@ -50,17 +50,17 @@ These are under `/cruises/:cruise`, and give 404 to anyone who isn't on that cru
 
 | Route | Who | Body, or what it gives |
 |-|-|-|
-| `GET` the cruise itself, `/people`, `/casts`, `/casts/:cast` | Any role | A person has a `status`. A cast has its `firings_dm`, shallowest first |
+| `GET` the cruise itself, `/people`, `/casts`, `/casts/:cast` | Any role | A person has a `status`. A cast has its `firings_dm`, shallowest first, and `bottles_at`, the number of bottles closed at each |
 | `POST /people` | Chief | `email`, `role`. It invites a newcomer, or changes a role. An invitation that still works is left alone |
 | `DELETE /people/:id` | Chief | |
 | `POST /people/:id/invitation` | Chief | No body. It ends their code, mails them a new one, and gives 202. It gives 409 `has_password` if they have one, or 409 `on_its_way` while they're `sending` and for 3 days from when their last invitation may have left |
-| `POST /casts` | Chief | `name`, `bottom_dm`, `bottles`, and optionally `spacing_dm` and `margin_dm` |
-| `PATCH /casts/:cast` | Chief | Any of those |
+| `POST /casts` | Chief | `name`, `bottom_dm`, `bottles`, and optionally `spacing_dm`, `margin_dm` and `bottle_ml` |
+| `PATCH /casts/:cast` | Chief | Any of those. A `bottle_ml` of `null` removes its budget |
 | `DELETE /casts/:cast` | Chief | Its requests go too |
-| `POST /casts/:cast/requests` | Chief, scientist | `lab`, `depth_dm`, `tolerance_dm` |
-| `GET /casts/:cast/requests` | Any role | Every request, with `is_covered` |
+| `POST /casts/:cast/requests` | Chief, scientist | `lab`, `depth_dm`, `tolerance_dm`, and optionally `volume_ml` |
+| `GET /casts/:cast/requests` | Any role | Every request, with `is_covered`, the `source_dm` that it draws from, and `is_supplied`, which is `null` if the cast has no `bottle_ml` |
 | `DELETE /casts/:cast/requests/:id` | Chief, its author | |
-| `GET /casts/:cast/sheet.csv` | Any role | A row for each bottle, deepest first, with the labs and requests that it serves |
+| `GET /casts/:cast/sheet.csv` | Any role | A row for each bottle, deepest first, with the labs and requests that it serves. With a budget, those are just the ones who draw from it, `draws` has each one's milliliters, and `left_ml` is what remains |
 
 Lists of cruises, people and casts come 100 at a time: pass a page's `next` as `?after=`. A write under /cruises that's sent again with the same `idempotency-key` header is done once.
 
@@ -74,7 +74,7 @@ A person's `status` is the same on each of their cruises.
 | `expired` | The relay confirmed it, and its 30 days are over |
 | `not_mailed` | The relay refused it for good, or its 3 days of tries ran out, and no try may have left in the last 3 days |
 
-An invitation from before there were statuses counts as confirmed if the old server was keeping it for its code's full 30 days, and otherwise as unconfirmed. Stop that server before you start this one. It wouldn't keep the statuses true, so it won't start on the upgraded database.
+An invitation from before there were statuses counts as confirmed if the old server was keeping it for its code's full 30 days, and otherwise as unconfirmed. What was saved before there were budgets has no `bottle_ml`, and volumes of 0. Stop an older server before you start this one. It wouldn't keep the statuses or the budgets true, so it won't start on the upgraded database.
 
 ## What's proved
 
@@ -87,18 +87,30 @@ Every route that changes a cast or its requests hands the database a plan that k
 - Nobody edits a request, or adds one in another's name. Only its author or a chief removes it.
 - A cast never grows past 500 requests.
 
+It hands over a budget too, which keeps these rules.
+- Just the covered requests have a source. It's the nearest firing, or the deeper of two, and is within the request's tolerance.
+- Each firing closes at least one bottle, and the cast closes no more than it has.
+- With a `bottle_ml`, a request is marked supplied exactly when its source's bottles hold its volume and those of the requests before it there, which are the smaller ones, and the older ones of its size. With none, each firing closes one bottle, and no request has that mark.
+- The requests that are supplied from a firing never add up to more than its bottles give.
+- No other sharing of the bottles among those firings supplies more requests. None that supplies as many closes fewer, and none that ties on both has more at the deepest firing where they differ.
+- The firings are what the planner chose from the cast's limits and the requests' depths and tolerances. So no volume or bottle size moves one, or changes what's covered.
+
 What each change leaves alone:
 - A request is added just as it was sent, and the other requests and the cast's settings are left as they were. That step refuses it only if the cast is missing or full.
 - A withdrawal removes just the request that was named. That step refuses it only if there's no such request, or the caller is neither its author nor a chief.
 - Revising a cast leaves its requests as they were.
-- Planning then drops no request, and changes nothing but the firings and the marks.
+- Planning then drops no request, and changes nothing but the firings, their bottles, and the requests' marks and sources.
 
 Which plan the planner chooses:
-- No plan that covers as many requests uses fewer bottles.
+- No plan that covers as many requests has fewer firings.
 - Before its firings are lowered toward their middles, no plan that ties with it ends at a shallower depth. Lowering a firing takes it out of no request's tolerance.
 - A firing is left above the middle of its requests' shared tolerance only where the margin or the firing below holds it up.
 
-The sheet has one row for each firing of the cast that was read, in reverse of the saved order, which is proved to be shallowest first. Each row has its bottle's number, its depth, and exactly the requests whose tolerance includes that depth.
+With no budget, the sheet has one row for each firing of the cast that was read, in reverse of the saved order, which is proved to be shallowest first. Each row has its bottle's number, its depth, and exactly the requests whose tolerance includes that depth.
+
+With a budget, the sheet's rows are numbered from 1, and each is one bottle at one depth.
+- A row's draws and what's left add up to `bottle_ml`, and none of those is negative. Only requests that are marked supplied, and have that depth as their source, draw from it.
+- If the cast that was read keeps the rules above, there are as many rows as it closes bottles, and each supplied request's draws add up to exactly its volume.
 
 Only two routes issue an invitation: adding a person, and replacing theirs. A reset code is only asked for an account that had a password when it was looked up.
 
@@ -107,21 +119,23 @@ Only two routes issue an invitation: adding a person, and replacing theirs. A re
 - The compiler checks that only seven other functions of ours write to the database, which src/main.stet lists. That those keep to cruises, people and invitations is only tested.
 - They take the caller and their role as given. Working those out is only tested.
 - They say which routes may issue an invitation. That only a chief may call those, when they leave an invitation working, and that nothing else ends one are only tested.
-- They take a cast's bottom, margin, spacing and bottles as saved. That those are what the chief entered, or the cruise's own, is only tested.
-- The sheet's proof ends at its cells. The names, writing out a depth in meters or a row's requests as ids, and the CSV itself are only tested.
+- They take a cast's bottom, margin, spacing, bottles and `bottle_ml` as saved. That those are what the chief entered, or the cruise's own, is only tested.
+- They take a request's age from its id, and one that's being added as the newest. That the database numbers them in that order is only tested.
+- The sheet's proof ends at its cells. The names, writing out a depth in meters or a row's requests and draws, and the CSV itself are only tested. With a budget, so are the order of the rows and of the draws, how many rows each firing has, and where a request for 0 ml is listed.
 - They're about calls that finish, and say nothing of time.
 
 ## What's checked at run time
-- At each commit, the database refuses firings that are out of range, not whole, too close together or more than the bottles, and any mark that's untrue. That covers migrations and statements typed by hand too. It doesn't check that a plan is the best.
+- At each commit, the database refuses firings that are out of range, not whole, too close together or more than the bottles, and any `is_covered` that's untrue. It also refuses a firing with no bottle, more closed bottles than the cast has, and a supplied request whose source is out of its tolerance, isn't a firing or is overdrawn. That covers migrations and statements typed by hand too. It doesn't check that a plan or a budget is the best.
 - After saving a cast, the library reads it back, and fails the change unless it's what was planned.
 - The range of each number is checked as it comes in.
 
 ## What's only tested
-- That the server accepts each valid change, and that the cast, its requests and its sheet then match a plain model that tries every plan. That's on generated steps by every role, in casts up to 1.6 m deep. Casts of 500 requests are checked on the built server.
+- That the server accepts each valid change, and that the cast, its requests and its sheet then match a plain model that tries every plan and every sharing of the bottles. That's on generated steps by every role, in casts up to 1.6 m deep. Casts of 500 requests are checked on the built server.
 - Ties that the deepest firing doesn't settle, and that a firing is below its middle only where the spacing pushes it down. The same model checks both.
-- That changes which come at once all reach the plan, and that a retry adds one request even if the server or its network fails.
+- That a cast from before there were budgets gets its sources and one bottle at each firing, and keeps its sheet.
+- That changes which come at once all reach the plan and the budget, and that a retry adds one request even if the server or its network fails.
 - That cruises are kept apart, that no reply to another cruise depends on what's in a cast, and that only a chief changes a cruise's people.
 - Logging in, invitations and reset codes. That includes late mail, a link or a server that fails as a mail leaves, adding someone again while their invitation works, and using one code several times at once.
 - That an invitation works until it's used, expires or is replaced by one of that person's chiefs, on generated calls by strangers, scientists and chiefs. That none is replaced within 3 days of when it may have left, and that two chiefs who ask at once cause one mail.
 - Each person's status, including that it's `active` exactly if they have a password, and the statuses of invitations from before there were any.
-- That a full cast is planned within a request's time.
+- That a full cast is planned and budgeted within a request's time.
