@@ -1,8 +1,8 @@
 # Notes
 
 ## Open questions
-- **What should `"bottle_ml": null` mean for a new cruise or cast?** The ticket only gives `null` a meaning in a revision. For now it's the same as leaving it out, as it is for a new cast's spacing and margin. So that cast takes its cruise's, and it takes a revision to remove it.
-- **Should a chief be able to revise a cruise's `bottle_ml`?** For now only a cast's can be revised, since nothing else of a cruise can. So on a cruise from before there were budgets, each cast has to be given its own.
+- **What should happen if a locked cast's true bottom is too shallow for its sheet?** The ticket lets a chief correct the bottom and keeps the firings, but a firing would then be below the bottom less the margin, against rule 1. For now that correction gets 409 `cast_locked`, and the cast keeps its old bottom, so **the printed sheet is unsafe, and only the chief has been told.** They have to unlock it, which the same revision can do, and print a new sheet.
+- **Should a locked cast take a deeper bottom that would let another plan cover more requests?** The ticket would keep the firings, against rule 5, which it doesn't name. For now that correction gets 409 `cast_locked` too, though the sheet is safe. If rule 5 is only meant for unlocked casts, it could be accepted.
 
 ## Rules that must always hold
 1. The rosette is never sent below the bottom less the safety margin, or above the surface.
@@ -18,10 +18,15 @@
 11. If my request is marked supplied, the sheet gives me exactly my volume, from one depth within my tolerance. No bottle gives more than it holds.
 12. A cast never closes more bottles than it has, and no other sharing of them among its firings supplies more requests from their sources.
 13. No volume or bottle size ever moves a firing, or changes which requests are covered.
+14. For as long as a cast stays locked, its sheet stays the same, byte for byte.
+15. Only a chief locks or unlocks a cast.
 
 ## Other rules
-- A cruise is created with a spacing and a margin, and may have a `bottle_ml`. Each new cast takes them from its cruise, and a chief may give it its own.
-- A cast is planned and budgeted again at each change, so a sheet that was downloaded earlier can be out of date.
+- A cruise is created with a spacing and a margin, and may have a `bottle_ml`. Each new cast takes them from its cruise, and a chief may give it its own. For a new cruise or cast, a `bottle_ml` of `null` is the same as leaving it out. A cruise's can't be revised.
+- A cast is planned and budgeted again at each change, unless it's locked and stays so. A sheet that was downloaded before it was locked can be out of date.
+- A cast starts unlocked. While it's locked, nobody adds or withdraws a request, deletes it, or changes its name or any setting but its bottom. Such a call gets 409 `cast_locked` and changes nothing, unless it would be refused anyway, and then it gets that refusal. Sending a setting's present value is no change.
+- Correcting a locked cast's bottom leaves its firings and bottles where they were, even if a new plan would place them differently or use fewer. It's refused only if they would then break rule 1 or rule 5.
+- In a revision, unlocking comes first and locking comes last, so either way the cast is planned for its revised settings. Sending `true` for a cast that's already locked is the same as leaving it out.
 - Labs may share a bottle: a firing covers every request that it's within tolerance of.
 - There are no quotas. A scientist may repeat a request or take all of a cast's places, and a chief may invite any number of addresses.
 - Casts and requests are numbered across all cruises, so a gap in the ids shows how many the others have added, though nothing of what's in them.
