@@ -26,7 +26,8 @@ pub fn add_routes(edit router: http.Router<Text>) {
   router.change("DELETE /cruises/:cruise/casts/:cast", delete_cast)
 }
 
-// Locks the cast and its requests, changes them, plans again and saves. Returns them as saved.
+// Takes the database's lock on the cast and its requests, changes them, plans again unless the cast
+// stays locked, and saves. Returns them as saved.
 // `change` is given the caller, since the rules are proved without knowing what its route tested.
 pub fn update(
   edit tx: Tx,
@@ -83,7 +84,7 @@ fn change_and_replan(
     )
   }
 
-  // Only a chief creates, revises or deletes a cast.
+  // Only a chief creates, revises, locks, unlocks or deletes a cast.
   claim if succeeds and caller.role is not :chief {
     group.cast?.settings == (old group).cast?.settings
   }
@@ -107,7 +108,11 @@ fn change_and_replan(
   // A cast never grows past the size that it can be planned at.
   claim if succeeds { group.requests.size <= max((old group).requests.size, 500) }
 
+  // The change comes first, so that a call which would be refused anyway gets that refusal.
+  loaded = copy group
   change(edit group, caller)
+  if group.is_held(loaded) { return group.check_lock(loaded) }
+
   group.replan()
   group.rebudget()
 }
@@ -127,6 +132,7 @@ pub data CastView {
   spacing_dm: Int,
   bottles: Int,
   bottle_ml: BottleSize?,
+  is_locked: Bool,
   firings_dm: Depths,
   bottles_at: Counts,
 }

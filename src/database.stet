@@ -197,5 +197,9 @@ pub Migrations is db.Schema {
                 <= (ctd_cast.bottles_at ->> (firing.place::int - 1))::bigint * ctd_cast.bottle_ml))
         """,
     ),
+
+    // An older build would change a locked cast, so it mustn't start.
+    db.step("add_locks", "alter table ctd_cast add column is_locked boolean not null default false")
+      .block_rollback(),
   ]
 }

@@ -1740,6 +1740,181 @@ test "a cast from before there were budgets has none, and keeps its sheet" {
   )
 }
 
+// ## Locking a cast
+
+data Station { cruise: Text, cast: Text, chief: TestClient, ann: TestClient }
+
+// Ann's requests have the ids 1 to 3. The cast isn't locked yet.
+fn station() -> Station {
+  chief = log_in("chief")
+  cruise = add_cruise_with_budget(chief)
+  (cast, ann) = (add_deep_cast(chief, cruise, 4), join(chief, cruise, "ann"))
+  _ = ask_for(ann, cast, "Oxygen", 5000, 50, 1000)
+  _ = ask_for(ann, cast, "DNA", 5000, 50, 12_000)
+  _ = ask_for(ann, cast, "Nutrients", 250, 10, 250)
+  Station { cruise, cast, chief, ann }
+}
+
+fn lock(chief: TestClient, cast: Str) {
+  reply = chief.patch(cast, `{"is_locked":true}`)
+  expect reply.status() == 200 and reply.json_at("is_locked") == "true"
+}
+
+// Returns the cast's budget, its requests and its sheet.
+fn on_deck(person: TestClient, cast: Str) -> List<Text> {
+  [budget_of(person, cast), person.get("{cast}/requests").body, person.get("{cast}/sheet.csv").body]
+}
+
+test "a chief locks a cast, and everyone reads it as before" {
+  with_server(() => {
+    Station { cruise, cast, chief, ann } = station()
+    expect ann.get(cast).json_at("is_locked") == "false"
+    expect budget_of(ann, cast) == "[250,5000] [1,2] true true true"
+    before = on_deck(ann, cast)
+
+    lock(chief, cast)
+    for person in [chief, ann, join(chief, cruise, "deck", "crew")] {
+      expect person.get(cast).json_at("is_locked") == "true"
+      expect person.get("{cruise}/casts").json_at("items.0.is_locked") == "true"
+      expect on_deck(person, cast) == before
+    }
+  })
+}
+
+test "a locked cast refuses every change, even a chief's, but takes its present settings" {
+  with_server(() => {
+    Station { cast, chief, ann, .. } = station()
+    lock(chief, cast)
+    before = (chief.get(cast).body, on_deck(chief, cast))
+
+    for person in [ann, chief] {
+      expect outcome(ask_for(person, cast, "POC", 5040, 20, 4000)) == "409 cast_locked"
+      expect outcome(person.delete("{cast}/requests/1")) == "409 cast_locked"
+    }
+
+    expect outcome(chief.delete(cast)) == "409 cast_locked"
+    for change in [
+      `{"name":"Other"}`,
+      `{"bottles":5}`,
+      `{"bottle_ml":null}`,
+      `{"bottle_ml":10001}`,
+      `{"margin_dm":50}`,
+      `{"spacing_dm":21}`,
+      `{"bottles":5,"is_locked":true}`,
+    ] {
+      expect outcome(chief.patch(cast, change)) == "409 cast_locked"
+    }
+
+    for same in [
+      `{}`,
+      `{"bottles":4,"is_locked":true}`,
+      `{"name":"Deep","bottom_dm":12000,"margin_dm":100,"spacing_dm":20,"bottle_ml":10000}`,
+    ] {
+      expect chief.patch(cast, same).status() == 200
+    }
+
+    expect (chief.get(cast).body, on_deck(chief, cast)) == before
+  })
+}
+
+test "a call that would be refused anyway gets the same refusal from a locked cast" {
+  with_server(() => {
+    Station { cruise, cast, chief, ann } = station()
+    (bo, crew) = (join(chief, cruise, "bo"), join(chief, cruise, "deck", "crew"))
+    var bodies = List<List<Text>>()
+    for is_locked in [false, true] {
+      if is_locked { lock(chief, cast) }
+      refusals = [
+        (403, ann.patch(cast, `{"is_locked":false}`)),
+        (403, ann.patch(cast, `{"is_locked":true}`)),
+        (403, crew.patch(cast, `{"is_locked":false}`)),
+        (403, ann.delete(cast)),
+        (403, ask(crew, cast, 300)),
+        (403, bo.delete("{cast}/requests/1")),
+        (404, ann.delete("{cast}/requests/99")),
+        (400, chief.patch(cast, `{"is_locked":"no"}`)),
+        (400, chief.patch(cast, `{"is_locked":null}`)),
+        (400, chief.patch(cast, `{"is_locked":0}`)),
+        (400, chief.patch(cast, `{"is_locked":false,"bottles":0}`)),
+        (400, chief.patch(cast, `{"name":"a\u0000b"}`)),
+        (400, ask(ann, cast, -1)),
+        (400, ask(ann, cast, 300, lab: "a\u{0}b")),
+        (
+          400,
+          chief.post("{cruise}/casts", `{"name":"x","bottom_dm":9,"bottles":1,"is_locked":true}`),
+        ),
+      ]
+      for (status, reply) in refusals { expect reply.status() == status }
+      expect chief.get(cast).json_at("is_locked") == "{is_locked}"
+      bodies.push(refusals.map(((_, reply)) => reply.body))
+    }
+
+    expect bodies[0] == bodies[1]
+  })
+}
+
+test "a revision unlocks a cast before its other changes, and locks it after them" {
+  with_server(() => {
+    Station { cast, chief, ann, .. } = station()
+    lock(chief, cast)
+    expect chief.patch(cast, `{"is_locked":false,"bottles":2}`).json_at("is_locked") == "false"
+    expect budget_of(ann, cast) == "[250,5000] [1,1] true false true"
+    expect ask_for(ann, cast, "POC", 5040, 20, 4000).status() == 201
+    expect ann.get(cast).json_at("firings_dm") == "[250,5035]"
+
+    expect chief.patch(cast, `{"is_locked":true,"bottles":3}`).json_at("is_locked") == "true"
+    expect budget_of(ann, cast) == "[250,5035] [1,2] true true true true"
+  })
+}
+
+test "while one cast is locked, the cruise's others change as usual" {
+  with_server(() => {
+    Station { cruise, cast, chief, ann } = station()
+    lock(chief, cast)
+    (before, other) = (on_deck(ann, cast), add_deep_cast(chief, cruise, 2))
+    expect ask(ann, other, 300).status() == 201
+    expect chief.patch(other, `{"bottles":1}`).json_at("is_locked") == "false"
+    expect ann.delete("{other}/requests/4").status() == 204
+    expect chief.delete(other).status() == 204
+    expect on_deck(ann, cast) == before
+  })
+}
+
+test "a cast from before there were locks is unlocked, keeps its sheet and takes requests" {
+  test_db.run(
+    main,
+    database.Migrations.steps[..23],
+    settings: server_settings(),
+    inserts: [
+      "insert into cruise values ('tenant:old', 'AT49', 20, 100, 10000)",
+      """
+        insert into ctd_cast
+          (cruise_id, name, bottom_dm, margin_dm, spacing_dm, bottles, bottle_ml, firings_dm, bottles_at)
+        values ('tenant:old', 'Old', 12000, 100, 20, 3, 10000, '[1000]', '[2]')
+        """,
+      """
+        insert into depth_request (cruise_id, cast_id, author_id, lab, depth_dm, tolerance_dm,
+          volume_ml, is_covered, source_dm, is_supplied)
+        values ('tenant:old', 1, 'ann', 'DNA', 1000, 0, 12000, true, 1000, true)
+        """,
+    ],
+    () => {
+      (chief, cast) = (log_in("chief"), "/cruises/tenant:old/casts/1")
+      run_sql(
+        "insert into st_seat (tenant, who, role) select 'tenant:old', id, 'chief' from st_member"
+      )
+
+      expect chief.get(cast).json_at("is_locked") == "false"
+      expect drawn_lines(chief.get("{cast}/sheet.csv")) == [
+        "Old | 1 | 100.0 | 1000 | DNA | 1 | DNA: 10000 | 0",
+        "Old | 2 | 100.0 | 1000 | DNA | 1 | DNA: 2000 | 8000",
+      ]
+      expect ask(chief, cast, 3000).status() == 201
+      expect budget_of(chief, cast) == "[1000,3000] [2,1] true true"
+    },
+  )
+}
+
 // ## The server against a plain model
 // Its casts are at most 1.6 m deep, so that the model can try every plan.
 
@@ -1992,7 +2167,7 @@ fn set_up_cruise(name: Str) -> Customer {
       ([scientist, crew], "select member_id, kept_until from invitation"),
       (
         [scientist, crew],
-        "select id, name, bottom_dm, margin_dm, spacing_dm, bottles, bottle_ml from ctd_cast",
+        "select id, name, bottom_dm, margin_dm, spacing_dm, bottles, bottle_ml, is_locked from ctd_cast",
       ),
       (
         [scientist],

@@ -19,6 +19,7 @@ pub data Settings {
   spacing_dm: Spacing,
   bottles: Bottles,
   bottle_ml: BottleSize? = none,  // Without it, the cast has no budget.
+  is_locked: Bool = false,
 }
 
 pub Settings is Json, Row
@@ -275,6 +276,25 @@ pub fn Sampling.rebudget(edit self) {
   }
 
   cast.bottles_at.value = bottles_at
+}
+
+// Whether a change that made this from `before` has to leave the plan alone. Deleting a locked cast
+// doesn't unlock it.
+pub fn Sampling.is_held(self, before: Sampling) -> Bool {
+  before.cast?.settings.is_locked == true and @cast?.settings.is_locked != false
+}
+
+// Refuses the change that made this from the locked cast `before`, if it changed anything.
+pub fn Sampling.check_lock(self, before: Sampling) {
+  // The database refuses these as they're saved, and that refusal comes before the lock's.
+  if (@cast is some(cast) and cast.settings.name.has(0))
+      or @requests.any((_, request) => request.lab.has(0)) {
+    fail error.bad_request("a value is invalid")
+  }
+
+  if @cast != before.cast or @requests.entry_list() != before.requests.entry_list() {
+    fail error.conflict("The cast is locked.", code: "cast_locked")
+  }
 }
 
 pub fn Sampling.add_request(edit self, request: Request) {
