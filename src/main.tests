@@ -1867,6 +1867,84 @@ test "a revision unlocks a cast before its other changes, and locks it after the
   })
 }
 
+test "a chief corrects a locked cast's bottom, and nothing else with it" {
+  with_server(() => {
+    Station { cast, chief, ann, .. } = station()
+    before = on_deck(ann, cast)
+    lock(chief, cast)
+    for (change, bottom) in [
+      (`{"bottom_dm":11800}`, 11_800),
+      (`{"bottom_dm":11700,"bottles":4,"is_locked":true}`, 11_700),
+      (`{"bottom_dm":12500}`, 12_500),
+    ] {
+      reply = chief.patch(cast, change)
+      expect reply.status() == 200 and reply.int_at("bottom_dm") == bottom
+      expect reply.json_at("is_locked") == "true" and on_deck(ann, cast) == before
+    }
+
+    expect outcome(chief.patch(cast, `{"bottom_dm":12400,"margin_dm":50}`)) == "409 cast_locked"
+    expect ann.patch(cast, `{"bottom_dm":12400}`).status() == 403
+    expect ann.get(cast).int_at("bottom_dm") == 12_500
+  })
+}
+
+test "a firing that the old bottom held up stays where it was until the cast is unlocked" {
+  with_server(() => {
+    chief = log_in("chief")
+    cast = add_deep_cast(chief, add_cruise_with_budget(chief), 2)
+    _ = ask_for(chief, cast, "Salts", 11_950, 100, 500)
+    expect chief.get(cast).json_at("firings_dm") == "[11900]"
+
+    lock(chief, cast)
+    expect chief.patch(cast, `{"bottom_dm":12200}`).status() == 200
+    lock(chief, cast)
+    expect chief.get(cast).json_at("firings_dm") == "[11900]"
+    expect each_request(chief, cast, "source_dm") == "11900"
+    expect chief.patch(cast, `{"is_locked":false}`).json_at("firings_dm") == "[11950]"
+  })
+}
+
+test "a locked cast refuses a bottom that would put a firing within the margin" {
+  with_server(() => {
+    Station { cast, chief, ann, .. } = station()
+    lock(chief, cast)
+    expect chief.patch(cast, `{"bottom_dm":5100}`).status() == 200
+    before = (ann.get(cast).body, on_deck(ann, cast))
+
+    for change in [`{"bottom_dm":5099}`, `{"bottom_dm":5099,"is_locked":true}`, `{"bottom_dm":0}`] {
+      reply = chief.patch(cast, change)
+      expect outcome(reply) == "409 cast_locked" and reply.contains("unsafe")
+    }
+
+    expect (ann.get(cast).body, on_deck(ann, cast)) == before
+    expect chief.patch(cast, `{"bottom_dm":5099,"is_locked":false}`).json_at("firings_dm")
+      == "[250,4999]"
+  })
+}
+
+test "a locked cast refuses a deeper bottom only if a new plan would cover more requests" {
+  with_server(() => {
+    chief = log_in("chief")
+    cruise = add_cruise_with_budget(chief)
+    (roomy, full) = (add_deep_cast(chief, cruise, 2), add_deep_cast(chief, cruise, 1))
+    for cast in [roomy, full] {
+      for depth in [1000, 11_950] { _ = ask(chief, cast, depth) }
+      lock(chief, cast)
+      expect chief.patch(cast, `{"bottom_dm":12049}`).status() == 200
+    }
+
+    // With one bottle, the deeper request could only take the other's place.
+    expect chief.patch(full, `{"bottom_dm":12050}`).status() == 200
+    reply = chief.patch(roomy, `{"bottom_dm":12050}`)
+    expect outcome(reply) == "409 cast_locked" and reply.contains("cover more")
+    expect chief.get(roomy).int_at("bottom_dm") == 12_049
+    for cast in [roomy, full] { expect plan_of(chief, cast) == ([1000], [true, false]) }
+
+    _ = chief.patch(roomy, `{"bottom_dm":12050,"is_locked":false}`)
+    expect plan_of(chief, roomy) == ([1000, 11_950], [true, true])
+  })
+}
+
 test "while one cast is locked, the cruise's others change as usual" {
   with_server(() => {
     Station { cruise, cast, chief, ann } = station()

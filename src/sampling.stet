@@ -284,7 +284,8 @@ pub fn Sampling.is_held(self, before: Sampling) -> Bool {
   before.cast?.settings.is_locked == true and @cast?.settings.is_locked != false
 }
 
-// Refuses the change that made this from the locked cast `before`, if it changed anything.
+// Refuses the change that made this from the locked cast `before`, unless it only corrects the
+// bottom, and the firings are still allowed and as good as any.
 pub fn Sampling.check_lock(self, before: Sampling) {
   // The database refuses these as they're saved, and that refusal comes before the lock's.
   if (@cast is some(cast) and cast.settings.name.has(0))
@@ -292,9 +293,35 @@ pub fn Sampling.check_lock(self, before: Sampling) {
     fail error.bad_request("a value is invalid")
   }
 
-  if @cast != before.cast or @requests.entry_list() != before.requests.entry_list() {
-    fail error.conflict("The cast is locked.", code: "cast_locked")
+  cast = @cast else fail cast_locked()
+  if before.cast?.with_bottom(cast.settings.bottom_dm) != cast
+      or @requests.entry_list() != before.requests.entry_list() {
+    fail cast_locked()
   }
+
+  (limits, firings) = (cast.settings.limits(), cast.firings_dm.value)
+  if firings.any(firing => firing > limits.bottom - limits.margin) {
+    fail cast_locked(
+      "The locked sheet is unsafe: it fires below that bottom less the margin. Unlock the cast, and print a new one."
+    )
+  }
+
+  windows = @requests.values().map(request => request.window())
+  if covered_by(planner.plan(limits, windows), windows) > covered_by(firings, windows) {
+    fail cast_locked("With that bottom, a new plan would cover more requests. Unlock the cast.")
+  }
+}
+
+fn cast_locked(take reason: error.Sentence = "The cast is locked.") -> error.Error {
+  error.conflict(reason, code: "cast_locked")
+}
+
+fn Cast.with_bottom(self, bottom_dm: Decimeters) -> Cast {
+  Cast { ..self, settings: Settings { ..@settings, bottom_dm } }
+}
+
+fn covered_by(firings: [Int], windows: [Window]) -> Int {
+  windows.count(window => firings.any(firing => window.has(firing)))
 }
 
 pub fn Sampling.add_request(edit self, request: Request) {
