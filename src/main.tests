@@ -2006,6 +2006,7 @@ type Action =
   | request(depth: Shallow, tolerance: Slack, volume: Slack)
   | withdraw(nth: Slack)
   | revise(Revision)
+  | set_lock(is_locked: Bool, revision: Revision?)
   | start_over
   | crash
 
@@ -2025,7 +2026,22 @@ data Shown is json.Json {
 }
 
 data Asked { id: Int, who: Who, author_id: Text, window: Window, volume: Int }
-data ModelCast { path: Text, limits: Limits, bottle_ml: Int? = none, asked: List<Asked> = [] }
+
+// What a cast had as it was locked. The sheet is the server's own, to compare byte for byte.
+data Printed { firings: List<Int>, sheet: Text }
+
+data ModelCast {
+  path: Text,
+  limits: Limits,
+  bottle_ml: Int? = none,
+  asked: List<Asked> = [],
+  printed: Printed? = none,
+}
+
+// The outcome of a call that a lock would stop, and that otherwise gets `status` if it's allowed.
+fn ModelCast.expected(self, is_allowed: Bool, status: Str) -> Text {
+  if not is_allowed { "403" } else if @printed is none { status } else { "409 cast_locked" }
+}
 
 fn add_shallow_cast(chief: TestClient, cruise: Str) -> ModelCast {
   body = `{"name":"Pond","bottom_dm":14,"margin_dm":1,"spacing_dm":3,"bottles":2}`
@@ -2045,8 +2061,8 @@ fn ModelCast.request(
   volume: Int,
 ) {
   reply = ask_for(person, @path, who.name, window.depth, window.tolerance, volume)
-  expect reply.status() == if who is :deck { 403 } else { 201 }
-  if who is :deck { return }
+  expect outcome(reply) == @expected(who is not :deck, "201")
+  if reply.status() != 201 { return }
 
   @asked.push(Asked { id: reply.int_at("id"), who, author_id, window, volume })
   expect json.decode<Shown>(reply.body) == @shown().last()
@@ -2056,12 +2072,13 @@ fn ModelCast.withdraw(edit self, person: TestClient, who: Who, nth: Int) {
   if @asked.is_empty() { return }
   at = nth % @asked.size
   is_allowed = who is :chief or who == @asked[at].who
-  status = person.delete("{@path}/requests/{@asked[at].id}").status()
-  expect status == if is_allowed { 204 } else { 403 }
-  if is_allowed { @asked.remove(at) }
+  reply = person.delete("{@path}/requests/{@asked[at].id}")
+  expect outcome(reply) == @expected(is_allowed, "204")
+  if reply.status() == 204 { @asked.remove(at) }
 }
 
-fn ModelCast.revise(edit self, person: TestClient, who: Who, revision: Revision) {
+// Makes the revision, and returns it as a member of a JSON object.
+fn ModelCast.apply(edit self, revision: Revision) -> Text {
   (field, value, limits) = match revision {
     :bottom(bottom) => ("bottom_dm", "{bottom}", Limits { ..@limits, bottom })
     :margin(margin) => ("margin_dm", "{margin}", Limits { ..@limits, margin })
@@ -2070,15 +2087,42 @@ fn ModelCast.revise(edit self, person: TestClient, who: Who, revision: Revision)
     :bottle_ml(size) => ("bottle_ml", json.encode(size), @limits)
   }
 
-  status = person.patch(@path, "\{\"{field}\":{value}\}").status()
-  expect status == if who is :chief { 200 } else { 403 }
-  if who is not :chief { return }
-
   @limits = limits
   if revision is :bottle_ml(size) { @bottle_ml = size.map(ml => Int(ml)) }
+  "\"{field}\":{value}"
 }
 
-fn ModelCast.firings(self) -> List<Int> { model.plan(@limits, @asked.map(asked => asked.window)) }
+fn ModelCast.revise(
+  edit self,
+  person: TestClient,
+  who: Who,
+  revision: Revision?,
+  is_locked: Bool? = none,
+) {
+  var revised = copy self, members = List<Text>()
+  if is_locked == false { revised.printed = none }
+  if revision is some(change) { members.push(revised.apply(change)) }
+  if is_locked is some(value) { members.push("\"is_locked\":{value}") }
+
+  is_stopped = revised.printed is not none
+    and (Limits { ..revised.limits, bottom: @limits.bottom } != @limits
+      or revised.bottle_ml != @bottle_ml
+      or not model.still_stands(revised.limits, @windows(), @firings()))
+
+  reply = person.patch(@path, "\{{members.join(",")}\}")
+  expect outcome(reply)
+    == if who is not :chief { "403" } else if is_stopped { "409 cast_locked" } else { "200" }
+  if reply.status() != 200 { return }
+
+  self = revised
+  if is_locked == true and @printed is none {
+    @printed = Printed { firings: @firings(), sheet: person.get("{@path}/sheet.csv").body }
+  }
+}
+
+fn ModelCast.windows(self) -> List<Window> { @asked.map(asked => asked.window) }
+
+fn ModelCast.firings(self) -> List<Int> { @printed?.firings else model.plan(@limits, @windows()) }
 
 fn ModelCast.orders(self) -> List<model.Order> {
   firings = @firings()
@@ -2151,8 +2195,10 @@ fn ModelCast.compare(self, reader: TestClient) {
   expect json.decode<List<Shown>>(reader.get("{@path}/requests").json_at("items")) == @shown()
   expect json.decode<Int?>(cast.json_at("bottle_ml")) == @bottle_ml
   expect json.decode<List<Int>>(cast.json_at("bottles_at")) == @bottles_at()
+  expect cast.json_at("is_locked") == "{@printed is not none}"
 
   sheet = reader.get("{@path}/sheet.csv")
+  if @printed is some(printed) { expect sheet.body == printed.sheet }
   if @bottle_ml is some(ml) {
     expect drawn_lines(sheet) == @budget_sheet(ml)
   } else {
@@ -2198,9 +2244,11 @@ test "after every step, each cast, its requests and its sheet are as the model h
           cast.request(person, who, ids[Int(who)], Window { depth, tolerance }, volume)
         :withdraw(nth) => cast.withdraw(person, who, nth)
         :revise(revision) => cast.revise(person, who, revision)
+        :set_lock(is_locked, revision) => cast.revise(person, who, revision, is_locked)
         :start_over => {
-          expect person.delete(cast.path).status() == if who is :chief { 204 } else { 403 }
-          if who is :chief {
+          reply = person.delete(cast.path)
+          expect outcome(reply) == cast.expected(who is :chief, "204")
+          if reply.status() == 204 {
             expect chief.get("{cast.path}/sheet.csv").status() == 404
             cast = add_shallow_cast(chief, cruise)
           }
@@ -2209,6 +2257,31 @@ test "after every step, each cast, its requests and its sheet are as the model h
       }
 
       for cast_now in pair { cast_now.compare(person) }
+    }
+  })
+}
+
+// Few of those steps are a chief's on a locked cast, so these all are, until one unlocks it.
+test "a locked cast takes just the revisions that the model does, and keeps its sheet" (
+  requests: [(Shallow, Slack, Slack); 4],
+  locking: Revision,
+  revisions: [(Shallow, Revision, Bool?); 4],
+) {
+  set_time_limit(120s)
+  with_server(() => {
+    chief = log_in("chief")
+    var cast = add_shallow_cast(chief, add_cruise(chief))
+    for (depth, tolerance, volume) in requests {
+      cast.request(chief, :chief, id_of("chief"), Window { depth, tolerance }, volume)
+    }
+
+    cast.revise(chief, :chief, Revision.bottom(10))
+    cast.revise(chief, :chief, locking, true)
+    for (bottom, revision, is_locked) in revisions {
+      cast.revise(chief, :chief, Revision.bottom(bottom))
+      cast.compare(chief)
+      cast.revise(chief, :chief, revision, is_locked)
+      cast.compare(chief)
     }
   })
 }

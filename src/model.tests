@@ -44,6 +44,12 @@ pub fn plan(limits: Limits, windows: [Window]) -> List<Int> {
   firings
 }
 
+// Whether firings that were planned for another bottom keep rules 1 and 5 within `limits`.
+pub fn still_stands(limits: Limits, windows: [Window], firings: [Int]) -> Bool {
+  firings.all(firing => firing + limits.margin <= limits.bottom)
+    and rank(windows, firings).0 <= rank(windows, best_after(limits, windows, [])).0
+}
+
 // ## The water budget
 
 // Looks outward from the depth that was named, a decimeter at a time, and below it first.
