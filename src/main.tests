@@ -1945,6 +1945,42 @@ test "a locked cast refuses a deeper bottom only if a new plan would cover more 
   })
 }
 
+test "a change that comes just as a cast is locked is either in the locked plan or refused" {
+  head_start = 10ms * each(-2, 0, 2)  // The lock's, over a database that takes 10 ms to answer.
+  with_server(() => {
+    Station { cast, chief, ann, .. } = station()
+    set_peer("sql", :slow(10ms))
+    results = simulate(only: [], () => tasks.map_index(3, i => {
+      wait(30ms + if i == 0 { 0ms } else { head_start })
+      match i {
+        0 => {
+          lock(chief, cast)
+          chief.get("{cast}/sheet.csv").body
+        }
+        1 => outcome(ask_for(ann, cast, "POC", 5040, 20, 4000))
+        else => outcome(ann.delete("{cast}/requests/3"))
+      }
+    }))
+
+    set_peer("sql", :ok)
+    expect chief.get("{cast}/sheet.csv").body == results[0]
+    expect results[1] == if results[0].contains("POC") { "201" } else { "409 cast_locked" }
+    expect results[2] == if results[0].contains("Nutrients") { "409 cast_locked" } else { "204" }
+  })
+}
+
+test "a retry of a request that got in before the lock is told that it did" {
+  with_server(() => {
+    Station { cast, chief, ann, .. } = station()
+    retrying = ann.with_header("idempotency-key", "k")
+    id = ask(retrying, cast, 300).int_at("id")
+    lock(chief, cast)
+    before = on_deck(ann, cast)
+    expect ask(retrying, cast, 300).int_at("id") == id
+    expect on_deck(ann, cast) == before
+  })
+}
+
 test "while one cast is locked, the cruise's others change as usual" {
   with_server(() => {
     Station { cruise, cast, chief, ann } = station()

@@ -1,7 +1,7 @@
 #!/usr/bin/env python3
 # Fills casts to their limits on the built server, from several clients at once, and checks the
-# plans and budgets. It needs the program's path in PROGRAM, a free PORT and an empty database in
-# DATABASE_URL.
+# plans, budgets and locks. It needs the program's path in PROGRAM, a free PORT and an empty
+# database in DATABASE_URL.
 import csv
 import http.client
 import json
@@ -160,10 +160,22 @@ try:
         assert row["requests"].split("; ")[place] == str(requests[7]["id"])
         assert row["draws"].split("; ")[place].endswith(": 500")
 
+    call("PATCH", slowest, {"bottom_dm": 119_000, "spacing_dm": 13, "is_locked": True})
+    printed = call("GET", f"{slowest}/sheet.csv")
+    began = time.monotonic()
+    assert call("PATCH", slowest, {"bottom_dm": 120_000})["bottom_dm"] == 120_000
+    print(f"corrected a locked cast's bottom in {time.monotonic() - began:.2f} s")
+    assert call("PATCH", slowest, {"bottom_dm": 1000}, 409)["code"] == "cast_locked"
+    late = {"lab": "Late", "depth_dm": 1, "tolerance_dm": 0}
+    assert call("POST", f"{slowest}/requests", late, 409)["code"] == "cast_full"
+
     server.kill()
     server.wait()
     server = start()
     assert count_covered(crowded) == best
+    assert call("DELETE", slowest, status=409)["code"] == "cast_locked"
+    assert call("GET", f"{slowest}/sheet.csv") == printed
+    call("PATCH", slowest, {"is_locked": False})
     call("DELETE", slowest, status=204)
 finally:
     server.kill()
