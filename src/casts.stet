@@ -63,21 +63,32 @@ fn change_and_replan(
   caller: Aboard,
   change: pure fn(edit Sampling, Aboard) fails error.Error,
 ) {
-  claim if succeeds and group.cast is some(cast) {
-    sampling.is_best_plan(cast, group.requests.values()) and cast.firings_dm.value.is_sorted()
+  // A cast that stays locked isn't planned again. It has these rules from the change that locked
+  // it, and each later change keeps them.
+  claim if succeeds and (not stays_locked(old group, group) or (old group).keeps_rules()) {
+    group.keeps_rules()
   }
 
+  // Whatever was loaded, no correction of the bottom sends the rosette into the seabed.
   claim if succeeds and group.cast is some(cast) {
-    every _, request in group.requests { sampling.has_true_source(request, cast.firings_dm.value) }
+    every firing in cast.firings_dm.value {
+      firing + cast.settings.margin_dm <= cast.settings.bottom_dm
+    }
   }
 
-  claim if succeeds and group.cast is some(cast) {
-    sampling.is_best_budget(cast, group.requests)
-      and sampling.keeps_promises(cast, group.requests.values())
+  // A locked cast isn't deleted, and until it's unlocked, nothing on its sheet changes.
+  claim if succeeds and (old group).cast is some(before) and before.settings.is_locked {
+    group.cast is some(after)
+      and if after.settings.is_locked {
+        after.settings == Settings { ..before.settings, bottom_dm: after.settings.bottom_dm }
+          and after.firings_dm == before.firings_dm
+          and after.bottles_at == before.bottles_at
+          and group.requests.entry_list() == (old group).requests.entry_list()
+      }
   }
 
   // The planner isn't told any volume or bottle size, and what it chooses is what's saved.
-  claim if succeeds and group.cast is some(cast) {
+  claim if succeeds and not stays_locked(old group, group) and group.cast is some(cast) {
     cast.firings_dm.value == planner.plan(
       cast.settings.limits(),
       group.requests.values().map(request => request.window()),
@@ -115,6 +126,11 @@ fn change_and_replan(
 
   group.replan()
   group.rebudget()
+}
+
+spec fn stays_locked(before: Sampling, after: Sampling) -> Bool {
+  (before.cast is some(loaded) and loaded.settings.is_locked)
+    and (after.cast is some(saved) and saved.settings.is_locked)
 }
 
 fn tables(edit group: Sampling, edit declared: db_group.Tables) {

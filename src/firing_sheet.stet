@@ -58,6 +58,15 @@ fn write_sheet(planned: CastView, asked: [RequestView]) -> csv.Writer {
   write_budget_sheet(planned, bottle_ml, asked)
 }
 
+// The bottom is all that can change while a cast stays locked, and it isn't on the sheet.
+pub proof fn bottom_is_ignored(planned: CastView, bottom_dm: Int, asked: [RequestView]) {
+  require Int.min_value() <= bottom_dm <= Int.max_value()
+  claim identical(
+    write_sheet(CastView { ..planned, bottom_dm }, asked),
+    write_sheet(planned, asked),
+  )
+}
+
 // Bottles are fired on the way up, so the first is the deepest.
 fn write_plain_sheet(planned: CastView, asked: [RequestView]) -> csv.Writer {
   // Below the header there's one row for each firing, with its bottle's number and its depth.

@@ -155,6 +155,16 @@ spec fn promised_at(requests: [Request], firing: Int) -> Int {
   })
 }
 
+// All the rules about a cast's plan and its budget.
+pub spec fn Sampling.keeps_rules(self) -> Bool {
+  cast = @cast else return true
+  is_best_plan(cast, @requests.values())
+    and cast.firings_dm.value.is_sorted()
+    and (every _, request in @requests { has_true_source(request, cast.firings_dm.value) })
+    and is_best_budget(cast, @requests)
+    and keeps_promises(cast, @requests.values())
+}
+
 // Chooses the firings again, and marks each request.
 pub fn Sampling.replan(edit self) {
   claim if @cast is some(cast) {
@@ -287,11 +297,20 @@ pub fn Sampling.is_held(self, before: Sampling) -> Bool {
 // Refuses the change that made this from the locked cast `before`, unless it only corrects the
 // bottom, and the firings are still allowed and as good as any.
 pub fn Sampling.check_lock(self, before: Sampling) {
-  // The database refuses these as they're saved, and that refusal comes before the lock's.
-  if (@cast is some(cast) and cast.settings.name.has(0))
-      or @requests.any((_, request) => request.lab.has(0)) {
-    fail error.bad_request("a value is invalid")
+  claim if succeeds { @only_corrects(before) }
+  claim if succeeds and @cast is some(cast) {
+    every firing in cast.firings_dm.value {
+      firing + cast.settings.margin_dm <= cast.settings.bottom_dm
+    }
   }
+
+  // A correction is refused only if it would break a rule. No name that was saved has a NUL.
+  claim if before.keeps_rules() and @only_corrects(before) and not @has_nul() {
+    succeeds == @keeps_rules()
+  }
+
+  // The database refuses a NUL as it's saved, and that refusal comes before the lock's.
+  if @has_nul() { fail error.bad_request("a value is invalid") }
 
   cast = @cast else fail cast_locked()
   if before.cast?.with_bottom(cast.settings.bottom_dm) != cast
@@ -307,9 +326,33 @@ pub fn Sampling.check_lock(self, before: Sampling) {
   }
 
   windows = @requests.values().map(request => request.window())
-  if covered_by(planner.plan(limits, windows), windows) > covered_by(firings, windows) {
+  best = planner.plan(limits, windows)
+  spec marked = @requests.values()
+  prove planner.coverage(windows, best)
+    == marked.count(request => planner.is_covered(request.window(), best))
+  prove if before.keeps_rules() {
+    planner.coverage(windows, firings) == marked.count(request => request.is_covered)
+  }
+
+  if covered_by(best, windows) > covered_by(firings, windows) {
     fail cast_locked("With that bottom, a new plan would cover more requests. Unlock the cast.")
   }
+
+  proof if before.keeps_rules() { marks_are_best(limits, marked, windows, firings) }
+}
+
+// Nothing differs but the bottom.
+spec fn Sampling.only_corrects(self, before: Sampling) -> Bool {
+  @cast is some(cast)
+    and before.cast is some(was)
+    and cast
+      == Cast { ..was, settings: Settings { ..was.settings, bottom_dm: cast.settings.bottom_dm } }
+    and @requests.entry_list() == before.requests.entry_list()
+}
+
+fn Sampling.has_nul(self) -> Bool {
+  (@cast is some(cast) and cast.settings.name.has(0))
+    or @requests.any((_, request) => request.lab.has(0))
 }
 
 fn cast_locked(take reason: error.Sentence = "The cast is locked.") -> error.Error {
@@ -321,6 +364,10 @@ fn Cast.with_bottom(self, bottom_dm: Decimeters) -> Cast {
 }
 
 fn covered_by(firings: [Int], windows: [Window]) -> Int {
+  claim if (every firing in firings { firing >= 0 }) {
+    result == planner.coverage(windows, firings)
+  }
+
   windows.count(window => firings.any(firing => window.has(firing)))
 }
 
