@@ -160,6 +160,7 @@ fn with_another_firing(best: [Draft], gains: [Int], allowed: Int) -> Draft {
 
   var chosen = 0, supplied = best[allowed].supplied + gains[0], closed = best[allowed].closed + 1
   for extra in 1..allowed + 1 {
+    // `supplied` and `closed` are what the number that's chosen so far would give.
     invariant 0 <= chosen < extra
       and supplied == best[allowed - chosen].supplied + gains[chosen]
       and closed == best[allowed - chosen].closed + 1 + chosen
