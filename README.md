@@ -81,56 +81,64 @@ An invitation from before there were statuses counts as confirmed if the old ser
 
 ## What's proved
 
-Every route that changes a cast or its requests hands the database a plan that keeps these rules, for any cast and any requests. A new route that could break one doesn't pass `stet prove`. A cast that stays locked isn't planned again, so what's proved of its plan and budget is that the change that locks it meets the rules, and that each later change keeps them.
+These rules are proved for any cast and any requests, up to the limits in [Where the proofs stop](#where-the-proofs-stop).
+
+**The plan.** Every route that changes a cast or its requests keeps these rules and the budget's. A new route that could break one doesn't pass `stet prove`.
 - No firing is above the surface, or below the bottom less the margin.
 - Firings are at least the minimum spacing apart, and there are no more of them than bottles.
 - A request is marked covered exactly when some firing lies within its tolerance.
 - No other plan within those limits covers more requests.
+- No volume or bottle size moves a firing, or changes what's covered. So other firings might supply more requests with water.
+
+**The budget.**
+- Each covered request has a *source*, the firing that it draws from, and no other request has one. It's the nearest firing, or the deeper of two that are equally near, and is within the request's tolerance.
+- Each firing closes at least one bottle, and the cast closes no more than it has.
+- The requests that are supplied from a firing never add up to more than its bottles give.
+- A firing serves its smallest requests first, and the oldest first among equals. A request is marked supplied exactly when its whole volume is still there at its turn.
+- No other sharing of the bottles among those firings supplies more requests. A tie goes to the sharing that closes the fewest, and then to the one that gives the deeper firings more.
+- With no `bottle_ml`, each firing closes one bottle, and every `is_supplied` is `null`.
+
+**Who may change what,** by any route.
 - Only a chief creates, revises, locks, unlocks or deletes a cast, and the deck crew change nothing in one.
 - Nobody edits a request, or adds one in another's name. Only its author or a chief removes it.
 - A cast never grows past 500 requests.
 
-It hands over a budget too, which keeps these rules.
-- Just the covered requests have a source. It's the nearest firing, or the deeper of two, and is within the request's tolerance.
-- Each firing closes at least one bottle, and the cast closes no more than it has.
-- With a `bottle_ml`, a request is marked supplied exactly when its source's bottles hold its volume and those of the requests before it there, which are the smaller ones, and the older ones of its size. With none, each firing closes one bottle, and no request has that mark.
-- The requests that are supplied from a firing never add up to more than its bottles give.
-- No other sharing of the bottles among those firings supplies more requests. None that supplies as many closes fewer, and none that ties on both has more at the deepest firing where they differ.
-- Unless the cast stays locked, the firings are what the planner chose from the cast's limits and the requests' depths and tolerances. So no volume or bottle size moves one, or changes what's covered.
+**A locked cast.**
+- No route deletes it. While it stays locked, only its bottom can change, and the sheet doesn't depend on the bottom.
+- The change that locks it meets the rules for the plan and the budget, and each later change keeps them. The lock refuses a correction of the bottom only if it would break one.
+- So a bottom that's too shallow for the firings is refused, and the cast keeps its old one. **That doesn't make the sheet safe for the true bottom.** Unlock the cast, and print a new one.
 
-What each change leaves alone:
-- A request is added just as it was sent, and the other requests and the cast's settings are left as they were. That step refuses it only if the cast is missing or full.
-- A withdrawal removes just the request that was named. That step refuses it only if there's no such request, or the caller is neither its author nor a chief.
+**What a change leaves alone.** A change is made first, and then the cast is planned. Each of those steps is proved by itself.
+- Adding a request adds it just as it was sent, and withdrawing one removes just that one. Neither touches the other requests or the cast's settings.
 - Revising a cast leaves its requests as they were.
-- Planning then drops no request, and changes nothing but the firings, their bottles, and the requests' marks and sources.
+- Planning drops no request. It changes only the firings, their bottles, and the requests' marks and sources.
 
-While a cast is locked:
-- No route deletes it. None that leaves it locked changes anything but its bottom: not its name, its other settings, its firings, its bottles or any request.
-- The sheet that's written for a cast and its requests is the same whatever its bottom is.
-- No correction of the bottom leaves a firing below that bottom less the margin. The step that checks a correction refuses it only if the cast would then break one of the rules above.
-
-Which plan the planner chooses, for the bottom that the cast had when it was planned:
+**Which of the best plans is chosen.** For a locked cast, this goes by the bottom that it had when it was locked.
 - No plan that covers as many requests has fewer firings.
-- Before its firings are lowered toward their middles, no plan that ties with it ends at a shallower depth. Lowering a firing takes it out of no request's tolerance.
-- A firing is left above the middle of its requests' shared tolerance only where the margin or the firing below holds it up.
+- Of the plans that still tie, the one whose deepest firing can be shallowest wins.
+- Its firings are then lowered, each toward the middle of the depths that suit all its requests, and none leaves a request's tolerance. One stops short of that middle only where the margin or the firing below holds it up.
 
-With no budget, the sheet has one row for each firing of the cast that was read, in reverse of the saved order, which is proved to be shallowest first. Each row has its bottle's number, its depth, and exactly the requests whose tolerance includes that depth.
+**The sheet.** Its rows are numbered from 1, and each is one bottle.
+- With no budget, there's one row for each firing, deepest first. It has that depth, and exactly the requests whose tolerance includes it.
+- With a budget, there are as many rows as the cast closes bottles, and each supplied request's draws add up to exactly its volume.
+- Only supplied requests draw from a row, and only at their source's depth. The draws and what's left add up to `bottle_ml`, and none of those is negative.
 
-With a budget, the sheet's rows are numbered from 1, and each is one bottle at one depth.
-- A row's draws and what's left add up to `bottle_ml`, and none of those is negative. Only requests that are marked supplied, and have that depth as their source, draw from it.
-- If the cast that was read keeps the rules above, there are as many rows as it closes bottles, and each supplied request's draws add up to exactly its volume.
-
-Only two routes issue an invitation: adding a person, and replacing theirs. A reset code is only asked for an account that had a password when it was looked up.
+**Invitations.**
+- Only two routes issue one: adding a person, and replacing theirs.
+- Asking for a reset code sends one only to an account that had a password when it was looked up.
 
 ### Where the proofs stop
-- They end where a cast is handed to the database library, and begin again where one is read back. The database's locks, saving and the queries are only tested. So is that a locked cast's download is the same byte for byte.
-- The compiler checks that only seven other functions of ours write to the database, which src/main.stet lists. That those keep to cruises, people and invitations is only tested.
-- They take the caller and their role as given. Working those out is only tested.
-- They say which routes may issue an invitation. That only a chief may call those, when they leave an invitation working, and that nothing else ends one are only tested.
-- They take a cast's bottom, margin, spacing, bottles, `bottle_ml` and `is_locked` as saved. That those are what the chief entered, or the cruise's own, is only tested.
-- They take a request's age from its id, and one that's being added as the newest. That the database numbers them in that order is only tested.
-- The sheet's proof ends at its cells. The names, writing out a depth in meters or a row's requests and draws, and the CSV itself are only tested. With a budget, so are the order of the rows and of the draws, how many rows each firing has, and where a request for 0 ml is listed.
-- They're about calls that finish, and say nothing of time.
+Each of these is only tested.
+- **The database.** The proofs end where a cast is handed over to be saved, and take it that the same cast is read back. They leave out saving, the queries, making changes take turns, and numbering requests in the order that they came, which gives their age.
+- **Other writes.** The compiler checks that only seven other functions of ours write to the database, which src/main.stet lists, but not that they leave casts alone.
+- **Who is calling.** The proofs take the caller and their role as given.
+- **A cast's settings.** They take those, and `is_locked`, as saved. They don't show that these are what the chief entered, or the cruise's own.
+- **That a valid change goes through.** They don't show that the server accepts it, or that what's saved is just that change and its plan.
+- **That the budget counts each request once.** Who is marked supplied, and which sharing is best, both rely on that. The rule that no firing is overdrawn doesn't.
+- **Which rows a sheet with a budget has at which depth.** A row that nobody draws from isn't proved to be at one of the cast's firings. Nor is the number of rows at each firing proved, or the order of the rows and the draws, or where a request for 0 ml is listed.
+- **The sheet's text.** That's the cast's name, the labs on each row, how meters, requests and draws are written, and the CSV itself. So it includes that a locked cast's download stays the same byte for byte.
+- **The rest of the rules for invitations:** that only a chief may call those two routes, when they leave an invitation working, and that nothing else ends one.
+- **Time.** The proofs are about calls that finish, however long they take.
 
 ## What's checked at run time
 - At each commit, the database refuses firings that are out of range, not whole, too close together or more than the bottles, and any `is_covered` that's untrue. It also refuses a firing with no bottle, more closed bottles than the cast has, and a supplied request whose source is out of its tolerance, isn't a firing or is overdrawn. That covers migrations and statements typed by hand too. It doesn't check that a plan or a budget is the best, or that a locked cast is left alone.
