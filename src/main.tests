@@ -2029,6 +2029,112 @@ test "a cast from before there were locks is unlocked, keeps its sheet and takes
   )
 }
 
+// ## A sheet that's known to be unsafe
+
+// Cast 7 has the request 3, and fires at 11900, as deep as its margin allows. It isn't locked yet.
+fn salts_station() -> Station {
+  chief = log_in("chief")
+  cruise = add_cruise_with_budget(chief)
+  others = List.filled_by(6, _ => add_deep_cast(chief, cruise, 1))
+  for other in others[..2] { _ = ask(chief, other, 300) }
+
+  made = chief.post("{cruise}/casts", `{"name":"Station 1","bottom_dm":12000,"bottles":2}`)
+  (cast, ann) = ("{cruise}/casts/{made.int_at("id")}", join(chief, cruise, "ann"))
+  _ = ask_for(ann, cast, "Salts", 11_950, 100, 500)
+  Station { cruise, cast, chief, ann }
+}
+
+// Returns the `bottom_dm`, `is_locked`, `firings_dm` and `unsafe_bottom_dm` of the cast at
+// `prefix`.
+fn bottoms_in(reply: Reply, prefix: Str = "") -> Text {
+  ["bottom_dm", "is_locked", "firings_dm", "unsafe_bottom_dm"]
+    .map(field => reply.json_at("{prefix}{field}"))
+    .join(" ")
+}
+
+test "once a correction is refused as too shallow, nobody gets the sheet" {
+  with_server(() => {
+    Station { cruise, cast, chief, ann } = salts_station()
+    (crew, outsider) = (join(chief, cruise, "deck", "crew"), join(chief, add_cruise(chief), "bo"))
+    lock(chief, cast)
+    refusal = chief.patch(cast, `{"bottom_dm":11800}`)
+
+    for is_restarted in [false, true] {
+      if is_restarted { skip(1s) }
+      for person in [crew, ann, chief] {
+        expect outcome(person.get("{cast}/sheet.csv")) == "409 sheet_unsafe"
+      }
+
+      expect outsider.get("{cast}/sheet.csv").status() == 404
+      expect bottoms_in(crew.get(cast)) == "12000 true [11900] 11800"
+      expect bottoms_in(crew.get("{cruise}/casts"), "items.6.") == "12000 true [11900] 11800"
+    }
+
+    expect outcome(refusal) == "409 sheet_unsafe"
+    expect crew.get("{cruise}/casts/1/sheet.csv").status() == 200
+  })
+}
+
+test "an unsafe bottom is the latest that was refused, until a revision is accepted" {
+  with_server(() => {
+    Station { cast, chief, ann, .. } = salts_station()
+    expect bottoms_in(ann.get(cast)) == "12000 false [11900] null"
+    lock(chief, cast)
+    printed = ann.get("{cast}/sheet.csv").body
+
+    for change in [`{"bottom_dm":11800}`, `{"bottom_dm":11999}`, `{"is_locked":true}`, `{}`] {
+      expect outcome(chief.patch(cast, change)) == "409 sheet_unsafe"
+    }
+
+    expect outcome(chief.patch(cast, `{"name":"Other"}`)) == "409 cast_locked"
+    expect outcome(ann.patch(cast, `{"bottom_dm":12000}`)) == "403"
+    expect outcome(chief.patch(cast, `{"unsafe_bottom_dm":null}`)) == "400"
+    expect outcome(ask(ann, cast, 300)) == "409 cast_locked"
+    expect outcome(chief.delete(cast)) == "409 cast_locked"
+    expect bottoms_in(ann.get(cast)) == "12000 true [11900] 11999"
+
+    // The present bottom takes back a typo.
+    expect bottoms_in(chief.patch(cast, `{"bottom_dm":12000}`)) == "12000 true [11900] null"
+    expect ann.get("{cast}/sheet.csv").body == printed
+    expect outcome(ann.patch(cast, `{"bottom_dm":11800}`)) == "403"
+    expect outcome(chief.patch(cast, `{"bottom_dm":11800,"margin_dm":50}`)) == "409 cast_locked"
+    expect outcome(chief.patch(cast, `{"unsafe_bottom_dm":11800}`)) == "400"
+    expect bottoms_in(ann.get(cast)) == "12000 true [11900] null"
+  })
+}
+
+test "unlocking a cast plans it for its unsafe bottom" {
+  with_server(() => {
+    Station { cast, chief, ann, .. } = salts_station()
+    lock(chief, cast)
+    expect outcome(chief.patch(cast, `{"bottom_dm":11960}`)) == "409 sheet_unsafe"
+    expect bottoms_in(chief.patch(cast, `{"is_locked":false}`)) == "11960 false [11860] null"
+    expect sheet_lines(ann.get("{cast}/sheet.csv"))
+      == ["Station 1 | 1 | 1186.0 | 11860 | Salts | 3"]
+  })
+}
+
+test "a bottom that would cover more requests neither withholds a sheet nor releases it" {
+  with_server(() => {
+    chief = log_in("chief")
+    cast = add_deep_cast(chief, add_cruise_with_budget(chief), 2)
+    _ = chief.patch(cast, `{"bottle_ml":null}`)
+    for (lab, depth) in [("Oxygen", 5000), ("Salts", 11_950)] {
+      _ = ask(chief, cast, depth, 0, lab)
+    }
+
+    lock(chief, cast)
+
+    expect outcome(chief.patch(cast, `{"bottom_dm":12050}`)) == "409 cast_locked"
+    expect bottoms_in(chief.get(cast)) == "12000 true [5000] null"
+    expect sheet_lines(chief.get("{cast}/sheet.csv")) == ["Deep | 1 | 500.0 | 5000 | Oxygen | 1"]
+
+    expect outcome(chief.patch(cast, `{"bottom_dm":0}`)) == "409 sheet_unsafe"
+    expect outcome(chief.patch(cast, `{"bottom_dm":12050}`)) == "409 cast_locked"
+    expect bottoms_in(chief.get(cast)) == "12000 true [5000] 0"
+  })
+}
+
 // ## The server against a plain model
 // Its casts are at most 1.6 m deep, so that the model can try every plan.
 
