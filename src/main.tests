@@ -2178,6 +2178,7 @@ data ModelCast {
   bottle_ml: Int? = none,
   asked: List<Asked> = [],
   printed: Printed? = none,
+  unsafe_bottom: Shallow? = none,
 }
 
 // The outcome of a call that a lock would stop, and that otherwise gets `status` if it's allowed.
@@ -2241,25 +2242,33 @@ fn ModelCast.revise(
   revision: Revision?,
   is_locked: Bool? = none,
 ) {
-  var revised = copy self, members = List<Text>()
+  var revised = ModelCast { ..self, unsafe_bottom: none }, members = List<Text>()
+  if @unsafe_bottom is some(bottom) { revised.limits.bottom = bottom }
   if is_locked == false { revised.printed = none }
   if revision is some(change) { members.push(revised.apply(change)) }
   if is_locked is some(value) { members.push("\"is_locked\":{value}") }
 
-  is_stopped = revised.printed is not none
-    and (Limits { ..revised.limits, bottom: @limits.bottom } != @limits
-      or revised.bottle_ml != @bottle_ml
-      or not model.still_stands(revised.limits, @windows(), @firings()))
-
-  reply = person.patch(@path, "\{{members.join(",")}\}")
-  expect outcome(reply)
-    == if who is not :chief { "403" } else if is_stopped { "409 cast_locked" } else { "200" }
-  if reply.status() != 200 { return }
+  expected = if who is :chief { @expected_for(revised) } else { "403" }
+  expect outcome(person.patch(@path, "\{{members.join(",")}\}")) == expected
+  if expected == "409 sheet_unsafe" { @unsafe_bottom = revised.limits.bottom }
+  if expected != "200" { return }
 
   self = revised
   if is_locked == true and @printed is none {
     @printed = Printed { firings: @firings(), sheet: person.get("{@path}/sheet.csv").body }
   }
+}
+
+// The outcome of a chief's revision that would make `revised` of this cast.
+fn ModelCast.expected_for(self, revised: ModelCast) -> Text {
+  if revised.printed is none { return "200" }
+  if Limits { ..revised.limits, bottom: @limits.bottom } != @limits
+      or revised.bottle_ml != @bottle_ml {
+    return "409 cast_locked"
+  }
+
+  if not model.is_safe(revised.limits, @firings()) { return "409 sheet_unsafe" }
+  if model.covers_most(revised.limits, @windows(), @firings()) { "200" } else { "409 cast_locked" }
 }
 
 fn ModelCast.windows(self) -> List<Window> { @asked.map(asked => asked.window) }
@@ -2338,8 +2347,12 @@ fn ModelCast.compare(self, reader: TestClient) {
   expect json.decode<Int?>(cast.json_at("bottle_ml")) == @bottle_ml
   expect json.decode<List<Int>>(cast.json_at("bottles_at")) == @bottles_at()
   expect cast.json_at("is_locked") == "{@printed is not none}"
+  expect cast.json_at("unsafe_bottom_dm") == json.encode(@unsafe_bottom)
 
   sheet = reader.get("{@path}/sheet.csv")
+  expect outcome(sheet) == if @unsafe_bottom is none { "200" } else { "409 sheet_unsafe" }
+  if sheet.status() != 200 { return }
+
   if @printed is some(printed) { expect sheet.body == printed.sheet }
   if @bottle_ml is some(ml) {
     expect drawn_lines(sheet) == @budget_sheet(ml)
@@ -2424,6 +2437,32 @@ test "a locked cast takes just the revisions that the model does, and keeps its 
       cast.compare(chief)
       cast.revise(chief, :chief, revision, is_locked)
       cast.compare(chief)
+    }
+  })
+}
+
+// This knows nothing of the lock's rules, or of what the server answers. It only keeps the bottom
+// that the chief gave last.
+test "no sheet is handed out that fires below the last bottom that a chief gave" (
+  revisions: [(Shallow?, Bool?); 30],
+) {
+  set_time_limit(120s)
+  with_server(() => {
+    chief = log_in("chief")
+    cast = add_shallow_cast(chief, add_cruise(chief)).path
+    for depth in [1, 5, 9, 13] { _ = ask(chief, cast, depth) }
+    _ = chief.patch(cast, `{"bottles":4,"is_locked":true}`)
+
+    var sounding = 14
+    for (bottom, is_locked) in revisions {
+      var body = json.object()
+      if bottom is some(given) { (body, sounding) = (body.put("bottom_dm", given), given) }
+      if is_locked is some(value) { body = body.put("is_locked", value) }
+      _ = chief.patch(cast, body.finish())
+
+      sheet = chief.get("{cast}/sheet.csv")
+      if sheet.status() != 200 { continue }
+      for row in csv.decode<SheetRow>(sheet.body, ',') { expect row.depth_dm + 1 <= sounding }
     }
   })
 }

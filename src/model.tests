@@ -44,10 +44,14 @@ pub fn plan(limits: Limits, windows: [Window]) -> List<Int> {
   firings
 }
 
-// Whether firings that were planned for another bottom keep rules 1 and 5 within `limits`.
-pub fn still_stands(limits: Limits, windows: [Window], firings: [Int]) -> Bool {
+// Whether firings that were planned for another bottom keep rule 1 within `limits`.
+pub fn is_safe(limits: Limits, firings: [Int]) -> Bool {
   firings.all(firing => firing + limits.margin <= limits.bottom)
-    and rank(windows, firings).0 <= rank(windows, best_after(limits, windows, [])).0
+}
+
+// Whether they keep rule 5.
+pub fn covers_most(limits: Limits, windows: [Window], firings: [Int]) -> Bool {
+  rank(windows, firings).0 <= rank(windows, best_after(limits, windows, [])).0
 }
 
 // ## The water budget
