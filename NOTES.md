@@ -1,15 +1,14 @@
 # Notes
 
 ## Open questions
-- **What should happen if a locked cast's true bottom is too shallow for its sheet?** The ticket lets a chief correct the bottom and keeps the firings, but a firing would then be below the bottom less the margin, against rule 1. For now that correction gets 409 `cast_locked`, and the cast keeps its old bottom, so **the printed sheet is unsafe, and only the chief has been told.** They have to unlock it, which the same revision can do, and print a new sheet.
-- **Should a locked cast take a deeper bottom that would let another plan cover more requests?** The ticket would keep the firings, against rule 5, which it doesn't name. For now that correction gets 409 `cast_locked` too, though the sheet is safe. If rule 5 is only meant for unlocked casts, it could be accepted.
+None.
 
 ## Rules that must always hold
-1. The rosette is never sent below the bottom less the safety margin, or above the surface.
+1. The rosette is never sent below the bottom less the safety margin, or above the surface, even by a locked cast.
 2. Firings are at whole decimeters, and at least the minimum spacing apart.
 3. A cast never has more firings than bottles.
 4. My request is marked covered exactly when some firing lies within its tolerance.
-5. No other plan for the same cast covers more requests.
+5. No other plan for the same cast covers more requests, even if it's locked.
 6. Only a cruise's people see its casts. Only a chief changes its casts or its people, and only I or a chief can withdraw my request.
 7. Slow mail doesn't lock me out: a code still works when it arrives hours late, and it works only once.
 8. The list of people says `active` exactly for those who have a password.
@@ -18,14 +17,17 @@
 11. If my request is marked supplied, the sheet gives me exactly my volume, from one depth within my tolerance. No bottle gives more than it holds.
 12. A cast never closes more bottles than it has, and no other sharing of them among its firings supplies more requests from their sources.
 13. No volume or bottle size ever moves a firing, or changes which requests are covered.
-14. For as long as a cast stays locked, its sheet stays the same, byte for byte.
+14. For as long as a cast stays locked, every sheet that's handed out is the same, byte for byte.
 15. Only a chief locks or unlocks a cast.
+16. Once a correction is refused as too shallow, nobody gets that sheet until a chief gives a bottom that it's safe for.
 
 ## Other rules
 - A cruise is created with a spacing and a margin, and may have a `bottle_ml`. Each new cast takes them from its cruise, and a chief may give it its own. For a new cruise or cast, a `bottle_ml` of `null` is the same as leaving it out. A cruise's can't be revised.
 - A cast is planned and budgeted again at each change, unless it's locked and stays so. A sheet that was downloaded before it was locked can be out of date.
 - A cast starts unlocked. While it's locked, nobody adds or withdraws a request, deletes it, or changes its name or any setting but its bottom. Such a call gets 409 `cast_locked` and changes nothing, unless it would be refused anyway, and then it gets that refusal. Sending a setting's present value is no change.
-- Correcting a locked cast's bottom leaves its firings and bottles where they were, even if a new plan would place them differently or use fewer. It's refused only if they would then break rule 1 or rule 5.
+- Correcting a locked cast's bottom leaves its firings and bottles where they were, even if a new plan would place them differently or use fewer. It's refused only if they would then break rule 1, with 409 `sheet_unsafe`, or else rule 5, with 409 `cast_locked`.
+- Only a `sheet_unsafe` refusal sets `unsafe_bottom_dm`, and only an accepted revision clears it. So a shallow bottom that's sent with another change to a locked cast gets `cast_locked`, and doesn't withhold the sheet.
+- A correction that got `sheet_unsafe` counts as done. Sent again with its `idempotency-key`, it gets that refusal and changes nothing, even if a chief has taken it back since.
 - In a revision, unlocking comes first and locking comes last, so either way the cast is planned for its revised settings. Sending `true` for a cast that's already locked is the same as leaving it out.
 - Labs may share a bottle: a firing covers every request that it's within tolerance of.
 - There are no quotas. A scientist may repeat a request or take all of a cast's places, and a chief may invite any number of addresses.

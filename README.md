@@ -51,7 +51,7 @@ These are under `/cruises/:cruise`, and give 404 to anyone who isn't on that cru
 
 | Route | Who | Body, or what it gives |
 |-|-|-|
-| `GET` the cruise itself, `/people`, `/casts`, `/casts/:cast` | Any role | A person has a `status`. A cast has its `firings_dm`, shallowest first, `bottles_at`, the number of bottles closed at each, and `is_locked` |
+| `GET` the cruise itself, `/people`, `/casts`, `/casts/:cast` | Any role | A person has a `status`. A cast has its `firings_dm`, shallowest first, `bottles_at`, the number of bottles closed at each, `is_locked` and `unsafe_bottom_dm` |
 | `POST /people` | Chief | `email`, `role`. It invites a newcomer, or changes a role. An invitation that still works is left alone |
 | `DELETE /people/:id` | Chief | |
 | `POST /people/:id/invitation` | Chief | No body. It ends their code, mails them a new one, and gives 202. It gives 409 `has_password` if they have one, or 409 `on_its_way` while they're `sending` and for 3 days from when their last invitation may have left |
@@ -61,9 +61,11 @@ These are under `/cruises/:cruise`, and give 404 to anyone who isn't on that cru
 | `POST /casts/:cast/requests` | Chief, scientist | `lab`, `depth_dm`, `tolerance_dm`, and optionally `volume_ml` |
 | `GET /casts/:cast/requests` | Any role | Every request, with `is_covered`, the `source_dm` that it draws from, and `is_supplied`, which is `null` if the cast has no `bottle_ml` |
 | `DELETE /casts/:cast/requests/:id` | Chief, its author | |
-| `GET /casts/:cast/sheet.csv` | Any role | A row for each bottle, deepest first, with the labs and requests that it serves. With a budget, those are just the ones who draw from it, `draws` has each one's milliliters, and `left_ml` is what remains |
+| `GET /casts/:cast/sheet.csv` | Any role | A row for each bottle, deepest first, with the labs and requests that it serves. With a budget, those are just the ones who draw from it, `draws` has each one's milliliters, and `left_ml` is what remains. It gives 409 `sheet_unsafe` while the cast has an `unsafe_bottom_dm` |
 
-Lock a cast before you print its sheet. Until it's unlocked, adding or withdrawing a request, deleting the cast, and changing its name or any setting but `bottom_dm` each get 409 `cast_locked`. Correcting `bottom_dm` leaves the firings and bottles where they were. That gets 409 `cast_locked` too, with a message that says why, if a firing would be below the new bottom less the margin, or if a new plan would cover more requests. Then send the bottom with `"is_locked": false`, lock the cast again and print a new sheet.
+Lock a cast before you print its sheet. Until it's unlocked, adding or withdrawing a request, deleting the cast, and changing its name or any setting but `bottom_dm` each get 409 `cast_locked`. Correcting `bottom_dm` leaves the firings and bottles where they were. That gets 409 `cast_locked` too if a new plan would cover more requests. Then send the bottom with `"is_locked": false`, lock the cast again and print a new sheet.
+
+A correction that would leave a firing below the bottom less the margin gets 409 `sheet_unsafe`. The cast keeps its bottom, lock and firings, and shows the latest such depth as `unsafe_bottom_dm`, which is otherwise `null`. While that's set, nobody can download the sheet, and a revision that leaves out `bottom_dm` counts as sending that depth. Any revision that's accepted clears it. So unlock the cast to plan it for that depth, or send its present bottom to take back a typo. **Tell the crew too, since they may have printed the sheet already.**
 
 Lists of cruises, people and casts come 100 at a time: pass a page's `next` as `?after=`. A write under /cruises that's sent again with the same `idempotency-key` header is done once.
 
@@ -77,7 +79,7 @@ A person's `status` is the same on each of their cruises.
 | `expired` | The relay confirmed it, and its 30 days are over |
 | `not_mailed` | The relay refused it for good, or its 3 days of tries ran out, and no try may have left in the last 3 days |
 
-An invitation from before there were statuses counts as confirmed if the old server was keeping it for its code's full 30 days, and otherwise as unconfirmed. What was saved before there were budgets has no `bottle_ml`, and volumes of 0. A cast from before there were locks is unlocked. Stop an older server before you start this one. It wouldn't keep the statuses, the budgets or the locks true, so it won't start on the upgraded database.
+An invitation from before there were statuses counts as confirmed if the old server was keeping it for its code's full 30 days, and otherwise as unconfirmed. What was saved before there were budgets has no `bottle_ml`, and volumes of 0. A cast from before there were locks is unlocked. Stop an older server before you start this one. It wouldn't keep the statuses, the budgets or the locks true, or withhold an unsafe sheet, so it won't start on the upgraded database.
 
 ## What's proved
 
@@ -104,9 +106,9 @@ These rules are proved for any cast and any requests, up to the limits in [Where
 - A cast never grows past 500 requests.
 
 **A locked cast.**
-- No route deletes it. While it stays locked, only its bottom can change, and the sheet doesn't depend on the bottom.
+- No route deletes it. While it stays locked, only its bottom and its `unsafe_bottom_dm` can change, and the sheet doesn't depend on the bottom.
 - The change that locks it meets the rules for the plan and the budget, and each later change keeps them. The lock refuses a correction of the bottom only if it would break one.
-- So a bottom that's too shallow for the firings is refused, and the cast keeps its old one. **That doesn't make the sheet safe for the true bottom.** Unlock the cast, and print a new one.
+- The lock records each correction that's too shallow for the firings as `unsafe_bottom_dm`, and leaves the rest of the cast as it was. While that's set, no sheet is made, a revision starts from that depth, and only a chief's call can clear it.
 
 **What a change leaves alone.** A change is made first, and then the cast is planned. Each of those steps is proved by itself.
 - Adding a request adds it just as it was sent, and withdrawing one removes just that one. Neither touches the other requests or the cast's settings.
@@ -136,12 +138,13 @@ Each of these is only tested.
 - **That a valid change goes through.** They don't show that the server accepts it, or that what's saved is just that change and its plan.
 - **That the budget counts each request once.** Who is marked supplied, and which sharing is best, both rely on that. The rule that no firing is overdrawn doesn't.
 - **Which rows a sheet with a budget has at which depth.** A row that nobody draws from isn't proved to be at one of the cast's firings. Nor is the number of rows at each firing proved, or the order of the rows and the draws, or where a request for 0 ml is listed.
+- **That a refused correction is kept.** The proofs don't show that its 409 is sent, or that `unsafe_bottom_dm` is committed in spite of it.
 - **The sheet's text.** That's the cast's name, the labs on each row, how meters, requests and draws are written, and the CSV itself. So it includes that a locked cast's download stays the same byte for byte.
 - **The rest of the rules for invitations:** that only a chief may call those two routes, when they leave an invitation working, and that nothing else ends one.
 - **Time.** The proofs are about calls that finish, however long they take.
 
 ## What's checked at run time
-- At each commit, the database refuses firings that are out of range, not whole, too close together or more than the bottles, and any `is_covered` that's untrue. It also refuses a firing with no bottle, more closed bottles than the cast has, and a supplied request whose source is out of its tolerance, isn't a firing or is overdrawn. That covers migrations and statements typed by hand too. It doesn't check that a plan or a budget is the best, or that a locked cast is left alone.
+- At each commit, the database refuses firings that are out of range, not whole, too close together or more than the bottles, and any `is_covered` that's untrue. It also refuses a firing with no bottle, more closed bottles than the cast has, an `unsafe_bottom_dm` on an unlocked cast, and a supplied request whose source is out of its tolerance, isn't a firing or is overdrawn. That covers migrations and statements typed by hand too. It doesn't check that a plan or a budget is the best, or that a locked cast is left alone.
 - After saving a cast, the library reads it back, and fails the change unless it's what was planned.
 - The range of each number is checked as it comes in.
 
@@ -150,6 +153,7 @@ Each of these is only tested.
 - Ties that the deepest firing doesn't settle, and that a firing is below its middle only where the spacing pushes it down. The same model checks both.
 - That a cast from before there were budgets gets its sources and one bottle at each firing, and keeps its sheet.
 - Which refusal a call on a locked cast gets, and that a revision unlocks first and locks last. The model checks those too. A change that comes just as a cast is locked is either in the locked plan or refused, and a cast from before there were locks is unlocked and keeps its sheet.
+- That no sheet is handed out which fires below the last bottom that a chief gave, less the margin, on generated corrections, locks and unlocks.
 - That changes which come at once all reach the plan and the budget, and that a retry adds one request even if the server or its network fails.
 - That cruises are kept apart, that no reply to another cruise depends on what's in a cast, and that only a chief changes a cruise's people.
 - Logging in, invitations and reset codes. That includes late mail, a link or a server that fails as a mail leaves, adding someone again while their invitation works, and using one code several times at once.

@@ -69,11 +69,16 @@ fn change_and_replan(
     group.keeps_rules()
   }
 
-  // Whatever was loaded, no correction of the bottom sends the rosette into the seabed.
-  claim if succeeds and group.cast is some(cast) {
-    every firing in cast.firings_dm.value {
-      firing + cast.settings.margin_dm <= cast.settings.bottom_dm
-    }
+  // Whatever was loaded, no sheet that can be downloaded sends the rosette into the seabed.
+  claim if succeeds and group.cast is some(cast) and cast.unsafe_bottom_dm is none {
+    sampling.is_safe(cast)
+  }
+
+  // Only a chief releases a sheet that's withheld.
+  claim if succeeds
+      and caller.role is not :chief
+      and (old group).cast?.unsafe_bottom_dm is some(depth) {
+    group.cast?.unsafe_bottom_dm == depth
   }
 
   // A locked cast isn't deleted, and until it's unlocked, nothing on its sheet changes.
@@ -122,7 +127,7 @@ fn change_and_replan(
   // The change comes first, so that a call which would be refused anyway gets that refusal.
   loaded = copy group
   change(edit group, caller)
-  if group.is_held(loaded) { return group.check_lock(loaded) }
+  if group.is_held(loaded) { return group.keep_lock(loaded) }
 
   group.replan()
   group.rebudget()
@@ -151,6 +156,7 @@ pub data CastView {
   is_locked: Bool,
   firings_dm: Depths,
   bottles_at: Counts,
+  unsafe_bottom_dm: Int?,
 }
 
 pub CastView is Json { writes_null = true }
@@ -193,17 +199,42 @@ pub fn show_cast(caller: Aboard, edit tx: Tx, cast: Int) -> CastView {
   error.found(tx.find<CastView>(caller.casts(), cast))
 }
 
-fn revise_cast(chief: Chief, edit tx: Tx, cast: Int, patch: http.Patch<Settings>) -> CastView {
+// A bottom that's too shallow is refused, but saved as the unsafe one, so this is an `Attempt`.
+fn revise_cast(
+  chief: Chief,
+  edit tx: Tx,
+  cast: Int,
+  patch: http.Patch<Settings>,
+) -> http.Attempt<CastView> {
   _ = update(edit tx, chief.aboard, cast, (group, who) => {
     // Revising a cast costs nobody their request.
     claim identical(group.requests, (old group).requests)
 
+    // A revision that leaves out the bottom counts as sending the unsafe one, if there is one.
+    claim before http.Patch<Settings>.applied_to(_, current) {
+      (old group).cast is some(was)
+        and current.bottom_dm == (was.unsafe_bottom_dm else was.settings.bottom_dm)
+    }
+
+    claim if succeeds {
+      any http.Patch<Settings>.applied_to returned revised { group.cast?.settings == revised }
+    }
+
     who.check_is_chief()
     edit found = group.cast else fail error.not_found()
+    if found.unsafe_bottom_dm is some(depth) { found = found.with_bottom(depth) }
     found.settings = patch.applied_to(found.settings)
   })
 
-  show_cast(chief.aboard, edit tx, cast)
+  revised = show_cast(chief.aboard, edit tx, cast)
+  if revised.unsafe_bottom_dm is none { :passed(revised) } else { :refused(sheet_unsafe()) }
+}
+
+pub fn sheet_unsafe() -> error.Error {
+  error.conflict(
+    "The locked sheet is unsafe: it fires below the corrected bottom less the margin. A chief has to unlock the cast, or give a bottom that it's safe for.",
+    code: "sheet_unsafe",
+  )
 }
 
 fn delete_cast(chief: Chief, edit tx: Tx, cast: Int) {

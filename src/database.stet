@@ -201,5 +201,14 @@ pub Migrations is db.Schema {
     // An older build would change a locked cast, so it mustn't start.
     db.step("add_locks", "alter table ctd_cast add column is_locked boolean not null default false")
       .block_rollback(),
+
+    // An older build would hand out an unsafe sheet, so it mustn't start.
+    db.step(
+      "add_unsafe_bottom",
+      """
+        alter table ctd_cast add column unsafe_bottom_dm bigint
+          check (unsafe_bottom_dm is null or (is_locked and unsafe_bottom_dm between 0 and 120000))
+        """,
+    ).block_rollback(),
   ]
 }

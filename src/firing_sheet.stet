@@ -38,7 +38,12 @@ fn download(caller: Aboard, edit tx: Tx, cast: Int) -> http.Response {
     any write_sheet returned written { identical(sheet, written) }
   }
 
+  // Nobody gets a sheet that's known to be unsafe.
+  claim before write_sheet(shown, _) { shown.unsafe_bottom_dm is none }
+
   planned = casts.show_cast(caller, edit tx, cast)
+  if planned.unsafe_bottom_dm is not none { fail casts.sheet_unsafe() }
+
   asked = requests.of_cast(edit tx, caller, cast)
   sheets.download("cast-{cast}.csv", write_sheet(planned, asked))
 }
@@ -58,7 +63,7 @@ fn write_sheet(planned: CastView, asked: [RequestView]) -> csv.Writer {
   write_budget_sheet(planned, bottle_ml, asked)
 }
 
-// The bottom is all that can change while a cast stays locked, and it isn't on the sheet.
+// The bottom is all that can differ between a locked cast's downloads, and it isn't on the sheet.
 pub proof fn bottom_is_ignored(planned: CastView, bottom_dm: Int, asked: [RequestView]) {
   require Int.min_value() <= bottom_dm <= Int.max_value()
   claim identical(

@@ -1909,14 +1909,14 @@ test "a locked cast refuses a bottom that would put a firing within the margin" 
     Station { cast, chief, ann, .. } = station()
     lock(chief, cast)
     expect chief.patch(cast, `{"bottom_dm":5100}`).status() == 200
-    before = (ann.get(cast).body, on_deck(ann, cast))
+    (shown, before) = (ann.get(cast).body, on_deck(ann, cast))
 
     for change in [`{"bottom_dm":5099}`, `{"bottom_dm":5099,"is_locked":true}`, `{"bottom_dm":0}`] {
-      reply = chief.patch(cast, change)
-      expect outcome(reply) == "409 cast_locked" and reply.contains("unsafe")
+      expect outcome(chief.patch(cast, change)) == "409 sheet_unsafe"
     }
 
-    expect (ann.get(cast).body, on_deck(ann, cast)) == before
+    expect ann.get(cast).body == shown.replace(`"unsafe_bottom_dm":null`, `"unsafe_bottom_dm":0`)
+    expect on_deck(ann, cast)[..2] == before[..2]
     expect chief.patch(cast, `{"bottom_dm":5099,"is_locked":false}`).json_at("firings_dm")
       == "[250,4999]"
   })
@@ -2499,7 +2499,7 @@ fn set_up_cruise(name: Str) -> Customer {
       ([scientist, crew], "select member_id, kept_until from invitation"),
       (
         [scientist, crew],
-        "select id, name, bottom_dm, margin_dm, spacing_dm, bottles, bottle_ml, is_locked from ctd_cast",
+        "select id, name, bottom_dm, margin_dm, spacing_dm, bottles, bottle_ml, is_locked, unsafe_bottom_dm from ctd_cast",
       ),
       (
         [scientist],

@@ -34,6 +34,10 @@ pub data Cast {
   settings: Settings,
   firings_dm: Depths = json.AsText([]),
   bottles_at: Counts = json.AsText([]),
+
+  // The latest bottom that was refused as too shallow for the locked firings. While there is one,
+  // nobody gets the sheet.
+  unsafe_bottom_dm: Decimeters? = none,
 }
 
 pub Cast is Row
@@ -190,6 +194,7 @@ pub fn Sampling.replan(edit self) {
 
   // Nobody's request is dropped or bent to fit the plan, and nor are the chief's settings.
   claim @cast?.settings == (old @cast)?.settings
+  claim @cast?.unsafe_bottom_dm == (old @cast)?.unsafe_bottom_dm
   claim @requests.size == (old @requests).size
   claim every id: Int { @requests.has(id) == (old @requests).has(id) }
   claim every id, request in @requests {
@@ -254,6 +259,7 @@ pub fn Sampling.rebudget(edit self) {
 
   // Nothing else changes, so no firing moves, and no request gains or loses its cover.
   claim @cast?.settings == (old @cast)?.settings
+  claim @cast?.unsafe_bottom_dm == (old @cast)?.unsafe_bottom_dm
   claim @cast?.firings_dm == (old @cast)?.firings_dm
   claim @requests.size == (old @requests).size
   claim every at in 0..@requests.size {
@@ -295,34 +301,46 @@ pub fn Sampling.is_held(self, before: Sampling) -> Bool {
 }
 
 // Refuses the change that made this from the locked cast `before`, unless it only corrects the
-// bottom, and the firings are still allowed and as good as any.
-pub fn Sampling.check_lock(self, before: Sampling) {
-  claim if succeeds { @only_corrects(before) }
-  claim if succeeds and @cast is some(cast) {
-    every firing in cast.firings_dm.value {
-      firing + cast.settings.margin_dm <= cast.settings.bottom_dm
-    }
+// bottom, and the firings are as good as any. If that bottom is too shallow for them, this becomes
+// `before` again, with it as the unsafe bottom.
+pub fn Sampling.keep_lock(edit self, before: Sampling) {
+  claim if succeeds { (old self).only_corrects(before) }
+  claim if succeeds and (old @cast) is some(asked) and before.cast is some(was) {
+    identical(@requests, old @requests)
+      and @cast
+        == if is_safe(asked) {
+          asked
+        } else {
+          Cast { ..was, unsafe_bottom_dm: asked.settings.bottom_dm }
+        }
   }
 
-  // A correction is refused only if it would break a rule. No name that was saved has a NUL.
-  claim if before.keeps_rules() and @only_corrects(before) and not @has_nul() {
-    succeeds == @keeps_rules()
+  // A correction that's too shallow is always recorded, and any other is refused only if it would
+  // break a rule. No name that was saved has a NUL.
+  claim if (old self).only_corrects(before)
+      and not (old self).has_nul()
+      and (old @cast) is some(asked) {
+    if is_safe(asked) {
+      if before.keeps_rules() { succeeds == (old self).keeps_rules() }
+    } else {
+      succeeds
+    }
   }
 
   // The database refuses a NUL as it's saved, and that refusal comes before the lock's.
   if @has_nul() { fail error.bad_request("a value is invalid") }
 
+  was = before.cast else fail cast_locked()
   cast = @cast else fail cast_locked()
-  if before.cast?.with_bottom(cast.settings.bottom_dm) != cast
+  if was.with_bottom(cast.settings.bottom_dm) != cast
       or @requests.entry_list() != before.requests.entry_list() {
     fail cast_locked()
   }
 
   (limits, firings) = (cast.settings.limits(), cast.firings_dm.value)
   if firings.any(firing => firing > limits.bottom - limits.margin) {
-    fail cast_locked(
-      "The locked sheet is unsafe: it fires below that bottom less the margin. Unlock the cast, and print a new one."
-    )
+    @cast = Cast { ..was, unsafe_bottom_dm: cast.settings.bottom_dm }
+    return
   }
 
   windows = @requests.values().map(request => request.window())
@@ -341,12 +359,22 @@ pub fn Sampling.check_lock(self, before: Sampling) {
   proof if before.keeps_rules() { marks_are_best(limits, marked, windows, firings) }
 }
 
-// Nothing differs but the bottom.
+// No firing is below the bottom less the margin.
+pub spec fn is_safe(cast: Cast) -> Bool {
+  every firing in cast.firings_dm.value {
+    firing + cast.settings.margin_dm <= cast.settings.bottom_dm
+  }
+}
+
+// Nothing differs but the bottom, which takes the place of any unsafe one.
 spec fn Sampling.only_corrects(self, before: Sampling) -> Bool {
   @cast is some(cast)
     and before.cast is some(was)
-    and cast
-      == Cast { ..was, settings: Settings { ..was.settings, bottom_dm: cast.settings.bottom_dm } }
+    and cast == Cast {
+      ..was,
+      settings: Settings { ..was.settings, bottom_dm: cast.settings.bottom_dm },
+      unsafe_bottom_dm: none,
+    }
     and @requests.entry_list() == before.requests.entry_list()
 }
 
@@ -359,8 +387,9 @@ fn cast_locked(take reason: error.Sentence = "The cast is locked.") -> error.Err
   error.conflict(reason, code: "cast_locked")
 }
 
-fn Cast.with_bottom(self, bottom_dm: Decimeters) -> Cast {
-  Cast { ..self, settings: Settings { ..@settings, bottom_dm } }
+// The cast with this as its bottom, and no unsafe one.
+pub fn Cast.with_bottom(take self, bottom_dm: Decimeters) -> Cast {
+  Cast { ..self, settings: Settings { ..@settings, bottom_dm }, unsafe_bottom_dm: none }
 }
 
 fn covered_by(firings: [Int], windows: [Window]) -> Int {

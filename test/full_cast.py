@@ -165,7 +165,7 @@ try:
     began = time.monotonic()
     assert call("PATCH", slowest, {"bottom_dm": 120_000})["bottom_dm"] == 120_000
     print(f"corrected a locked cast's bottom in {time.monotonic() - began:.2f} s")
-    assert call("PATCH", slowest, {"bottom_dm": 1000}, 409)["code"] == "cast_locked"
+    assert call("PATCH", slowest, {"bottom_dm": 1000}, 409)["code"] == "sheet_unsafe"
     late = {"lab": "Late", "depth_dm": 1, "tolerance_dm": 0}
     assert call("POST", f"{slowest}/requests", late, 409)["code"] == "cast_full"
 
@@ -174,6 +174,8 @@ try:
     server = start()
     assert count_covered(crowded) == best
     assert call("DELETE", slowest, status=409)["code"] == "cast_locked"
+    assert call("GET", f"{slowest}/sheet.csv", status=409)["code"] == "sheet_unsafe"
+    assert call("PATCH", slowest, {"bottom_dm": 120_000})["unsafe_bottom_dm"] is None
     assert call("GET", f"{slowest}/sheet.csv") == printed
     call("PATCH", slowest, {"is_locked": False})
     call("DELETE", slowest, status=204)
