@@ -154,6 +154,7 @@ Each of these is only tested.
 - That a cast from before there were budgets gets its sources and one bottle at each firing, and keeps its sheet.
 - Which refusal a call on a locked cast gets, and that a revision unlocks first and locks last. The model checks those too. A change that comes just as a cast is locked is either in the locked plan or refused, and a cast from before there were locks is unlocked and keeps its sheet.
 - That no sheet is handed out which fires below the last bottom that a chief gave, less the margin, on generated corrections, locks and unlocks.
+- That a chief who gets `sheet_unsafe` has stopped the sheet, even if the server or its network fails, or another chief unlocks the cast just then. That a cast which was locked before there were unsafe bottoms has none, and keeps its sheet.
 - That changes which come at once all reach the plan and the budget, and that a retry adds one request even if the server or its network fails.
 - That cruises are kept apart, that no reply to another cruise depends on what's in a cast, and that only a chief changes a cruise's people.
 - Logging in, invitations and reset codes. That includes late mail, a link or a server that fails as a mail leaves, adding someone again while their invitation works, and using one code several times at once.

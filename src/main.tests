@@ -2135,6 +2135,103 @@ test "a bottom that would cover more requests neither withholds a sheet nor rele
   })
 }
 
+test "a late repeat of a refused correction doesn't withhold the sheet again" {
+  with_server(() => {
+    Station { cast, chief, .. } = salts_station()
+    lock(chief, cast)
+    retrying = chief.with_header("idempotency-key", "k")
+    expect outcome(retrying.patch(cast, `{"bottom_dm":1200}`)) == "409 sheet_unsafe"
+    expect chief.patch(cast, `{"bottom_dm":12000}`).status() == 200
+    expect outcome(retrying.patch(cast, `{"bottom_dm":1200}`)) == "409 sheet_unsafe"
+    expect bottoms_in(chief.get(cast)) == "12000 true [11900] null"
+  })
+}
+
+test "whatever fails, a chief who is told that a sheet is unsafe has stopped it" {
+  set_time_limit(120s)
+  with_server(() => {
+    chief = log_in("chief")
+    cast = add_cast(chief, add_cruise(chief))
+    _ = ask(chief, cast, 900)
+    lock(chief, cast)
+
+    retrying = chief.with_header("idempotency-key", "k")
+    correct = retrying.new_request("PATCH", cast, `{"bottom_dm":999}`)
+    if simulate(() => correct.send()).end is not :status(409) {
+      expect becomes_true(5m, () => correct.send().end is :status(409))
+    }
+
+    expect becomes_true(5m, () => chief.get(cast).end is :status(200))
+    expect outcome(chief.get("{cast}/sheet.csv")) == "409 sheet_unsafe"
+  })
+}
+
+test "a shallow bottom holds, even if another chief unlocks the cast just then" {
+  head_start = 10ms * each(-2, 0, 2)  // The bottom's, over a database that takes 10 ms to answer.
+  with_server(() => {
+    Station { cruise, cast, chief, ann } = salts_station()
+    other = join(chief, cruise, "cy", "chief")
+    lock(chief, cast)
+    set_peer("sql", :slow(10ms))
+    _ = simulate(only: [], () => tasks.map_index(2, i => {
+      wait(30ms + if i == 0 { 0ms } else { head_start })
+      if i == 1 { return other.patch(cast, `{"is_locked":false}`) }
+      _ = chief.patch(cast, `{"bottom_dm":11960}`)
+      sheet = ann.get("{cast}/sheet.csv")
+      expect not sheet.body.contains("11900")
+      sheet
+    }))
+
+    set_peer("sql", :ok)
+    expect bottoms_in(ann.get(cast)) == "11960 false [11860] null"
+  })
+}
+
+test "the database refuses an unsafe bottom on an unlocked cast" {
+  with_server(() => {
+    Station { cast, chief, .. } = salts_station()
+    lock(chief, cast)
+    _ = chief.patch(cast, `{"bottom_dm":11800}`)
+    expect run_sql("update ctd_cast set is_locked = false") fails error.Error { .. }
+    expect bottoms_in(chief.get(cast)) == "12000 true [11900] 11800"
+  })
+}
+
+test "a cast that was locked before there were unsafe bottoms has none, and keeps its sheet" {
+  test_db.run(
+    main,
+    database.Migrations.steps[..24],
+    settings: server_settings(),
+    inserts: [
+      "insert into cruise values ('tenant:old', 'AT49', 20, 100, 10000)",
+      """
+        insert into ctd_cast (cruise_id, name, bottom_dm, margin_dm, spacing_dm, bottles, bottle_ml,
+          firings_dm, bottles_at, is_locked)
+        values ('tenant:old', 'Old', 12000, 100, 20, 3, 10000, '[1000]', '[2]', true)
+        """,
+      """
+        insert into depth_request (cruise_id, cast_id, author_id, lab, depth_dm, tolerance_dm,
+          volume_ml, is_covered, source_dm, is_supplied)
+        values ('tenant:old', 1, 'ann', 'DNA', 1000, 0, 12000, true, 1000, true)
+        """,
+    ],
+    () => {
+      (chief, cast) = (log_in("chief"), "/cruises/tenant:old/casts/1")
+      run_sql(
+        "insert into st_seat (tenant, who, role) select 'tenant:old', id, 'chief' from st_member"
+      )
+
+      lines: List<Text> = [
+        "\u{feff}cast,bottle,depth_m,depth_dm,labs,requests,draws,left_ml",
+        "Old,1,100.0,1000,DNA,1,DNA: 10000,0",
+        "Old,2,100.0,1000,DNA,1,DNA: 2000,8000",
+      ]
+      expect bottoms_in(chief.get(cast)) == "12000 true [1000] null"
+      expect chief.get("{cast}/sheet.csv").body == lines.join("\r\n") + "\r\n"
+    },
+  )
+}
+
 // ## The server against a plain model
 // Its casts are at most 1.6 m deep, so that the model can try every plan.
 
