@@ -925,6 +925,102 @@ test "whatever fails while an invitation is replaced, a retry ends in a code tha
   })
 }
 
+// ## Restoring a backup
+
+// A backup that's restored at once has the same rows, so all that's left to do is to mark it.
+fn restore(is_marked: Bool = true, link: scenarios.PeerResponse = :ok) {
+  kill()
+  if is_marked { run_sql("update st_origin set is_copy = true") }
+  set_peer("smtp", link, optional: true)  // There may be nothing left to mail.
+  start([])
+}
+
+// Ann was invited a minute ago and Cy 4 days ago, Bob has a password, and Di's mail is queued.
+// Returns the cruise's path.
+fn cruise_to_back_up() -> Text {
+  cruise = add_cruise(log_in("chief"))
+  _ = join(log_in("chief"), cruise, "bob")
+  _ = add_person(log_in("chief"), cruise, "cy")
+  wait(2s)
+  skip(day * 4)
+  _ = add_person(log_in("chief"), cruise, "ann")
+  wait(2s)
+  set_peer("smtp", :down)
+  _ = add_person(log_in("chief"), cruise, "di")
+  wait(1m)
+  cruise
+}
+
+test "a marked restore ends invitations, and a chief can send new ones at once" {
+  with_server(() => {
+    (before, cruise) = (checkpoint(), cruise_to_back_up())
+    since = checkpoint()
+    restore()
+    for name in ["ann", "cy"] {
+      expect_bad_code(codes_for(name, before)[0])
+      expect status_of(cruise, name) == "expired"
+    }
+
+    expect status_of(cruise, "bob") == "active"
+    expect add_person(log_in("chief"), cruise, "ann").status() == 201
+    expect ask_to_replace(cruise, "cy") == "202"
+    wait(5m)
+    for name in ["ann", "cy", "di"] { expect status_of(cruise, name) == "invited" }
+
+    skip(1m)
+    expect ask_to_replace(cruise, "ann") == "409 on_its_way"
+    for name in ["ann", "cy", "di"] {
+      expect status_of(cruise, name) == "invited"
+      [code] = codes_for(name, since) else panic("there should be one mail")
+      expect set_password(code, password(name)).status() == 204
+    }
+  })
+}
+
+test "a restore that isn't marked ends no invitation" {
+  with_server(() => {
+    (since, cruise) = (checkpoint(), cruise_to_back_up())
+    restore(is_marked: false)
+    expect status_of(cruise, "ann") == "invited"
+    expect add_person(log_in("chief"), cruise, "ann").status() == 201
+    wait(1m)
+    [code] = codes_for("ann", since) else panic("there should be one mail")
+    expect set_password(code, password("ann")).status() == 204
+  })
+}
+
+test "an invitation that a restore ended under an older build is expired after the upgrade" {
+  test_db.run(
+    main,
+    database.Migrations.steps[..24],
+    settings: server_settings(),
+    inserts: [
+      """
+        insert into st_member (id, name, login_name, stamp, login)
+        select id, id || '@example.org', id || '@example.org', 's', 'invited'
+        from unnest(array['ann', 'bo']) id
+        """,
+      """
+        insert into invitation (member_id, kept_until, arrives_by, is_confirmed)
+        select id, now() + interval '720h', now() + interval '72h', true from st_member
+        """,
+
+      // Bo was invited after the restore.
+      "insert into st_reset_code values ('bo', 'h', 's', now(), now() + interval '720h')",
+    ],
+    () => {
+      cruise = add_cruise(log_in("chief"))
+      run_sql(
+        "insert into st_seat (tenant, who, role) select id, member_id, 'crew' from cruise, invitation"
+      )
+
+      expect status_of(cruise, "ann") == "expired" and status_of(cruise, "bo") == "invited"
+      expect ask_to_replace(cruise, "bo") == "409 on_its_way"
+      expect_replaced(cruise)
+    },
+  )
+}
+
 // ## Forgotten passwords
 
 fn forgot(name: Str) {
