@@ -1021,6 +1021,59 @@ test "an invitation that a restore ended under an older build is expired after t
   )
 }
 
+// What had become of Ann's mail when the backup was taken.
+type Fate =
+  | confirmed
+  | confirmed_but_queued
+  | queued
+  | unconfirmed
+  | unconfirmed_and_ended
+  | refused
+
+fn cruise_where(fate: Fate) -> Text {
+  if fate is :confirmed_but_queued { return crash_after_confirmation() }
+  set_peer("smtp", match fate {
+    :queued => :down
+    :unconfirmed | :unconfirmed_and_ended => :drop
+    :refused => :status(550)
+    else => :ok
+  })
+
+  cruise = cruise_with_ann()
+  if fate is :unconfirmed_and_ended {
+    set_peer("smtp", :status(550))
+    wait(1m)
+  }
+
+  cruise
+}
+
+test "after any restore, `invited` means that a code works, and a chief can get someone one" {
+  set_time_limit(120s)
+  (fate, is_marked, is_added_again) = (each(Fate.all), each(false, true), each(false, true))
+  link = each<scenarios.PeerResponse>(:ok, :down, :status(550))
+  with_server(() => {
+    (since, cruise) = (checkpoint(), cruise_where(fate))
+    restore(is_marked, link)
+    for time in [0s, 1m] {
+      wait(time)
+      if status_of(cruise, "ann") == "invited" {
+        expect since.outgoing_calls("MAIL").any(mail => still_works(mail))
+      }
+    }
+
+    set_peer("smtp", :ok, optional: true)
+    if is_added_again {
+      _ = add_person(log_in("chief"), cruise, "ann")
+    } else {
+      _ = ask_to_replace(cruise, "ann")
+    }
+
+    wait(3m)
+    expect since.outgoing_calls("MAIL").any(mail => still_works(mail))
+  })
+}
+
 // ## Forgotten passwords
 
 fn forgot(name: Str) {
@@ -1172,10 +1225,15 @@ test "whatever the link does and whoever calls, each invitation gets three days 
 type Caller = stranger | scientist | other_chief | chief
 type Pause = minute | under_three_days | four_days | under_thirty_days
 
-type Event = asks_for_code(is_respelled: Bool) | guesses | adds_her(Caller) | replaces(Caller)
+type Event =
+  | asks_for_code(is_respelled: Bool)
+  | guesses
+  | adds_her(Caller)
+  | replaces(Caller)
+  | restores(is_marked: Bool)
 
 // The other chief's cruise is one that Ann was taken off.
-test "an invitation works for 30 days, whatever anyone does, unless her chief replaces it" (
+test "an invitation works for 30 days, unless her chief replaces it or a marked restore ends it" (
   events: [(Pause, Event); 6],
 ) {
   set_time_limit(120s)
@@ -1187,10 +1245,11 @@ test "an invitation works for 30 days, whatever anyone does, unless her chief re
     ann = add_person(chief, other, "ann").text_at("id")
     expect chief.delete("{other}/people/{ann}").status() == 204
 
-    var mail_count = 1
+    var mail_count = 1, ended_count = 0  // A restore has ended that many of the mails.
     for (pause, event) in events {
       skip([1m, 71h, day * 4, day * 29][Int(pause)])
       age = checkpoint().since - since.outgoing_calls("MAIL {address("ann")}")[mail_count - 1].at
+      is_ended = ended_count == mail_count
       match event {
         :asks_for_code(is_respelled) => forgot(if is_respelled { " ANN" } else { "ann" })
         :guesses => {
@@ -1199,21 +1258,26 @@ test "an invitation works for 30 days, whatever anyone does, unless her chief re
         }
         :adds_her(caller) => {
           _ = add_person(client_of(caller), cruise, "ann", "crew")
-          if caller is :chief and age >= (day * 30).ms() { mail_count += 1 }
+          if caller is :chief and (is_ended or age >= (day * 30).ms()) { mail_count += 1 }
         }
         :replaces(caller) => {
           for path in [cruise, other] {
             _ = client_of(caller).post("{path}/people/{ann}/invitation", "")
           }
 
-          if caller is :chief and age >= 72h.ms() { mail_count += 1 }
+          if caller is :chief and (is_ended or age >= 72h.ms()) { mail_count += 1 }
+        }
+        :restores(is_marked) => {
+          restore(is_marked)
+          if is_marked { ended_count = mail_count }
         }
       }
 
       wait(2s)
       mails = since.outgoing_calls("MAIL {address("ann")}")
       expect mails.size == mail_count
-      is_fresh = checkpoint().since - mails[mail_count - 1].at < (day * 30).ms()
+      is_fresh =
+        ended_count < mail_count and checkpoint().since - mails[mail_count - 1].at < (day * 30).ms()
       for i, mail in mails {
         expect still_works(mail) == (is_fresh and i == mail_count - 1)
       }
