@@ -13,13 +13,14 @@ None.
 7. Slow mail doesn't lock me out: a code still works when it arrives hours late, and it works only once.
 8. The list of people says `active` exactly for those who have a password.
 9. Even a chief can't end an invitation that may have left in the last 3 days.
-10. My invitation works until I use it, it expires, or a chief of one of my cruises replaces it. Nothing that anyone else does ends it.
+10. My invitation works until I use it, it expires, or a chief of one of my cruises replaces it. Nothing that anyone else does ends it, except restoring a backup and marking it as a copy.
 11. If my request is marked supplied, the sheet gives me exactly my volume, from one depth within my tolerance. No bottle gives more than it holds.
 12. A cast never closes more bottles than it has, and no other sharing of them among its firings supplies more requests from their sources.
 13. No volume or bottle size ever moves a firing, or changes which requests are covered.
 14. For as long as a cast stays locked, every sheet that's handed out is the same, byte for byte.
 15. Only a chief locks or unlocks a cast.
 16. Once a correction is refused as too shallow, nobody gets that sheet until a chief gives a bottom that it's safe for.
+17. An invitation that no longer works is never listed as `invited`.
 
 ## Other rules
 - A cruise is created with a spacing and a margin, and may have a `bottle_ml`. Each new cast takes them from its cruise, and a chief may give it its own. For a new cruise or cast, a `bottle_ml` of `null` is the same as leaving it out. A cruise's can't be revised.
@@ -48,6 +49,7 @@ None.
 - An account lasts from one cruise to the next, and adding someone who already has a password sends no mail.
 - An invitation works for 30 days from when it's mailed. Adding the person again, in any role or to any cruise, leaves it working and sends no mail. That only sends a new one if the last has expired, or couldn't be mailed.
 - An invitation that the relay may have taken, but never confirmed, is given 3 days to arrive. Only then does it count as one that couldn't be mailed. One that the relay has confirmed keeps its 30 days, even if it's mailed again after a crash and that try fails.
+- A marked restore also ends an invitation that the relay may have taken but never confirmed, so that isn't given its 3 days to arrive. If its mail is no longer being tried, it's `not_mailed` at once.
 - Asking for a reset code sends nothing to someone who has no password yet, however old their invitation is.
 - A reset code works for 3 days from when it's mailed, and asking for another doesn't end it. At most one is sent an hour. Using one ends the others, and logs the account out everywhere.
 - Mail that can't be sent is tried again for 3 days.

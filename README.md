@@ -33,6 +33,22 @@ Then, in another shell:
     api $cast -X PATCH --json '{"is_locked": true}'
     api $cast/sheet.csv
 
+## Restoring a backup
+
+Take backups with `pg_dump -Fc -f planner.dump planner`. To restore one, stop the server, and run these with your own role and database names:
+
+    createdb -O planner_role restored
+    pg_restore -d restored planner.dump
+    psql -d restored -c "update public.st_origin set is_copy = true"
+
+Then start the server with `DATABASE_URL` set to that database.
+
+The last line marks it as a copy, which you should do after any kind of restore. A backup has sessions that have since been logged out, and codes that have since been used. So the first start on a marked copy ends every session, reset code and invitation. Everyone who was `invited` is then `expired`, and mail that was still queued is sent as usual. A restore that isn't marked ends nothing, so leave that line out only for a move that lost nothing.
+
+Afterward, everyone has to log in again, and each cruise's chief has to:
+- List its people, and add each one who is `expired` or `not_mailed` again, in the same role, or replace their invitation. Either mails a new one at once, however recent the last was.
+- Repeat what was done since the backup. That includes removing people, locking casts and correcting their bottoms, since **a sheet that was found unsafe after the backup can be downloaded again.**
+
 ## Routes
 
 Bodies are JSON. Every depth and distance is in whole decimeters, so 5000 is 500 m, and every volume is in whole milliliters. A person's role on a cruise is `chief`, `scientist` or `crew`, and whoever creates a cruise is its first chief.
@@ -54,7 +70,7 @@ These are under `/cruises/:cruise`, and give 404 to anyone who isn't on that cru
 | `GET` the cruise itself, `/people`, `/casts`, `/casts/:cast` | Any role | A person has a `status`. A cast has its `firings_dm`, shallowest first, `bottles_at`, the number of bottles closed at each, `is_locked` and `unsafe_bottom_dm` |
 | `POST /people` | Chief | `email`, `role`. It invites a newcomer, or changes a role. An invitation that still works is left alone |
 | `DELETE /people/:id` | Chief | |
-| `POST /people/:id/invitation` | Chief | No body. It ends their code, mails them a new one, and gives 202. It gives 409 `has_password` if they have one, or 409 `on_its_way` while they're `sending` and for 3 days from when their last invitation may have left |
+| `POST /people/:id/invitation` | Chief | No body. It ends their code, mails them a new one, and gives 202. It gives 409 `has_password` if they have one, or 409 `on_its_way` while they're `sending` and for 3 days from when their last invitation may have left, unless a restore has ended it |
 | `POST /casts` | Chief | `name`, `bottom_dm`, `bottles`, and optionally `spacing_dm`, `margin_dm` and `bottle_ml` |
 | `PATCH /casts/:cast` | Chief | Any of those, and `is_locked`. A `bottle_ml` of `null` removes its budget |
 | `DELETE /casts/:cast` | Chief | Its requests go too |
@@ -76,10 +92,10 @@ A person's `status` is the same on each of their cruises.
 | `active` | They have a password |
 | `sending` | The relay hasn't confirmed their newest invitation, and it doesn't yet count as `not_mailed` |
 | `invited` | The relay confirmed it, and it hasn't expired |
-| `expired` | The relay confirmed it, and its 30 days are over |
-| `not_mailed` | The relay refused it for good, or its 3 days of tries ran out, and no try may have left in the last 3 days |
+| `expired` | The relay confirmed it, and its 30 days are over, or a [restore](#restoring-a-backup) has ended it |
+| `not_mailed` | The relay refused it for good, or its 3 days of tries ran out, and no try whose code still works may have left in the last 3 days |
 
-An invitation from before there were statuses counts as confirmed if the old server was keeping it for its code's full 30 days, and otherwise as unconfirmed. What was saved before there were budgets has no `bottle_ml`, and volumes of 0. A cast from before there were locks is unlocked. Stop an older server before you start this one. It wouldn't keep the statuses, the budgets or the locks true, or withhold an unsafe sheet, so it won't start on the upgraded database.
+An invitation from before there were statuses counts as confirmed if the old server was keeping it for its code's full 30 days, and otherwise as unconfirmed. One that a restore ended under an older server is `expired`. What was saved before there were budgets has no `bottle_ml`, and volumes of 0. A cast from before there were locks is unlocked. Stop an older server before you start this one. It wouldn't keep the statuses, the budgets or the locks true, or withhold an unsafe sheet, so it won't start on the upgraded database.
 
 ## What's proved
 
@@ -158,6 +174,7 @@ Each of these is only tested.
 - That changes which come at once all reach the plan and the budget, and that a retry adds one request even if the server or its network fails.
 - That cruises are kept apart, that no reply to another cruise depends on what's in a cast, and that only a chief changes a cruise's people.
 - Logging in, invitations and reset codes. That includes late mail, a link or a server that fails as a mail leaves, adding someone again while their invitation works, and using one code several times at once.
-- That an invitation works until it's used, expires or is replaced by one of that person's chiefs, on generated calls by strangers, scientists and chiefs. That none is replaced within 3 days of when it may have left, and that two chiefs who ask at once cause one mail.
+- That an invitation works until it's used, expires, is replaced by one of that person's chiefs or is ended by a marked restore, on generated restores and calls by strangers, scientists and chiefs. That none is replaced within 3 days of when it may have left, and that two chiefs who ask at once cause one mail.
 - Each person's status, including that it's `active` exactly if they have a password, and the statuses of invitations from before there were any.
+- That after a restore nobody with a dead code is `invited`, and that a chief can get them a new one, whatever had become of their mail. Those tests mark a database in place, and don't run `pg_restore`.
 - That a full cast is planned and budgeted within a request's time.

@@ -210,5 +210,22 @@ pub Migrations is db.Schema {
           check (unsafe_bottom_dm is null or (is_locked and unsafe_bottom_dm between 0 and 120000))
         """,
     ).block_rollback(),
+
+    // A marked restore ends every code, so none is left to wait for. Mail that's still queued gets
+    // a new one, and keeps its time.
+    db.clear_in_copies("""
+      update invitation
+      set arrives_by = null, kept_until = case when is_confirmed then now() else kept_until end
+      """),
+
+    // An older build ended the codes without that.
+    db.step(
+      "end_restored_invitations",
+      """
+        update invitation
+        set arrives_by = null, kept_until = case when is_confirmed then now() else kept_until end
+        where member_id not in (select member_id from st_reset_code)
+        """,
+    ),
   ]
 }

@@ -6,6 +6,7 @@
 // - `arrives_by` is when the last mail that may have left has had time to arrive. Everything waits
 //   for that.
 // - `is_confirmed` is whether the relay has confirmed the newest invitation.
+// A marked restore ends their codes, and src/database.stet then brings these up to date.
 import error
 import json { Json }
 import smtp

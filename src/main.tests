@@ -929,7 +929,7 @@ test "whatever fails while an invitation is replaced, a retry ends in a code tha
 
 // A backup that's restored at once has the same rows, so all that's left to do is to mark it.
 fn restore(is_marked: Bool = true, link: scenarios.PeerResponse = :ok) {
-  kill()
+  if scenarios.program_is_running() { kill() }
   if is_marked { run_sql("update st_origin set is_copy = true") }
   set_peer("smtp", link, optional: true)  // There may be nothing left to mail.
   start([])
