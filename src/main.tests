@@ -2392,6 +2392,46 @@ test "a cast that was locked before there were unsafe bottoms has none, and keep
   )
 }
 
+// ## Drafts
+
+fn expect_download(reply: Reply, name: Str, lines: [Text]) {
+  expect reply.body == "\u{feff}{lines.join("\r\n")}\r\n"
+  expect reply.header("content-disposition").contains("filename=\"{name}\"")
+}
+
+test "a sheet and its name say that it's a draft, except while its cast is locked" {
+  with_server(() => {
+    Station { cast, chief, ann, .. } = salts_station()
+    header = "cast,bottle,depth_m,depth_dm,labs,requests,draws,left_ml"
+    row = "Station 1,1,1190.0,11900,Salts,3,Salts: 500,9500"
+    sheet = "{cast}/sheet.csv"
+    expect_download(ann.get(sheet), "cast-7-draft.csv", ["{header},status", "{row},DRAFT"])
+    lock(chief, cast)
+    expect_download(ann.get(sheet), "cast-7.csv", [header, row])
+    _ = chief.patch(cast, `{"is_locked":false}`)
+    expect_download(ann.get(sheet), "cast-7-draft.csv", ["{header},status", "{row},DRAFT"])
+  })
+}
+
+test "a sheet with no budget or no rows is a draft too" {
+  with_server(() => {
+    chief = log_in("chief")
+    cast = add_deep_cast(chief, add_cruise_with_budget(chief), 2)
+    _ = chief.patch(cast, `{"bottle_ml":null}`)
+    (sheet, header) = ("{cast}/sheet.csv", "cast,bottle,depth_m,depth_dm,labs,requests")
+    expect_download(chief.get(sheet), "cast-1-draft.csv", ["{header},status"])
+
+    for (lab, depth) in [("Oxygen", 5000), ("Salts", 11_950)] {
+      _ = ask(chief, cast, depth, 0, lab)
+    }
+
+    row = "Deep,1,500.0,5000,Oxygen,1"
+    expect_download(chief.get(sheet), "cast-1-draft.csv", ["{header},status", "{row},DRAFT"])
+    lock(chief, cast)
+    expect_download(chief.get(sheet), "cast-1.csv", [header, row])
+  })
+}
+
 // ## The server against a plain model
 // Its casts are at most 1.6 m deep, so that the model can try every plan.
 
