@@ -38,6 +38,18 @@ fn download(caller: Aboard, edit tx: Tx, cast: Int) -> http.Response {
     any write_sheet returned written { identical(sheet, written) }
   }
 
+  // Only a locked cast's sheet can pass for the one to fire, by its name or by any of its rows.
+  claim before sheets.download(name, _) {
+    last casts.show_cast returned shown
+      and name == if shown.is_locked { "cast-{cast}.csv" } else { "cast-{cast}-draft.csv" }
+  }
+
+  claim before csv.Writer.write_row(_, cells) {
+    last casts.show_cast returned shown
+      and (shown.is_locked
+        or cells.last() == if csv.Writer.write_row.calls.size == 0 { "status" } else { "DRAFT" })
+  }
+
   // Nobody gets a sheet that's known to be unsafe.
   claim before write_sheet(shown, _) { shown.unsafe_bottom_dm is none }
 
