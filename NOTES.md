@@ -24,7 +24,7 @@ None.
 
 ## Other rules
 - A cruise is created with a spacing and a margin, and may have a `bottle_ml`. Each new cast takes them from its cruise, and a chief may give it its own. For a new cruise or cast, a `bottle_ml` of `null` is the same as leaving it out. A cruise's can't be revised.
-- A cast is planned and budgeted again at each change, unless it's locked and stays so. A sheet that was downloaded before it was locked can be out of date.
+- A cast is planned and budgeted again at each change, unless it's locked and stays so. So a draft, or a sheet from an earlier lock, can be out of date.
 - A cast starts unlocked. While it's locked, nobody adds or withdraws a request, deletes it, or changes its name or any setting but its bottom. Such a call gets 409 `cast_locked` and changes nothing, unless it would be refused anyway, and then it gets that refusal. Sending a setting's present value is no change.
 - Correcting a locked cast's bottom leaves its firings and bottles where they were, even if a new plan would place them differently or use fewer. It's refused only if they would then break rule 1, with 409 `sheet_unsafe`, or else rule 5, with 409 `cast_locked`.
 - Only a `sheet_unsafe` refusal sets `unsafe_bottom_dm`, and only an accepted revision clears it. So a shallow bottom that's sent with another change to a locked cast gets `cast_locked`, and doesn't withhold the sheet.

@@ -79,7 +79,9 @@ These are under `/cruises/:cruise`, and give 404 to anyone who isn't on that cru
 | `DELETE /casts/:cast/requests/:id` | Chief, its author | |
 | `GET /casts/:cast/sheet.csv` | Any role | A row for each bottle, deepest first, with the labs and requests that it serves. With a budget, those are just the ones who draw from it, `draws` has each one's milliliters, and `left_ml` is what remains. It gives 409 `sheet_unsafe` while the cast has an `unsafe_bottom_dm` |
 
-Lock a cast before you print its sheet. Until it's unlocked, adding or withdrawing a request, deleting the cast, and changing its name or any setting but `bottom_dm` each get 409 `cast_locked`. Correcting `bottom_dm` leaves the firings and bottles where they were. That gets 409 `cast_locked` too if a new plan would cover more requests. Then send the bottom with `"is_locked": false`, lock the cast again and print a new sheet.
+Lock a cast before you print its sheet. An unlocked cast's sheet has a last column, `status`, which reads `DRAFT` on every row, and cast 7's downloads as `cast-7-draft.csv`. Once it's locked, that's `cast-7.csv`, with no such column. **A printout from an earlier lock still looks final,** so collect those whenever you unlock a cast.
+
+While a cast is locked, adding or withdrawing a request, deleting the cast, and changing its name or any setting but `bottom_dm` each get 409 `cast_locked`. Correcting `bottom_dm` leaves the firings and bottles where they were. That gets 409 `cast_locked` too if a new plan would cover more requests. Then send the bottom with `"is_locked": false`, lock the cast again and print a new sheet.
 
 A correction that would leave a firing below the bottom less the margin gets 409 `sheet_unsafe`. The cast keeps its bottom, lock and firings, and shows the latest such depth as `unsafe_bottom_dm`, which is otherwise `null`. While that's set, nobody can download the sheet, and a revision that leaves out `bottom_dm` counts as sending that depth. Any revision that's accepted clears it. So unlock the cast to plan it for that depth, or send its present bottom to take back a typo. **Tell the crew too, since they may have printed the sheet already.**
 
@@ -137,6 +139,7 @@ These rules are proved for any cast and any requests, up to the limits in [Where
 - Its firings are then lowered, each toward the middle of the depths that suit all its requests, and none leaves a request's tolerance. One stops short of that middle only where the margin or the firing below holds it up.
 
 **The sheet.** Its rows are numbered from 1, and each is one bottle.
+- An unlocked cast's is named as a draft, and each of its rows ends in `DRAFT`. A locked cast's isn't, and its rows have no such cell.
 - With no budget, there's one row for each firing, deepest first. It has that depth, and exactly the requests whose tolerance includes it.
 - With a budget, there are as many rows as the cast closes bottles, and each supplied request's draws add up to exactly its volume.
 - Only supplied requests draw from a row, and only at their source's depth. The draws and what's left add up to `bottle_ml`, and none of those is negative.
@@ -167,8 +170,8 @@ Each of these is only tested.
 ## What's only tested
 - That the server accepts each valid change, and that the cast, its requests and its sheet then match a plain model that tries every plan and every sharing of the bottles. That's on generated steps by every role, in casts up to 1.6 m deep. Casts of 500 requests are checked on the built server.
 - Ties that the deepest firing doesn't settle, and that a firing is below its middle only where the spacing pushes it down. The same model checks both.
-- That a cast from before there were budgets gets its sources and one bottle at each firing, and keeps its sheet.
-- Which refusal a call on a locked cast gets, and that a revision unlocks first and locks last. The model checks those too. A change that comes just as a cast is locked is either in the locked plan or refused, and a cast from before there were locks is unlocked and keeps its sheet.
+- That a cast from before there were budgets gets its sources and one bottle at each firing, and keeps its sheet, as a draft until it's locked.
+- Which refusal a call on a locked cast gets, and that a revision unlocks first and locks last. The model checks those too. A change that comes just as a cast is locked is either in the locked plan or refused, and a cast from before there were locks is unlocked and keeps its sheet, as a draft.
 - That no sheet is handed out which fires below the last bottom that a chief gave, less the margin, on generated corrections, locks and unlocks.
 - That a chief who gets `sheet_unsafe` has stopped the sheet, even if the server or its network fails, or another chief unlocks the cast just then. That a cast which was locked before there were unsafe bottoms has none, and keeps its sheet.
 - That changes which come at once all reach the plan and the budget, and that a retry adds one request even if the server or its network fails.

@@ -57,7 +57,8 @@ fn download(caller: Aboard, edit tx: Tx, cast: Int) -> http.Response {
   if planned.unsafe_bottom_dm is not none { fail casts.sheet_unsafe() }
 
   asked = requests.of_cast(edit tx, caller, cast)
-  sheets.download("cast-{cast}.csv", write_sheet(planned, asked))
+  name = if planned.is_locked { "cast-{cast}.csv" } else { "cast-{cast}-draft.csv" }
+  sheets.download(name, write_sheet(planned, asked))
 }
 
 fn write_sheet(planned: CastView, asked: [RequestView]) -> csv.Writer {
@@ -90,7 +91,8 @@ fn write_plain_sheet(planned: CastView, asked: [RequestView]) -> csv.Writer {
   claim csv.Writer.write_row.calls.size == 1 + planned.firings_dm.value.size
   claim before csv.Writer.write_row(_, cells) {
     csv.Writer.write_row.calls.size == 0
-      or is_row_of(planned.firings_dm.value, csv.Writer.write_row.calls.size, cells)
+      or (is_row_of(planned.firings_dm.value, csv.Writer.write_row.calls.size, cells)
+        and cells.size == if planned.is_locked { 6 } else { 7 })
   }
 
   // Each lists the requests that are served at its depth.
@@ -103,17 +105,20 @@ fn write_plain_sheet(planned: CastView, asked: [RequestView]) -> csv.Writer {
   }
 
   var sheet = csv.Writer.for_people(',', column_formats)
-  sheet.write_row(["cast", "bottle", "depth_m", "depth_dm", "labs", "requests"])
+  header: List<Text> = ["cast", "bottle", "depth_m", "depth_dm", "labs", "requests"]
+  sheet.write_row(header + if_draft(planned, "status"))
   for at, depth in planned.firings_dm.value.reversed() {
     served = served_at(depth, asked)
-    sheet.write_row([
-      planned.name,
-      "{at + 1}",
-      Meters.units(depth).text(),
-      "{depth}",
-      labs_of(served),
-      ids_of(served),
-    ])
+    sheet.write_row(
+      [
+        planned.name,
+        "{at + 1}",
+        Meters.units(depth).text(),
+        "{depth}",
+        labs_of(served),
+        ids_of(served),
+      ] + if_draft(planned, "DRAFT")
+    )
   }
 
   sheet
@@ -134,6 +139,7 @@ fn write_budget_sheet(
     csv.Writer.write_row.calls.size == 0
       or (last pouring.bottles returned closed
         and closed.get(csv.Writer.write_row.calls.size - 1) is some(bottle)
+        and cells.size == (if planned.is_locked { 8 } else { 9 })
         and shows(bottle, csv.Writer.write_row.calls.size, cells)
         and cells[5] == ids_of(bottle.draws.map(draw => draw.request))
         and cells[6] == amounts_of(bottle.draws))
@@ -141,27 +147,36 @@ fn write_budget_sheet(
 
   bottles = pouring.bottles(planned, bottle_ml, asked)
   var sheet = csv.Writer.for_people(',', column_formats + [:words, :general])
-  sheet.write_row(["cast", "bottle", "depth_m", "depth_dm", "labs", "requests", "draws", "left_ml"])
+  header: List<Text> = [
+    "cast", "bottle", "depth_m", "depth_dm", "labs", "requests", "draws", "left_ml",
+  ]
+  sheet.write_row(header + if_draft(planned, "status"))
   for at, bottle in bottles {
     served = bottle.draws.map(draw => draw.request)
-    sheet.write_row([
-      planned.name,
-      "{at + 1}",
-      Meters.units(bottle.depth).text(),
-      "{bottle.depth}",
-      labs_of(served),
-      ids_of(served),
-      amounts_of(bottle.draws),
-      "{bottle.left_ml}",
-    ])
+    sheet.write_row(
+      [
+        planned.name,
+        "{at + 1}",
+        Meters.units(bottle.depth).text(),
+        "{bottle.depth}",
+        labs_of(served),
+        ids_of(served),
+        amounts_of(bottle.draws),
+        "{bottle.left_ml}",
+      ] + if_draft(planned, "DRAFT")
+    )
   }
 
   sheet
 }
 
+// An unlocked cast's sheet has one more cell at the end of each row.
+fn if_draft(planned: CastView, cell: Text) -> List<Text> {
+  if planned.is_locked { [] } else { [cell] }
+}
+
 spec fn shows(bottle: Bottle, number: Int, cells: [Text]) -> Bool {
-  cells.size == 8
-    and cells[1] == "{number}"
+  cells[1] == "{number}"
     and cells[2] == Meters.units(bottle.depth).text()
     and cells[3] == "{bottle.depth}"
     and cells[7] == "{bottle.left_ml}"
@@ -169,7 +184,6 @@ spec fn shows(bottle: Bottle, number: Int, cells: [Text]) -> Bool {
 
 spec fn is_row_of(firings: [Int], bottle: Int, cells: [Text]) -> Bool {
   1 <= bottle <= firings.size
-    and cells.size == 6
     and cells[1] == "{bottle}"
     and cells[2] == Meters.units(firings[firings.size - bottle]).text()
     and cells[3] == "{firings[firings.size - bottle]}"

@@ -1542,7 +1542,7 @@ test "the deck crew's sheet has a bottle for each firing, deepest first" {
 
     sheet = crew.get("{cast}/sheet.csv")
     expect sheet.header("content-type") == "text/csv; charset=utf-8"
-    expect sheet.header("content-disposition").contains("cast-1.csv")
+    expect sheet.header("content-disposition").contains("cast-1-draft.csv")
     expect sheet_lines(sheet) == [
       "Station 1 | 1 | 80.0 | 800 | DNA, RNA; Oxygen | 2; 3; 4",
       "Station 1 | 2 | 0.5 | 5 | '=1+1 | 1",
@@ -1685,7 +1685,7 @@ test "with a budget, the sheet has a row for each bottle, and says who draws how
     cast = cast_of_four_labs(chief)
     sheet = "{cast}/sheet.csv"
     expect chief.get(sheet).body
-      .starts_with("\u{feff}cast,bottle,depth_m,depth_dm,labs,requests,draws,left_ml\r\n")
+      .starts_with("\u{feff}cast,bottle,depth_m,depth_dm,labs,requests,draws,left_ml,status\r\n")
     expect drawn_lines(chief.get(sheet)) == [
       "Deep | 1 | 500.0 | 5000 | DNA; Oxygen; POC | 1; 3; 2 | Oxygen: 1000; POC: 4000; DNA: 5000 | 0",
       "Deep | 2 | 500.0 | 5000 | DNA | 2 | DNA: 7000 | 3000",
@@ -1703,7 +1703,7 @@ test "with a budget, the sheet has a row for each bottle, and says who draws how
 
     _ = chief.patch(cast, `{"bottle_ml":null}`)
     expect chief.get(sheet).body
-      .starts_with("\u{feff}cast,bottle,depth_m,depth_dm,labs,requests\r\n")
+      .starts_with("\u{feff}cast,bottle,depth_m,depth_dm,labs,requests,status\r\n")
     expect sheet_lines(chief.get(sheet))[0]
       == "Deep | 1 | 500.0 | 5000 | DNA; Oxygen; POC | 1; 2; 3"
   })
@@ -1892,9 +1892,10 @@ test "a cast from before there were budgets has none, and keeps its sheet" {
         `"Old","1","200.0","2000","B; C; D","2; 3; 4"`,
         `"Old","2","100.0","1000","A; C; D","1; 3; 4"`,
       ]
+      lock(chief, cast)
       expect chief.get("{cast}/sheet.csv").body == lines.join("\r\n") + "\r\n"
 
-      _ = chief.patch(cast, `{"bottle_ml":1}`)
+      _ = chief.patch(cast, `{"bottle_ml":1,"is_locked":false}`)
       expect budget_of(chief, cast) == "[1000,2000] [1,1] true true true true false"
     },
   )
@@ -1925,12 +1926,13 @@ fn on_deck(person: TestClient, cast: Str) -> List<Text> {
   [budget_of(person, cast), person.get("{cast}/requests").body, person.get("{cast}/sheet.csv").body]
 }
 
-test "a chief locks a cast, and everyone reads it as before" {
+test "a chief locks a cast, and everyone reads it as before, but no longer as a draft" {
   with_server(() => {
     Station { cruise, cast, chief, ann } = station()
     expect ann.get(cast).json_at("is_locked") == "false"
     expect budget_of(ann, cast) == "[250,5000] [1,2] true true true"
-    before = on_deck(ann, cast)
+    var before = on_deck(ann, cast)
+    for cell in [",status", ",DRAFT", `,"DRAFT"`] { before[2] = before[2].replace(cell, "") }
 
     lock(chief, cast)
     for person in [chief, ann, join(chief, cruise, "deck", "crew")] {
@@ -2030,8 +2032,8 @@ test "a revision unlocks a cast before its other changes, and locks it after the
 test "a chief corrects a locked cast's bottom, and nothing else with it" {
   with_server(() => {
     Station { cast, chief, ann, .. } = station()
-    before = on_deck(ann, cast)
     lock(chief, cast)
+    before = on_deck(ann, cast)
     for (change, bottom) in [
       (`{"bottom_dm":11800}`, 11_800),
       (`{"bottom_dm":11700,"bottles":4,"is_locked":true}`, 11_700),
@@ -2651,6 +2653,10 @@ fn ModelCast.compare(self, reader: TestClient) {
   if sheet.status() != 200 { return }
 
   if @printed is some(printed) { expect sheet.body == printed.sheet }
+  for at, line in sheet.body.lines() {
+    expect line.contains(if at == 0 { "status" } else { "DRAFT" }) == (@printed is none)
+  }
+
   if @bottle_ml is some(ml) {
     expect drawn_lines(sheet) == @budget_sheet(ml)
   } else {

@@ -89,6 +89,7 @@ def check_budget(path):
     cast, requests = call("GET", path), call("GET", f"{path}/requests")["items"]
     rows = list(csv.DictReader(call("GET", f"{path}/sheet.csv").splitlines()))
     assert len(rows) == sum(cast["bottles_at"]) <= cast["bottles"]
+    assert all(row["status"] == "DRAFT" for row in rows)
 
     drawn = {request["id"]: [] for request in requests}
     for row in rows:
