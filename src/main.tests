@@ -1299,6 +1299,68 @@ test "logging out ends the session" {
   })
 }
 
+// ## Where to go, and who to log in as
+
+// Returns the rest of each of the mail's lines that begins with `label`.
+fn lines_after(label: Str, mail: Str) -> List<Text> {
+  mail.lines().filter(line => line.starts_with(label)).map(line => "{line.trim_prefix(label)}")
+}
+
+fn mail_from(action: fn()) -> Text {
+  since = checkpoint()
+  _ = mailed_code(action)
+  last_as_reply(since.outgoing_calls("MAIL")).body
+}
+
+fn invitation_to(email: Str, cruise: Str) -> Text {
+  body = json.object().put("email", email).put("role", "crew").finish()
+  mail_from(() => { _ = log_in("chief").post("{cruise}/people", body) })
+}
+
+fn reset_mail_to(email: Str) -> Text {
+  body = json.object().put("email", email).finish()
+  mail_from(() => { _ = anonymous().post("/password/forgot", body) })
+}
+
+fn expect_login(email: Str, secret: Str) {
+  body = json.object().put("email", email).put("password", secret).finish()
+  expect anonymous().post("/login", body).status() == 200
+}
+
+test "each mail says who to log in as, and names the server if it's given" {
+  url = each<Str?>("https://ctd.example.org", none)
+  with_server(() => {
+    if url is some(given) { start(["PUBLIC_URL={given}"]) }
+    invitation = invitation_to("x@münchen.de", add_cruise(log_in("chief")))
+    expect set_password(code_in(invitation), password("x")).status() == 204
+    expect_login("x@münchen.de", password("x"))
+
+    for mail in [invitation, reset_mail_to("x@münchen.de")] {
+      expect lines_after("Log in as: ", mail) == ["x@münchen.de"]
+      expect lines_after("Server:", mail) == if url is some(given) { [" {given}"] } else { [] }
+    }
+  })
+}
+
+test "a PUBLIC_URL that isn't a web address stops the server before it touches the database" {
+  url = each(
+    "ctd.example.org",
+    "ftp://ctd.example.org",
+    "HTTPS://ctd.example.org",
+    "https:/ctd.example.org",
+    " https://ctd.example.org",
+    "https://ctd.example.org ",
+    "https://ctd.example.org\nCode: 1",
+    "https://ctd.example.org/\u{a0}",
+  )
+  settings = server_settings() + ["PUBLIC_URL={url}"]
+  test_db.run(main, [], autostart: false, settings: settings, () => {
+    server = scenarios.start_command("")
+    expect server.wait_for_exit(10s) == 2 and server.stderr().contains("PUBLIC_URL")
+    expect test_db.rows("select 1 from pg_tables where tablename = 'cruise'").is_empty()
+  })
+}
+
 // ## Casts
 
 // Returns the cast's path. The bottom is at 100 m.
