@@ -1342,6 +1342,32 @@ test "each mail says who to log in as, and names the server if it's given" {
   })
 }
 
+test "a mail is all that its reader needs to log in, however their address was typed" {
+  local = each("ann", " Ann.Lee", "o'brien+sea=1")
+  domain =
+    each("lab.org", "LAB.org ", "MÜNCHEN.de", "mu\u{308}nchen.de", "xn--mnchen-3ya.de", "海洋.jp")
+  url = "http://Ship:8080/{"a=b/".repeat(30)}ü"
+  with_server(() => {
+    start(["PUBLIC_URL={url}"])
+    (cruise, typed) = (add_cruise(log_in("chief")), "{local}@{domain}")
+    for secret in ["the first password", "the second password"] {
+      mail = if secret.contains("first") {
+        invitation_to(typed, cruise)
+      } else {
+        reset_mail_to(typed)
+      }
+
+      [email] = lines_after("Log in as: ", mail) else panic("the mail should name one address")
+      expect lines_after("Server: ", mail) == [url]
+      expect set_password(code_in(mail), secret).status() == 204
+      expect_login(email, secret)
+
+      people = json.decode<List<Listed>>(log_in("chief").get("{cruise}/people").json_at("items"))
+      expect people.any(person => person.email == email)
+    }
+  })
+}
+
 test "a PUBLIC_URL that isn't a web address stops the server before it touches the database" {
   url = each(
     "ctd.example.org",
