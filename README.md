@@ -12,6 +12,7 @@ An HTTP service that chooses the depths at which a cast fires its bottles, so as
 | `CHIEF_EMAIL`, `CHIEF_PASSWORD` | An *organizer's* account, which may create cruises. To add another, start with an address that has no account yet |
 | `SMTP`, `SMTP_LOGIN` | The mail relay's `HOST:PORT`, and `user:password@HOST` if it needs a login. `SMTP=log` prints mail instead |
 | `MAIL_FROM` | The address that mail comes from |
+| `PUBLIC_URL` | Optional. Where visitors reach the server, which each mail then shows, as given, on a line `Server: `. The server won't start unless it begins with `http://` or `https://`, and has no white space |
 | `HOST`, `PORT`, `HOSTS` | Where it listens, by default 127.0.0.1:8080, and the names that it answers to |
 
 To try it on a development database:
@@ -58,7 +59,7 @@ Bodies are JSON. Every depth and distance is in whole decimeters, so 5000 is 500
 | `POST /login` | Anyone | `email`, `password`. It gives a bearer `token` |
 | `POST /logout` | Signed in | |
 | `POST /password/forgot` | Anyone | `email`. It mails a code, if that address has a password |
-| `POST /password` | Anyone | `code`, `password`. The code is from that mail, or from an invitation |
+| `POST /password` | Anyone | `code`, `password`. The code is from that mail, or from an invitation. Each has a line `Log in as: `, with the address as the list of people shows it |
 | `POST /cruises` | Organizer | `name`, `spacing_dm`, `margin_dm`, and optionally `bottle_ml`, the water that one bottle gives |
 | `GET /cruises` | Signed in | The caller's cruises |
 | `GET /healthz` | Anyone | Whether the server is taking requests. It doesn't check the database |
@@ -178,6 +179,7 @@ Each of these is only tested.
 - That cruises are kept apart, that no reply to another cruise depends on what's in a cast, and that only a chief changes a cruise's people.
 - Logging in, invitations and reset codes. That includes late mail, a link or a server that fails as a mail leaves, adding someone again while their invitation works, and using one code several times at once.
 - That an invitation works until it's used, expires, is replaced by one of that person's chiefs or is ended by a marked restore, on generated restores and calls by strangers, scientists and chiefs. That none is replaced within 3 days of when it may have left, and that two chiefs who ask at once cause one mail.
+- That the address in a mail logs its reader in, that the mail names the `PUBLIC_URL`, and that a bad one stops the server.
 - Each person's status, including that it's `active` exactly if they have a password, and the statuses of invitations from before there were any.
 - That after a restore nobody with a dead code is `invited`, and that a chief can get them a new one, whatever had become of their mail. Those tests mark a database in place, and don't run `pg_restore`.
 - That a full cast is planned and budgeted within a request's time.

@@ -56,7 +56,7 @@ claim before password_reset.request_code(name: name) {
   }
 }
 
-fn add_routes(edit router: http.Router<Text>, sender: smtp.Address) {
+fn add_routes(edit router: http.Router<Text>, letterhead: passwords.Letterhead) {
   accounts.add_routes(edit router)
   cruises.add_routes(edit router)
   firing_sheet.add_routes(edit router)
@@ -67,13 +67,21 @@ fn add_routes(edit router: http.Router<Text>, sender: smtp.Address) {
     requests.add_routes(edit group)
   })
 
-  router.background(() => passwords.mail_codes(sender))
+  router.background(() => passwords.mail_codes(letterhead))
   router.health("/healthz", () => true)
 }
 
 fn mail_relay() -> mail.Relay {
   relay = mail.relay("SMTP")
   if settings.has("SMTP_LOGIN") { relay.with_login_from_env("SMTP_LOGIN") } else { relay }
+}
+
+fn public_url() -> passwords.PublicUrl? {
+  given = try settings.text("PUBLIC_URL")
+  passwords.PublicUrl.of(copy Str(given)) else fail config.invalid(
+    "PUBLIC_URL",
+    "it has to begin with http:// or https://, and have no white space",
+  )
 }
 
 // After a power cut the database may still be coming up, and that mustn't stop the server.
@@ -101,6 +109,7 @@ fn main() {
   _ = mail_relay()
   from = settings.text("MAIL_FROM") else fail config.invalid("MAIL_FROM", "it isn't set")
   sender = smtp.Address.parse(from) else fail config.invalid("MAIL_FROM", "it isn't an address")
+  letterhead = passwords.Letterhead { sender, public_url: public_url() }
 
   // Every write to a cruise locks it as its caller is admitted, so they take turns.
   var opened = db.open_from_settings(db.all_read_committed())
@@ -118,7 +127,7 @@ fn main() {
           http_config,
           request => members_sql.identify_caller(request, accounts.store),
           http.json_errors,
-          router => add_routes(edit router, sender),
+          router => add_routes(edit router, letterhead),
         )
       }
     })

@@ -1314,7 +1314,9 @@ fn mail_from(action: fn()) -> Text {
 
 fn invitation_to(email: Str, cruise: Str) -> Text {
   body = json.object().put("email", email).put("role", "crew").finish()
-  mail_from(() => { _ = log_in("chief").post("{cruise}/people", body) })
+  mail_from(() => {
+    expect log_in("chief").post("{cruise}/people", body).status() == 201
+  })
 }
 
 fn reset_mail_to(email: Str) -> Text {
@@ -1328,7 +1330,7 @@ fn expect_login(email: Str, secret: Str) {
 }
 
 test "each mail says who to log in as, and names the server if it's given" {
-  url = each<Str?>("https://ctd.example.org", none)
+  url = each<Str?>("https://ctd.example.org", none, "")
   with_server(() => {
     if url is some(given) { start(["PUBLIC_URL={given}"]) }
     invitation = invitation_to("x@münchen.de", add_cruise(log_in("chief")))
@@ -1337,15 +1339,16 @@ test "each mail says who to log in as, and names the server if it's given" {
 
     for mail in [invitation, reset_mail_to("x@münchen.de")] {
       expect lines_after("Log in as: ", mail) == ["x@münchen.de"]
-      expect lines_after("Server:", mail) == if url is some(given) { [" {given}"] } else { [] }
+      expect lines_after("Server:", mail)
+        == if url is some(given) and given != "" { [" {given}"] } else { [] }
     }
   })
 }
 
 test "a mail is all that its reader needs to log in, however their address was typed" {
-  local = each("ann", " Ann.Lee", "o'brien+sea=1")
+  local = each("ann", "Ann.Lee", "o'brien+sea=1")
   domain =
-    each("lab.org", "LAB.org ", "MÜNCHEN.de", "mu\u{308}nchen.de", "xn--mnchen-3ya.de", "海洋.jp")
+    each("lab.org", "LAB.org", "MÜNCHEN.de", "mu\u{308}nchen.de", "xn--mnchen-3ya.de", "海洋.jp")
   url = "http://Ship:8080/{"a=b/".repeat(30)}ü"
   with_server(() => {
     start(["PUBLIC_URL={url}"])

@@ -50,11 +50,18 @@ fn set_password(_: Anyone<NoLimit>, request: Request, new: NewPassword) -> Respo
   })
 }
 
+pub type PublicUrl = Text
+  where (it.starts_with("http://") or it.starts_with("https://"))
+    and not it.char_list().any(c => c.is_space())
+
+// Who a mail is from, and the server that it tells its reader to go to.
+pub data Letterhead { sender: smtp.Address, public_url: PublicUrl? }
+
 // Sends the queued mail until the server stops.
-pub fn mail_codes(sender: smtp.Address) {
+pub fn mail_codes(letterhead: Letterhead) {
   password_reset.send_codes(
     accounts.store,
-    (member, code) => mail_code(sender, member, code),
+    (member, code) => mail_code(letterhead, member, code),
     lifetime: reset_lifetime,
     invitation_lifetime: invitations.lifetime,
     max_valid_codes: max_reset_codes,
@@ -63,17 +70,18 @@ pub fn mail_codes(sender: smtp.Address) {
 }
 
 // One try. The library makes another, with a new code, if this fails.
-fn mail_code(sender: smtp.Address, member: members.Member, code: Str) {
+fn mail_code(letterhead: Letterhead, member: members.Member, code: Str) {
   address = smtp.Address.parse_international(member.name)
     else fail jobs.give_up(error.other("the account's name isn't an address"))
+  details = login_details(letterhead.public_url, member.name, code)
   (subject, text) = if member.invited {
-    ("You're invited to a cruise's bottle planner", invitation_text(code))
+    ("You're invited to a cruise's bottle planner", invitation_text(details))
   } else {
-    ("Reset your password for the bottle planner", reset_text(code))
+    ("Reset your password for the bottle planner", reset_text(details))
   }
 
   message = smtp.Mail {
-    sender: smtp.Mailbox { name: "", address: sender },
+    sender: smtp.Mailbox { name: "", address: letterhead.sender },
     to: [smtp.Mailbox { name: "", address }],
     subject,
     text,
@@ -88,19 +96,25 @@ fn mail_code(sender: smtp.Address, member: members.Member, code: Str) {
   )
 }
 
-fn reset_text(code: Str) -> Text {
-  "If you didn't ask for a new password, ignore this mail.\n\n{instructions(code, reset_days)}"
+fn reset_text(details: Str) -> Text {
+  "If you didn't ask for a new password, ignore this mail.\n\n{instructions(details, reset_days)}"
 }
 
-fn invitation_text(code: Str) -> Text {
-  "You've been added to a cruise in the CTD Bottle Trip Planner.\n\n{instructions(code, invitations.days)}"
+fn invitation_text(details: Str) -> Text {
+  "You've been added to a cruise in the CTD Bottle Trip Planner.\n\n{instructions(details, invitations.days)}"
 }
 
-fn instructions(code: Str, days: Int) -> Text {
+fn instructions(details: Str, days: Int) -> Text {
   """
     To choose a password, send it with this code to POST /password.
     The code works once, within {days} days.
 
-    Code: {code}
+    {details}
     """
+}
+
+// The mail's own headers may spell the address another way, which wouldn't log in.
+fn login_details(public_url: PublicUrl?, email: Str, code: Str) -> Text {
+  server_line = if public_url is some(url) { "Server: {url}\n" } else { "" }
+  "{server_line}Log in as: {email}\nCode: {code}"
 }
