@@ -51,7 +51,7 @@ None.
 - An invitation that the relay may have taken, but never confirmed, is given 3 days to arrive. Only then does it count as one that couldn't be mailed. One that the relay has confirmed keeps its 30 days, even if it's mailed again after a crash and that try fails.
 - A marked restore also ends an invitation that the relay may have taken but never confirmed, so that isn't given its 3 days to arrive. If its mail is no longer being tried, it's `not_mailed` at once.
 - Asking for a reset code sends nothing to someone who has no password yet, however old their invitation is.
-- A reset code works for 3 days from when it's mailed, and asking for another doesn't end it. At most one is sent an hour. Using one ends the others, and logs the account out everywhere.
+- A reset code works for 3 days from when it's mailed, and asking for another doesn't end it. No other is sent while an unused one is less than an hour old. Using one ends the others and logs the account out everywhere, and a new one can then be sent at once.
 - An empty `PUBLIC_URL` counts as not given, as an empty value of any setting does.
 - Mail that can't be sent is tried again for 3 days.
 - One network address may ask for 60 codes an hour, however many people share it.
