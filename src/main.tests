@@ -2,25 +2,31 @@
 import csv
 import error
 import json
-import keys { FakeKeys }
+import keys
 import sql
 import tasks
 import server/access_test { Customer }
 import server/db { Schema }
-import server/password_reset
 import server/scenarios {
-  Reply, TestClient, anonymous, as_user, becomes_true, checkpoint, day, kill, last_as_reply,
-  mail_relay_address, set_peer, start, wait,
+  TestClient, anonymous, becomes_true, checkpoint, day, kill, last_as_reply, mail_relay_address,
+  set_peer, start, wait,
 }
 import server/test_db
 import server/two_worlds
 import ./model
 import ./planner { Limits, Window }
+import ./scenes/helpers {
+  Listed, SheetRow, Station, add_cast, add_cruise, add_cruise_with_budget, add_deep_cast,
+  add_person, address, ask, ask_for, ask_to_replace, bottoms_in, budget_of, cast_of_four_labs,
+  code_in, codes_for, crash_after_confirmation, cruise_with_ann, database_keys, drawn_lines,
+  each_link, each_request, entry_of, expect_bad_code, expect_download, expect_replaced, forgot,
+  id_of, join, lock, log_in, mailed_code, outcome, password, plan_of, replace_path, restore,
+  run_sql, salts_station, set_password, sheet_lines, skip, station, status_of, still_works,
+  try_login,
+}
 
 with scenarios
-
-// The test database accepts any client, so its password is empty.
-with Keys, KeyChecks = FakeKeys.with_keys([("DATABASE_URL", "".bytes)])
+with Keys, keys.KeyChecks = database_keys()
 
 fn server_settings() -> List<Text> {
   [
@@ -35,14 +41,6 @@ fn with_server(scene: fn()) {
   test_db.run(main, database.Migrations.steps, settings: server_settings(), scene)
 }
 
-fn address(name: Str) -> Text { "{name}@example.org" }
-fn password(name: Str) -> Text { "the password of {name}" }
-
-fn try_login(name: Str, secret: Str) -> Reply {
-  anonymous()
-    .post("/login", json.object().put("email", address(name)).put("password", secret).finish())
-}
-
 test "the first chief scientist comes from the settings, and needs their password" {
   with_server(() => {
     expect try_login("chief", password("chief")).text_at("email") == address("chief")
@@ -51,15 +49,7 @@ test "the first chief scientist comes from the settings, and needs their passwor
   })
 }
 
-fn log_in(name: Str) -> TestClient { as_user(name).with_login(try_login(name, password(name))) }
-
 // ## Cruises
-
-// Returns the cruise's path. Its firings are at least 1 m apart, and 10 m off the bottom.
-fn add_cruise(chief: TestClient, name: Str = "AT50") -> Text {
-  body = json.object().put("name", name).put("spacing_dm", 10).put("margin_dm", 100).finish()
-  "/cruises/{chief.post("/cruises", body).text_at("id")}"
-}
 
 test "a cruise is created with its spacing and its margin" {
   with_server(() => {
@@ -81,44 +71,6 @@ test "a cruise is created with its spacing and its margin" {
 }
 
 // ## People
-
-fn add_person(chief: TestClient, cruise: Str, name: Str, role: Str = "scientist") -> Reply {
-  chief.post(
-    "{cruise}/people",
-    json.object().put("email", address(name)).put("role", role).finish(),
-  )
-}
-
-// Returns the code in the mail that `action` causes.
-fn mailed_code(action: fn()) -> Text {
-  since = checkpoint()
-  action()
-  expect becomes_true(2h, () => not since.outgoing_calls("MAIL").is_empty())
-  code_in(last_as_reply(since.outgoing_calls("MAIL")).body)
-}
-
-fn code_in(mail: Str) -> Text {
-  (mail.cut_text("Code: ").1 else panic("the mail has no code")).trim()
-}
-
-fn set_password(code: Str, secret: Str) -> Reply {
-  anonymous().post("/password", json.object().put("code", code).put("password", secret).finish())
-}
-
-fn join(chief: TestClient, cruise: Str, name: Str, role: Str = "scientist") -> TestClient {
-  code = mailed_code(() => { _ = add_person(chief, cruise, name, role) })
-  expect set_password(code, password(name)).status() == 204
-  log_in(name)
-}
-
-fn id_of(name: Str) -> Text { try_login(name, password(name)).text_at("id") }
-
-// Time passes quickest while the server is off.
-fn skip(time: Duration) {
-  kill()
-  wait(time)
-  start([])
-}
 
 test "an invitation goes only to its address, and works once, even weeks later" {
   with_server(() => {
@@ -470,29 +422,6 @@ test "a cruise keeps a chief, even if two remove each other at once" {
 
 // ## What became of an invitation
 
-data Listed is json.Json { id: Text, email: Text, status: Text }
-
-fn entry_of(viewer: TestClient, cruise: Str, name: Str) -> Listed {
-  people = json.decode<List<Listed>>(viewer.get("{cruise}/people").json_at("items"))
-  people.first_where(person => person.email == address(name)) else panic("they aren't listed")
-}
-
-// This logs in afresh, since a session ends after 30 days.
-fn status_of(cruise: Str, name: Str) -> Text { entry_of(log_in("chief"), cruise, name).status }
-
-// Returns the cruise's path, once the first try at Ann's mail has had time to end.
-fn cruise_with_ann() -> Text {
-  chief = log_in("chief")
-  cruise = add_cruise(chief)
-  expect add_person(chief, cruise, "ann").status() == 201
-  wait(2s)
-  cruise
-}
-
-fn codes_for(name: Str, since: scenarios.Checkpoint) -> List<Text> {
-  since.outgoing_calls("MAIL {address(name)}").map(mail => code_in(mail.body))
-}
-
 test "every role sees who has a password, on each of their cruises" {
   with_server(() => {
     (since, chief) = (checkpoint(), log_in("chief"))
@@ -622,25 +551,6 @@ test "invitations from before there were statuses get theirs from what was saved
   )
 }
 
-fn run_sql(statement: Sql) {
-  with db.Pool = db.new_pool(), db.Db = test_db.of_scene() {
-    _ = db.execute(db.unchecked(statement))
-  }
-}
-
-// Leaves things as they are if the server dies once it has recorded a confirmed mail, but before
-// the library has ended that mail's job. The server is left off. Returns the cruise's path.
-fn crash_after_confirmation() -> Text {
-  set_peer("smtp", :slow(3s))
-  cruise = cruise_with_ann()
-  run_sql("create table unfinished as select * from st_call")
-  wait(5s)
-  expect status_of(cruise, "ann") == "invited"
-  kill()
-  run_sql("insert into st_call overriding system value select * from unfinished")
-  cruise
-}
-
 test "a confirmed invitation outlasts a crash, though a second try at its mail is refused" {
   with_server(() => {
     (since, cruise) = (checkpoint(), crash_after_confirmation())
@@ -673,34 +583,6 @@ test "once it's confirmed, an invitation keeps its 30 days, whatever becomes of 
 }
 
 // ## Replacing an invitation
-
-fn replace_path(cruise: Str, name: Str) -> Text {
-  "{cruise}/people/{entry_of(log_in("chief"), cruise, name).id}/invitation"
-}
-
-// Returns the status, and a conflict's code.
-fn outcome(reply: Reply) -> Text {
-  if reply.status() == 409 { "409 {reply.text_at("code")}" } else { "{reply.status()}" }
-}
-
-fn ask_to_replace(cruise: Str, name: Str) -> Text {
-  outcome(log_in("chief").post(replace_path(cruise, name), ""))
-}
-
-fn expect_bad_code(code: Str) {
-  reply = set_password(code, "a late password")
-  expect reply.status() == 403 and reply.text_at("code") == "bad_code"
-}
-
-// Ann gets one more mail, and its code works.
-fn expect_replaced(cruise: Str) {
-  since = checkpoint()
-  expect ask_to_replace(cruise, "ann") == "202"
-  wait(1m)
-  expect status_of(cruise, "ann") == "invited"
-  [code] = codes_for("ann", since) else panic("there should be one mail")
-  expect set_password(code, password("ann")).status() == 204
-}
 
 test "a chief replaces an invitation once it has had three days to arrive" {
   with_server(() => {
@@ -927,14 +809,6 @@ test "whatever fails while an invitation is replaced, a retry ends in a code tha
 
 // ## Restoring a backup
 
-// A backup that's restored at once has the same rows, so all that's left to do is to mark it.
-fn restore(is_marked: Bool = true, link: scenarios.PeerResponse = :ok) {
-  if scenarios.program_is_running() { kill() }
-  if is_marked { run_sql("update st_origin set is_copy = true") }
-  set_peer("smtp", link, optional: true)  // There may be nothing left to mail.
-  start([])
-}
-
 // Ann was invited a minute ago and Cy 4 days ago, Bob has a password, and Di's mail is queued.
 // Returns the cruise's path.
 fn cruise_to_back_up() -> Text {
@@ -1076,11 +950,6 @@ test "after any restore, `invited` means that a code works, and a chief can get 
 
 // ## Forgotten passwords
 
-fn forgot(name: Str) {
-  body = json.object().put("email", address(name)).finish()
-  expect anonymous().post("/password/forgot", body).status() == 202
-}
-
 test "a reset code goes only to its address, and each mail says how long its code lasts" {
   with_server(() => {
     (chief, since) = (log_in("chief"), checkpoint())
@@ -1170,19 +1039,6 @@ test "asking for an invitee's code counts toward the hourly limit, as for any ad
     statuses = List.filled_by(70, _ => anonymous().post("/password/forgot", body).status())
     expect statuses == List.filled(60, 202) + List.filled(10, 429)
   })
-}
-
-// The relay takes a mail in the first three of these, though it confirms it at once only in the
-// first.
-fn each_link() -> scenarios.PeerResponse {
-  each<scenarios.PeerResponse>(:ok, :slow(1m), :drop, :down, :status(550))
-}
-
-// Unlike a call of the server, this doesn't use the code up.
-fn still_works(mail: scenarios.OutgoingCall) -> Bool {
-  with db.Pool = db.new_pool(), db.Db = test_db.of_scene() {
-    password_reset.is_valid_code(code_in(mail.body), accounts.store)
-  }
 }
 
 test "whatever the link does and whoever calls, each invitation gets three days to arrive" {
@@ -1392,12 +1248,6 @@ test "a PUBLIC_URL that isn't a web address stops the server before it touches t
 
 // ## Casts
 
-// Returns the cast's path. The bottom is at 100 m.
-fn add_cast(chief: TestClient, cruise: Str, bottles: Int = 24, name: Str = "Station 1") -> Text {
-  body = json.object().put("name", name).put("bottom_dm", 1000).put("bottles", bottles).finish()
-  "{cruise}/casts/{chief.post("{cruise}/casts", body).int_at("id")}"
-}
-
 test "a cast has its cruise's spacing and margin, unless the chief gives it others" {
   with_server(() => {
     chief = log_in("chief")
@@ -1459,28 +1309,6 @@ test "only a chief changes a cast" {
 }
 
 // ## Requests
-
-fn ask(
-  person: TestClient,
-  cast: Str,
-  depth: Int,
-  tolerance: Int = 0,
-  lab: Str = "Nutrients",
-) -> Reply {
-  body = json.object().put("lab", lab).put("depth_dm", depth).put("tolerance_dm", tolerance)
-  person.post("{cast}/requests", body.finish())
-}
-
-data Mark is json.Json { is_covered: Bool }
-
-// Returns the cast's firings, and whether each of its requests is covered.
-fn plan_of(person: TestClient, cast: Str) -> (List<Int>, List<Bool>) {
-  marks = json.decode<List<Mark>>(person.get("{cast}/requests").json_at("items"))
-  (
-    json.decode<List<Int>>(person.get(cast).json_at("firings_dm")),
-    marks.map(mark => mark.is_covered),
-  )
-}
 
 test "the plan and the marks follow every change" {
   with_server(() => {
@@ -1599,21 +1427,6 @@ test "the database refuses a statement that breaks a cast's limits or its marks"
 
 // ## The firing sheet
 
-data SheetRow is csv.Csv {
-  cast: Text,
-  bottle: Int,
-  depth_m: Text,
-  depth_dm: Int,
-  labs: Text,
-  requests: Text,
-}
-
-fn sheet_lines(reply: Reply) -> List<Text> {
-  csv.decode<SheetRow>(reply.body, ',').map(row => {
-    "{row.cast} | {row.bottle} | {row.depth_m} | {row.depth_dm} | {row.labs} | {row.requests}"
-  })
-}
-
 test "the deck crew's sheet has a bottle for each firing, deepest first" {
   with_server(() => {
     chief = log_in("chief")
@@ -1643,23 +1456,6 @@ test "the deck crew's sheet has a bottle for each firing, deepest first" {
 }
 
 // ## The water budget
-
-// Returns the path of a cruise whose bottles give 10 liters each.
-fn add_cruise_with_budget(chief: TestClient) -> Text {
-  body = `{"name":"AT50","spacing_dm":20,"margin_dm":100,"bottle_ml":10000}`
-  "/cruises/{chief.post("/cruises", body).text_at("id")}"
-}
-
-// Returns the cast's path. The bottom is at 1,200 m.
-fn add_deep_cast(chief: TestClient, cruise: Str, bottles: Int) -> Text {
-  body = json.object().put("name", "Deep").put("bottom_dm", 12_000).put("bottles", bottles)
-  "{cruise}/casts/{chief.post("{cruise}/casts", body.finish()).int_at("id")}"
-}
-
-fn ask_for(person: TestClient, cast: Str, lab: Str, depth: Int, tolerance: Int, ml: Int) -> Reply {
-  body = json.object().put("lab", lab).put("depth_dm", depth).put("tolerance_dm", tolerance)
-  person.post("{cast}/requests", body.put("volume_ml", ml).finish())
-}
 
 test "a cast has its cruise's bottle size, unless the chief gives it another or removes it" {
   with_server(() => {
@@ -1711,28 +1507,6 @@ test "a bad bottle size or volume is refused, as is a scientist's revision, and 
   })
 }
 
-// Returns one field of each of the cast's requests, as JSON, oldest first.
-fn each_request(person: TestClient, cast: Str, field: Str) -> Text {
-  listed = person.get("{cast}/requests")
-  List.filled_by(listed.int_at("items.size"), i => listed.json_at("items.{i}.{field}")).join(" ")
-}
-
-// Returns the cast's `firings_dm` and `bottles_at`, and each request's `is_supplied`.
-fn budget_of(person: TestClient, cast: Str) -> Text {
-  shown = person.get(cast)
-  "{shown.json_at("firings_dm")} {shown.json_at("bottles_at")} {each_request(person, cast, "is_supplied")}"
-}
-
-// Returns the path of a cast whose requests have the ids 1 to 4.
-fn cast_of_four_labs(chief: TestClient) -> Text {
-  cast = add_deep_cast(chief, add_cruise_with_budget(chief), 4)
-  _ = ask_for(chief, cast, "Oxygen", 5000, 50, 1000)
-  _ = ask_for(chief, cast, "DNA", 5000, 50, 12_000)
-  _ = ask_for(chief, cast, "POC", 5000, 50, 4000)
-  _ = ask_for(chief, cast, "Nutrients", 250, 10, 250)
-  cast
-}
-
 test "a spare bottle is closed where water runs short, and the budget follows each revision" {
   with_server(() => {
     chief = log_in("chief")
@@ -1751,23 +1525,6 @@ test "a spare bottle is closed where water runs short, and the budget follows ea
     _ = chief.patch(cast, `{"bottle_ml":null}`)
     expect budget_of(chief, cast) == "[250,5000] [1,1] null null null null"
   })
-}
-
-data DrawnRow is csv.Csv {
-  cast: Text,
-  bottle: Int,
-  depth_m: Text,
-  depth_dm: Int,
-  labs: Text,
-  requests: Text,
-  draws: Text,
-  left_ml: Int,
-}
-
-// Like `sheet_lines`, with the two columns that a budget adds.
-fn drawn_lines(reply: Reply) -> List<Text> {
-  (starts, rows) = (sheet_lines(reply), csv.decode<DrawnRow>(reply.body, ','))
-  List.filled_by(rows.size, at => "{starts[at]} | {rows[at].draws} | {rows[at].left_ml}")
 }
 
 test "with a budget, the sheet has a row for each bottle, and says who draws how much from it" {
@@ -1993,24 +1750,6 @@ test "a cast from before there were budgets has none, and keeps its sheet" {
 }
 
 // ## Locking a cast
-
-data Station { cruise: Text, cast: Text, chief: TestClient, ann: TestClient }
-
-// Ann's requests have the ids 1 to 3. The cast isn't locked yet.
-fn station() -> Station {
-  chief = log_in("chief")
-  cruise = add_cruise_with_budget(chief)
-  (cast, ann) = (add_deep_cast(chief, cruise, 4), join(chief, cruise, "ann"))
-  _ = ask_for(ann, cast, "Oxygen", 5000, 50, 1000)
-  _ = ask_for(ann, cast, "DNA", 5000, 50, 12_000)
-  _ = ask_for(ann, cast, "Nutrients", 250, 10, 250)
-  Station { cruise, cast, chief, ann }
-}
-
-fn lock(chief: TestClient, cast: Str) {
-  reply = chief.patch(cast, `{"is_locked":true}`)
-  expect reply.status() == 200 and reply.json_at("is_locked") == "true"
-}
 
 // Returns the cast's budget, its requests and its sheet.
 fn on_deck(person: TestClient, cast: Str) -> List<Text> {
@@ -2284,27 +2023,6 @@ test "a cast from before there were locks is unlocked, keeps its sheet and takes
 
 // ## A sheet that's known to be unsafe
 
-// Cast 7 has the request 3, and fires at 11900, as deep as its margin allows. It isn't locked yet.
-fn salts_station() -> Station {
-  chief = log_in("chief")
-  cruise = add_cruise_with_budget(chief)
-  others = List.filled_by(6, _ => add_deep_cast(chief, cruise, 1))
-  for other in others[..2] { _ = ask(chief, other, 300) }
-
-  made = chief.post("{cruise}/casts", `{"name":"Station 1","bottom_dm":12000,"bottles":2}`)
-  (cast, ann) = ("{cruise}/casts/{made.int_at("id")}", join(chief, cruise, "ann"))
-  _ = ask_for(ann, cast, "Salts", 11_950, 100, 500)
-  Station { cruise, cast, chief, ann }
-}
-
-// Returns the `bottom_dm`, `is_locked`, `firings_dm` and `unsafe_bottom_dm` of the cast at
-// `prefix`.
-fn bottoms_in(reply: Reply, prefix: Str = "") -> Text {
-  ["bottom_dm", "is_locked", "firings_dm", "unsafe_bottom_dm"]
-    .map(field => reply.json_at("{prefix}{field}"))
-    .join(" ")
-}
-
 test "once a correction is refused as too shallow, nobody gets the sheet" {
   with_server(() => {
     Station { cruise, cast, chief, ann } = salts_station()
@@ -2486,11 +2204,6 @@ test "a cast that was locked before there were unsafe bottoms has none, and keep
 }
 
 // ## Drafts
-
-fn expect_download(reply: Reply, name: Str, lines: [Text]) {
-  expect reply.body == "\u{feff}{lines.join("\r\n")}\r\n"
-  expect reply.header("content-disposition").contains("filename=\"{name}\"")
-}
 
 test "a sheet and its name say that it's a draft, except while its cast is locked" {
   with_server(() => {
