@@ -20,7 +20,7 @@ import ./scenes/helpers {
   add_person, address, ask, ask_for, ask_to_replace, bottoms_in, budget_of, cast_of_four_labs,
   code_in, codes_for, crash_after_confirmation, cruise_with_ann, database_keys, drawn_lines,
   each_link, each_request, entry_of, expect_bad_code, expect_download, expect_replaced, forgot,
-  id_of, join, lock, log_in, mailed_code, outcome, password, plan_of, replace_path, restore,
+  id_of, invite, join, lock, log_in, mail_from, outcome, password, plan_of, replace_path, restore,
   run_sql, salts_station, set_password, sheet_lines, skip, station, status_of, still_works,
   try_login,
 }
@@ -76,7 +76,7 @@ test "an invitation goes only to its address, and works once, even weeks later" 
   with_server(() => {
     chief = log_in("chief")
     (cruise, since) = (add_cruise(chief), checkpoint())
-    code = mailed_code(() => { expect add_person(chief, cruise, "ann").status() == 201 })
+    code = invite(chief, cruise, "ann")
     expect since.places_reached(code) == [:mail(address("ann"))]
 
     skip(day * 29)
@@ -99,8 +99,7 @@ test "an address is refused unless its invitation can be mailed" {
       ("o'brien+sea@lab.org", 201),
       ("ann@müller.de", 201),
     ] {
-      body = json.object().put("email", email).put("role", "crew").finish()
-      expect chief.post("{cruise}/people", body).status() == status
+      expect add_person(chief, cruise, email, "crew").status() == status
     }
 
     wait(1m)
@@ -112,7 +111,7 @@ test "an address is refused unless its invitation can be mailed" {
 test "an invitation that has expired is sent again by adding the person again" {
   with_server(() => {
     cruise = add_cruise(log_in("chief"))
-    code = mailed_code(() => { _ = add_person(log_in("chief"), cruise, "ann") })
+    code = invite(log_in("chief"), cruise, "ann")
     skip(day * 31)
     expect set_password(code, password("ann")).status() == 403
     expect join(log_in("chief"), cruise, "ann").get(cruise).status() == 200
@@ -125,7 +124,7 @@ test "adding someone again leaves their invitation working, and sends no other" 
   (again, delay) = (each(Again.all), each(1m, day * 29))
   with_server(() => {
     first = add_cruise(log_in("chief"))
-    code = mailed_code(() => { _ = add_person(log_in("chief"), first, "ann") })
+    code = invite(log_in("chief"), first, "ann")
     skip(delay)
 
     (chief, since) = (log_in("chief"), checkpoint())
@@ -149,7 +148,7 @@ test "an invitation that's being handed to a slow relay outlasts a change of rol
     chief = log_in("chief")
     cruise = add_cruise(chief)
     set_peer("smtp", :slow(2m))
-    (since, code) = (checkpoint(), mailed_code(() => { _ = add_person(chief, cruise, "ann") }))
+    (since, code) = (checkpoint(), invite(chief, cruise, "ann"))
     expect add_person(chief, cruise, "ann", "crew").status() == 201
     wait(5m)
     expect set_password(code, password("ann")).status() == 204
@@ -161,13 +160,13 @@ test "a newcomer who is added to several cruises at once gets one invitation" {
   with_server(() => {
     chief = log_in("chief")
     (cruises, since) = (List.filled_by(3, _ => add_cruise(chief)), checkpoint())
-    code = mailed_code(() => {
+    code = code_in(mail_from(() => {
       statuses = simulate(only: [], () => {
         tasks.map_index(3, i => add_person(chief, cruises[i], "ann").status())
       })
 
       expect statuses == [201, 201, 201]
-    })
+    }))
 
     wait(1m)
     expect since.outgoing_calls("MAIL").size == 1
@@ -184,9 +183,9 @@ test "an invitation is left alone for its whole life, if it was mailed late or r
     _ = add_person(log_in("chief"), cruise, "ann")
     wait(1m)
     skip(day * if was_replaced { 4 } else { 2 })
-    code = mailed_code(() => {
+    code = code_in(mail_from(() => {
       if was_replaced { _ = ask_to_replace(cruise, "ann") } else { set_peer("smtp", :ok) }
-    })
+    }))
 
     wait(1m)
 
@@ -208,7 +207,7 @@ test "an invitation that couldn't be mailed is sent by adding the person again" 
     wait(1m)
     set_peer("smtp", :ok)
 
-    code = mailed_code(() => { _ = add_person(log_in("chief"), cruise, "ann") })
+    code = invite(log_in("chief"), cruise, "ann")
     _ = add_person(log_in("chief"), cruise, "ann", "crew")
     expect set_password(code, password("ann")).status() == 204
   })
@@ -219,7 +218,7 @@ test "an invitation that the relay took but never confirmed outlasts a change of
     chief = log_in("chief")
     cruise = add_cruise(chief)
     set_peer("smtp", :drop)
-    code = mailed_code(() => { _ = add_person(chief, cruise, "ann") })
+    code = invite(chief, cruise, "ann")
     set_peer("smtp", :status(550))
     wait(1m)
 
@@ -239,7 +238,7 @@ test "an invitation that leaves at its last try isn't ended while the relay has 
     kill()
     wait(day * 3)
     set_peer("smtp", :slow(1m))
-    code = mailed_code(() => start([]))
+    code = code_in(mail_from(() => start([])))
 
     if is_asked_for {
       forgot("ann")
@@ -284,7 +283,7 @@ test "the server comes back from a power cut, though it loses the database as it
 test "a code that's used several times at once sets one password" {
   with_server(() => {
     chief = log_in("chief")
-    code = mailed_code(() => { _ = add_person(chief, add_cruise(chief), "ann") })
+    code = invite(chief, add_cruise(chief), "ann")
     statuses = simulate(only: [], () => {
       tasks.map_index(3, i => set_password(code, "password number {i}").status())
     })
@@ -301,7 +300,7 @@ test "someone's role can be changed just as they accept their invitation" {
   with_server(() => {
     chief = log_in("chief")
     cruise = add_cruise(chief)
-    code = mailed_code(() => { _ = add_person(chief, cruise, "ann") })
+    code = invite(chief, cruise, "ann")
     statuses = simulate(only: [], () => {
       tasks.map_index(2, i => {
         if i == 0 {
@@ -325,14 +324,14 @@ test "a person gets each place that they're given, whatever happens to their acc
     places = [(add_cruise(log_in("chief")), "crew"), (add_cruise(log_in("chief")), "chief")]
     var code = "none yet"
     if account is not :unknown {
-      code = mailed_code(() => { _ = add_person(log_in("chief"), places[0].0, "ann") })
+      code = invite(log_in("chief"), places[0].0, "ann")
       wait(1s)
     }
 
     if account is :invitation_expired { skip(day * 31) }
     if account is :has_password {
       _ = set_password(code, password("ann"))
-      code = mailed_code(() => forgot("ann"))
+      code = code_in(mail_from(() => forgot("ann")))
     }
 
     chief = log_in("chief")
@@ -953,10 +952,10 @@ test "after any restore, `invited` means that a code works, and a chief can get 
 test "a reset code goes only to its address, and each mail says how long its code lasts" {
   with_server(() => {
     (chief, since) = (log_in("chief"), checkpoint())
-    code = mailed_code(() => forgot("CHIEF"))
+    code = code_in(mail_from(() => forgot("CHIEF")))
     expect since.places_reached(code) == [:mail(address("chief"))]
 
-    _ = mailed_code(() => { _ = add_person(chief, add_cruise(chief), "ann") })
+    _ = invite(chief, add_cruise(chief), "ann")
     [reset, invitation] = since.outgoing_calls("MAIL") else panic("there should be two mails")
     expect reset.contains("new password") and reset.contains("within 3 days")
     expect invitation.contains("added to a cruise") and invitation.contains("within 30 days")
@@ -966,11 +965,11 @@ test "a reset code goes only to its address, and each mail says how long its cod
 test "a reset code still works days late, however many were asked for meanwhile" {
   with_server(() => {
     before = log_in("chief")
-    first = mailed_code(() => forgot("chief"))
+    first = code_in(mail_from(() => forgot("chief")))
     var latest = first
     for _ in 0..70 {
       skip(61m)
-      latest = mailed_code(() => forgot("chief"))
+      latest = code_in(mail_from(() => forgot("chief")))
     }
 
     expect set_password(first, "a new password").status() == 204
@@ -989,11 +988,11 @@ test "a reset code's days begin when the mail link comes back, and then run out"
     forgot("chief")
     wait(1m)  // The first tries fail.
     skip(day * 2)
-    late = mailed_code(() => set_peer("smtp", :ok))
+    late = code_in(mail_from(() => set_peer("smtp", :ok)))
     skip(day * 2)
     expect set_password(late, "a new password").status() == 204
 
-    stale = mailed_code(() => forgot("chief"))
+    stale = code_in(mail_from(() => forgot("chief")))
     skip(day * 3 + 1m)
     expect set_password(stale, "another password").status() == 403
   })
@@ -1002,9 +1001,9 @@ test "a reset code's days begin when the mail link comes back, and then run out"
 test "asking doesn't fill an inbox, mail a stranger, or end an invitation that's on its way" {
   with_server(() => {
     chief = log_in("chief")
-    invitation = mailed_code(() => { _ = add_person(chief, add_cruise(chief), "ann") })
+    invitation = invite(chief, add_cruise(chief), "ann")
     skip(day * 2)
-    _ = mailed_code(() => forgot("chief"))
+    _ = mail_from(() => forgot("chief"))
 
     since = checkpoint()
     for name in ["chief", "nobody", "ann"] { forgot(name) }
@@ -1027,7 +1026,7 @@ test "asking for a reset code leaves an invitation alone, and works once it's be
     expect set_password(codes_for("ann", since)[0], password("ann")).status() == 204
     expect codes_for("ann", since).size == 1
     expect status_of(cruise, "ann") == "active"
-    expect set_password(mailed_code(() => forgot("ann")), "a new password").status() == 204
+    expect set_password(code_in(mail_from(() => forgot("ann"))), "a new password").status() == 204
   })
 }
 
@@ -1162,38 +1161,19 @@ fn lines_after(label: Str, mail: Str) -> List<Text> {
   mail.lines().filter(line => line.starts_with(label)).map(line => "{line.trim_prefix(label)}")
 }
 
-fn mail_from(action: fn()) -> Text {
-  since = checkpoint()
-  _ = mailed_code(action)
-  last_as_reply(since.outgoing_calls("MAIL")).body
-}
-
-fn invitation_to(email: Str, cruise: Str) -> Text {
-  body = json.object().put("email", email).put("role", "crew").finish()
-  mail_from(() => {
-    expect log_in("chief").post("{cruise}/people", body).status() == 201
-  })
-}
-
-fn reset_mail_to(email: Str) -> Text {
-  body = json.object().put("email", email).finish()
-  mail_from(() => { _ = anonymous().post("/password/forgot", body) })
-}
-
-fn expect_login(email: Str, secret: Str) {
-  body = json.object().put("email", email).put("password", secret).finish()
-  expect anonymous().post("/login", body).status() == 200
-}
-
 test "each mail says who to log in as, and names the server if it's given" {
   url = each<Str?>("https://ctd.example.org", none, "")
   with_server(() => {
     if url is some(given) { start(["PUBLIC_URL={given}"]) }
-    invitation = invitation_to("x@münchen.de", add_cruise(log_in("chief")))
-    expect set_password(code_in(invitation), password("x")).status() == 204
-    expect_login("x@münchen.de", password("x"))
+    chief = log_in("chief")
+    invitation = mail_from(() => {
+      expect add_person(chief, add_cruise(chief), "x@münchen.de", "crew").status() == 201
+    })
 
-    for mail in [invitation, reset_mail_to("x@münchen.de")] {
+    expect set_password(code_in(invitation), password("x")).status() == 204
+    expect try_login("x@münchen.de", password("x")).status() == 200
+
+    for mail in [invitation, mail_from(() => forgot("x@münchen.de"))] {
       expect lines_after("Log in as: ", mail) == ["x@münchen.de"]
       expect lines_after("Server:", mail)
         == if url is some(given) and given != "" { [" {given}"] } else { [] }
@@ -1210,16 +1190,18 @@ test "a mail is all that its reader needs to log in, however their address was t
     start(["PUBLIC_URL={url}"])
     (cruise, typed) = (add_cruise(log_in("chief")), "{local}@{domain}")
     for secret in ["the first password", "the second password"] {
-      mail = if secret.contains("first") {
-        invitation_to(typed, cruise)
-      } else {
-        reset_mail_to(typed)
-      }
+      mail = mail_from(() => {
+        if secret.contains("first") {
+          expect add_person(log_in("chief"), cruise, typed, "crew").status() == 201
+        } else {
+          forgot(typed)
+        }
+      })
 
       [email] = lines_after("Log in as: ", mail) else panic("the mail should name one address")
       expect lines_after("Server: ", mail) == [url]
       expect set_password(code_in(mail), secret).status() == 204
-      expect_login(email, secret)
+      expect try_login(email, secret).status() == 200
 
       people = json.decode<List<Listed>>(log_in("chief").get("{cruise}/people").json_at("items"))
       expect people.any(person => person.email == email)

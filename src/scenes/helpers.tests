@@ -52,7 +52,10 @@ pub fn outcome(reply: Reply) -> Text {
 
 // ## Accounts
 
-pub fn address(name: Str) -> Text { "{name}@example.org" }
+// Wherever a helper takes a person's name, it also takes a whole address.
+pub fn address(name: Str) -> Text {
+  if name.has('@') { name } else { "{name}@example.org" }
+}
 
 pub fn password(name: Str) -> Text { "the password of {name}" }
 
@@ -81,12 +84,12 @@ pub fn expect_bad_code(code: Str) {
 
 // ## Mail
 
-// Returns the code in the mail that `action` causes.
-pub fn mailed_code(action: fn()) -> Text {
+// Returns the text of the mail that `action` causes.
+pub fn mail_from(action: fn()) -> Text {
   since = checkpoint()
   action()
   expect becomes_true(2h, () => not since.outgoing_calls("MAIL").is_empty())
-  code_in(last_as_reply(since.outgoing_calls("MAIL")).body)
+  last_as_reply(since.outgoing_calls("MAIL")).body
 }
 
 pub fn code_in(mail: Str) -> Text {
@@ -125,9 +128,14 @@ pub fn add_person(chief: TestClient, cruise: Str, name: Str, role: Str = "scient
   )
 }
 
+// Adds someone who needs an invitation, and returns its code.
+pub fn invite(chief: TestClient, cruise: Str, name: Str, role: Str = "scientist") -> Text {
+  code_in(mail_from(() => { expect add_person(chief, cruise, name, role).status() == 201 }))
+}
+
+// Invites a newcomer, who then chooses a password and logs in.
 pub fn join(chief: TestClient, cruise: Str, name: Str, role: Str = "scientist") -> TestClient {
-  code = mailed_code(() => { _ = add_person(chief, cruise, name, role) })
-  expect set_password(code, password(name)).status() == 204
+  expect set_password(invite(chief, cruise, name, role), password(name)).status() == 204
   log_in(name)
 }
 
