@@ -16,13 +16,12 @@ import server/two_worlds
 import ./model
 import ./planner { Limits, Window }
 import ./scenes/helpers {
-  Listed, SheetRow, Station, add_cast, add_cruise, add_cruise_with_budget, add_deep_cast,
-  add_person, address, ask, ask_for, ask_to_replace, bottoms_in, budget_of, cast_of_four_labs,
-  code_in, codes_for, crash_after_confirmation, cruise_with_ann, database_keys, drawn_lines,
-  each_link, each_request, entry_of, expect_bad_code, expect_download, expect_replaced, forgot,
-  id_of, invite, join, lock, log_in, mail_from, outcome, password, plan_of, replace_path, restore,
-  run_sql, salts_station, set_password, sheet_lines, skip, station, status_of, still_works,
-  try_login,
+  Listed, SheetRow, Station, add_cast, add_cruise, add_person, address, ask, ask_to_replace,
+  bottoms_in, budget_of, code_in, codes_for, crash_after_confirmation, cruise_with_ann,
+  database_keys, drawn_lines, each_link, each_request, entry_of, expect_bad_code, expect_download,
+  expect_replaced, forgot, four_labs, id_of, invite, join, lock, log_in, mail_from, near_the_seabed,
+  outcome, password, plan_of, replace_path, restore, run_sql, set_password, sheet_lines, skip,
+  station, status_of, still_works, three_labs, try_login,
 }
 
 with scenarios
@@ -1233,8 +1232,8 @@ test "a PUBLIC_URL that isn't a web address stops the server before it touches t
 test "a cast has its cruise's spacing and margin, unless the chief gives it others" {
   with_server(() => {
     chief = log_in("chief")
-    cruise = add_cruise(chief)
-    cast = add_cast(chief, cruise)
+    cruise = add_cruise(chief, spacing_dm: 10)
+    cast = add_cast(chief, cruise, bottom_dm: 1000)
     expect chief.get(cast).int_at("margin_dm") == 100 and chief.get(cast).int_at("spacing_dm") == 10
 
     own = chief.post(
@@ -1295,8 +1294,8 @@ test "only a chief changes a cast" {
 test "the plan and the marks follow every change" {
   with_server(() => {
     chief = log_in("chief")
-    cruise = add_cruise(chief)
-    (cast, other) = (add_cast(chief, cruise, bottles: 2), add_cast(chief, cruise))
+    cruise = add_cruise(chief, spacing_dm: 10)
+    (cast, other) = (add_cast(chief, cruise, bottles: 2, bottom_dm: 1000), add_cast(chief, cruise))
     ann = join(chief, cruise, "ann")
     expect ask(ann, cast, 950, 20).json_at("is_covered") == "false"
     expect ask(ann, cast, 800).json_at("is_covered") == "true"
@@ -1378,7 +1377,7 @@ test "a retry adds one request, and the plan has it, whatever fails" {
 test "the database refuses a statement that breaks a cast's limits or its marks" {
   with_server(() => {
     chief = log_in("chief")
-    cast = add_cast(chief, add_cruise(chief), bottles: 4)
+    cast = add_cast(chief, add_cruise(chief, spacing_dm: 10), bottles: 4, bottom_dm: 1000)
     for depth in [100, 110, 900, 901] { _ = ask(chief, cast, depth) }
 
     with db.Pool = db.new_pool(), db.Db = test_db.of_scene() {
@@ -1413,7 +1412,8 @@ test "the deck crew's sheet has a bottle for each firing, deepest first" {
   with_server(() => {
     chief = log_in("chief")
     cruise = add_cruise(chief)
-    (cast, crew) = (add_cast(chief, cruise), join(chief, cruise, "deck", "crew"))
+    cast = add_cast(chief, cruise, bottom_dm: 1000, name: "Station 1")
+    crew = join(chief, cruise, "deck", "crew")
     expect sheet_lines(crew.get("{cast}/sheet.csv")) == []
 
     for (depth, tolerance, lab) in [
@@ -1442,12 +1442,12 @@ test "the deck crew's sheet has a bottle for each firing, deepest first" {
 test "a cast has its cruise's bottle size, unless the chief gives it another or removes it" {
   with_server(() => {
     chief = log_in("chief")
-    (cruise, plain) = (add_cruise_with_budget(chief), add_cruise(chief, "Plain"))
+    (cruise, plain) = (add_cruise(chief, bottle_ml: 10_000), add_cruise(chief, "Plain"))
     expect chief.get(cruise).int_at("bottle_ml") == 10_000
     expect chief.get("/cruises").json_at("items.1.bottle_ml") == "null"
     expect chief.get(add_cast(chief, plain)).json_at("bottle_ml") == "null"
 
-    cast = add_deep_cast(chief, cruise, 4)
+    cast = add_cast(chief, cruise, bottles: 4)
     expect chief.patch(cast, `{"bottles":2}`).int_at("bottle_ml") == 10_000
     expect chief.patch(cast, `{"bottle_ml":100000}`).int_at("bottle_ml") == 100_000
     expect chief.patch(cast, `{"bottle_ml":null}`).json_at("bottle_ml") == "null"
@@ -1459,15 +1459,15 @@ test "a cast has its cruise's bottle size, unless the chief gives it another or 
     }
 
     expect ask(chief, cast, 100).int_at("volume_ml") == 0
-    expect ask_for(chief, cast, "DNA", 100, 0, 1_000_000).int_at("volume_ml") == 1_000_000
+    expect ask(chief, cast, 100, 0, "DNA", ml: 1_000_000).int_at("volume_ml") == 1_000_000
   })
 }
 
 test "a bad bottle size or volume is refused, as is a scientist's revision, and nothing changes" {
   with_server(() => {
     chief = log_in("chief")
-    cruise = add_cruise_with_budget(chief)
-    (cast, ann) = (add_deep_cast(chief, cruise, 4), join(chief, cruise, "ann"))
+    cruise = add_cruise(chief, bottle_ml: 10_000)
+    (cast, ann) = (add_cast(chief, cruise, bottles: 4), join(chief, cruise, "ann"))
     paths: List<Text> = ["/cruises", "{cruise}/casts", "{cast}/requests"]
     before = paths.map(path => chief.get(path).body)
 
@@ -1491,8 +1491,7 @@ test "a bad bottle size or volume is refused, as is a scientist's revision, and 
 
 test "a spare bottle is closed where water runs short, and the budget follows each revision" {
   with_server(() => {
-    chief = log_in("chief")
-    cast = cast_of_four_labs(chief)
+    Station { cast, chief, .. } = station(four_labs)
     expect budget_of(chief, cast) == "[250,5000] [1,2] true true true true"
 
     _ = chief.patch(cast, `{"bottles":2}`)
@@ -1511,8 +1510,7 @@ test "a spare bottle is closed where water runs short, and the budget follows ea
 
 test "with a budget, the sheet has a row for each bottle, and says who draws how much from it" {
   with_server(() => {
-    chief = log_in("chief")
-    cast = cast_of_four_labs(chief)
+    Station { cast, chief, .. } = station(four_labs)
     sheet = "{cast}/sheet.csv"
     expect chief.get(sheet).body
       .starts_with("\u{feff}cast,bottle,depth_m,depth_dm,labs,requests,draws,left_ml,status\r\n")
@@ -1542,11 +1540,11 @@ test "with a budget, the sheet has a row for each bottle, and says who draws how
 test "nobody is listed on a bottle that they take nothing from, unless they asked for nothing" {
   with_server(() => {
     chief = log_in("chief")
-    cast = add_deep_cast(chief, add_cruise_with_budget(chief), 24)
+    cast = add_cast(chief, add_cruise(chief, bottle_ml: 10_000), bottles: 24)
     expect drawn_lines(chief.get("{cast}/sheet.csv")) == []
 
     for (lab, ml) in [("DNA", 20_000), ("DNA", 10_000), ("=1+1", 0), ("DNA", 0)] {
-      _ = ask_for(chief, cast, lab, 1000, 0, ml)
+      _ = ask(chief, cast, 1000, 0, lab, ml: ml)
     }
 
     expect drawn_lines(chief.get("{cast}/sheet.csv")) == [
@@ -1560,14 +1558,14 @@ test "nobody is listed on a bottle that they take nothing from, unless they aske
 test "spares supply the most requests, with the fewest bottles that can" {
   with_server(() => {
     chief = log_in("chief")
-    cast = add_deep_cast(chief, add_cruise_with_budget(chief), 3)
-    _ = ask_for(chief, cast, "Thorium", 1000, 0, 25_000)
-    _ = ask_for(chief, cast, "Salts", 3000, 0, 500)
+    cast = add_cast(chief, add_cruise(chief, bottle_ml: 10_000), bottles: 3)
+    _ = ask(chief, cast, 1000, 0, "Thorium", ml: 25_000)
+    _ = ask(chief, cast, 3000, 0, "Salts", ml: 500)
     expect budget_of(chief, cast) == "[1000,3000] [1,1] false true"
 
     _ = chief.patch(cast, `{"bottles":4}`)
     expect budget_of(chief, cast) == "[1000,3000] [3,1] true true"
-    _ = ask_for(chief, cast, "DNA", 3000, 0, 15_000)
+    _ = ask(chief, cast, 3000, 0, "DNA", ml: 15_000)
     expect budget_of(chief, cast) == "[1000,3000] [1,2] false true true"
     _ = chief.patch(cast, `{"bottles":5}`)
     expect budget_of(chief, cast) == "[1000,3000] [3,2] true true true"
@@ -1577,9 +1575,9 @@ test "spares supply the most requests, with the fewest bottles that can" {
 test "a spare that would help either firing goes to the deeper, until it isn't needed there" {
   with_server(() => {
     chief = log_in("chief")
-    cast = add_deep_cast(chief, add_cruise_with_budget(chief), 3)
+    cast = add_cast(chief, add_cruise(chief, bottle_ml: 10_000), bottles: 3)
     for (lab, depth) in [("A", 1000), ("B", 1000), ("C", 3000), ("D", 3000)] {
-      _ = ask_for(chief, cast, lab, depth, 0, 6000)
+      _ = ask(chief, cast, depth, 0, lab, ml: 6000)
     }
 
     expect budget_of(chief, cast) == "[1000,3000] [1,2] true false true true"
@@ -1591,9 +1589,9 @@ test "a spare that would help either firing goes to the deeper, until it isn't n
 test "of equal volumes the oldest is supplied, as requests come and go" {
   with_server(() => {
     chief = log_in("chief")
-    cast = add_deep_cast(chief, add_cruise_with_budget(chief), 1)
+    cast = add_cast(chief, add_cruise(chief, bottle_ml: 10_000), bottles: 1)
     marks = ["A", "B", "C", "D"].map(
-      lab => ask_for(chief, cast, lab, 1000, 0, 6000).json_at("is_supplied")
+      lab => ask(chief, cast, 1000, 0, lab, ml: 6000).json_at("is_supplied")
     )
 
     expect marks == ["true", "false", "false", "false"]
@@ -1605,12 +1603,12 @@ test "of equal volumes the oldest is supplied, as requests come and go" {
 test "a request draws only from its source, though another firing in its tolerance has water" {
   with_server(() => {
     chief = log_in("chief")
-    cast = add_deep_cast(chief, add_cruise_with_budget(chief), 2)
-    _ = ask_for(chief, cast, "A", 1000, 0, 4000)
-    _ = ask_for(chief, cast, "B", 2000, 0, 1000)
-    _ = ask_for(chief, cast, "C", 1500, 500, 1000)
-    _ = ask_for(chief, cast, "D", 1400, 600, 8000)
-    _ = ask_for(chief, cast, "E", 11_950, 20, 100)
+    cast = add_cast(chief, add_cruise(chief, bottle_ml: 10_000), bottles: 2)
+    _ = ask(chief, cast, 1000, 0, "A", ml: 4000)
+    _ = ask(chief, cast, 2000, 0, "B", ml: 1000)
+    _ = ask(chief, cast, 1500, 500, "C", ml: 1000)
+    _ = ask(chief, cast, 1400, 600, "D", ml: 8000)
+    _ = ask(chief, cast, 11_950, 20, "E", ml: 100)
     expect budget_of(chief, cast) == "[1000,2000] [1,1] true true true false false"
     expect each_request(chief, cast, "source_dm") == "1000 2000 2000 1000 null"
     expect each_request(chief, cast, "is_covered") == "true true true true false"
@@ -1624,8 +1622,8 @@ test "a request draws only from its source, though another firing in its toleran
 test "a new firing takes back a spare, even for a request that needs no water" {
   with_server(() => {
     chief = log_in("chief")
-    cast = add_deep_cast(chief, add_cruise_with_budget(chief), 2)
-    _ = ask_for(chief, cast, "DNA", 1000, 0, 15_000)
+    cast = add_cast(chief, add_cruise(chief, bottle_ml: 10_000), bottles: 2)
+    _ = ask(chief, cast, 1000, 0, "DNA", ml: 15_000)
     expect budget_of(chief, cast) == "[1000] [2] true"
 
     expect ask(chief, cast, 3000, 0, "Salts").int_at("volume_ml") == 0
@@ -1641,10 +1639,10 @@ test "a new firing takes back a spare, even for a request that needs no water" {
 test "requests that come at once aren't promised the same water" {
   with_server(() => {
     chief = log_in("chief")
-    cruise = add_cruise_with_budget(chief)
-    (cast, ann) = (add_deep_cast(chief, cruise, 2), join(chief, cruise, "ann"))
+    cruise = add_cruise(chief, bottle_ml: 10_000)
+    (cast, ann) = (add_cast(chief, cruise, bottles: 2), join(chief, cruise, "ann"))
     marks = tasks.map_index(5, i => {
-      ask_for(if i % 2 == 0 { ann } else { chief }, cast, "DNA", 1000, 0, 6000)
+      ask(if i % 2 == 0 { ann } else { chief }, cast, 1000, 0, "DNA", ml: 6000)
         .json_at("is_supplied")
     })
 
@@ -1655,9 +1653,8 @@ test "requests that come at once aren't promised the same water" {
 
 test "the database refuses a statement that promises bottles or water that a cast doesn't have" {
   with_server(() => {
-    chief = log_in("chief")
-    cast = cast_of_four_labs(chief)
-    _ = ask_for(chief, cast, "Mud", 11_950, 0, 0)
+    Station { cast, chief, .. } = station(four_labs)
+    _ = ask(chief, cast, 11_950, 0, "Mud", ml: 0)
 
     bad: List<Sql> = [
       "update ctd_cast set bottles = 2",
@@ -1740,7 +1737,7 @@ fn on_deck(person: TestClient, cast: Str) -> List<Text> {
 
 test "a chief locks a cast, and everyone reads it as before, but no longer as a draft" {
   with_server(() => {
-    Station { cruise, cast, chief, ann } = station()
+    Station { cruise, cast, chief, ann } = station(three_labs)
     expect ann.get(cast).json_at("is_locked") == "false"
     expect budget_of(ann, cast) == "[250,5000] [1,2] true true true"
     var before = on_deck(ann, cast)
@@ -1757,12 +1754,12 @@ test "a chief locks a cast, and everyone reads it as before, but no longer as a 
 
 test "a locked cast refuses every change, even a chief's, but takes its present settings" {
   with_server(() => {
-    Station { cast, chief, ann, .. } = station()
+    Station { cast, chief, ann, .. } = station(three_labs)
     lock(chief, cast)
     before = (chief.get(cast).body, on_deck(chief, cast))
 
     for person in [ann, chief] {
-      expect outcome(ask_for(person, cast, "POC", 5040, 20, 4000)) == "409 cast_locked"
+      expect outcome(ask(person, cast, 5040, 20, "POC", ml: 4000)) == "409 cast_locked"
       expect outcome(person.delete("{cast}/requests/1")) == "409 cast_locked"
     }
 
@@ -1793,7 +1790,7 @@ test "a locked cast refuses every change, even a chief's, but takes its present 
 
 test "a call that would be refused anyway gets the same refusal from a locked cast" {
   with_server(() => {
-    Station { cruise, cast, chief, ann } = station()
+    Station { cruise, cast, chief, ann } = station(three_labs)
     (bo, crew) = (join(chief, cruise, "bo"), join(chief, cruise, "deck", "crew"))
     var bodies = List<List<Text>>()
     for is_locked in [false, true] {
@@ -1829,11 +1826,11 @@ test "a call that would be refused anyway gets the same refusal from a locked ca
 
 test "a revision unlocks a cast before its other changes, and locks it after them" {
   with_server(() => {
-    Station { cast, chief, ann, .. } = station()
+    Station { cast, chief, ann, .. } = station(three_labs)
     lock(chief, cast)
     expect chief.patch(cast, `{"is_locked":false,"bottles":2}`).json_at("is_locked") == "false"
     expect budget_of(ann, cast) == "[250,5000] [1,1] true false true"
-    expect ask_for(ann, cast, "POC", 5040, 20, 4000).status() == 201
+    expect ask(ann, cast, 5040, 20, "POC", ml: 4000).status() == 201
     expect ann.get(cast).json_at("firings_dm") == "[250,5035]"
 
     expect chief.patch(cast, `{"is_locked":true,"bottles":3}`).json_at("is_locked") == "true"
@@ -1843,7 +1840,7 @@ test "a revision unlocks a cast before its other changes, and locks it after the
 
 test "a chief corrects a locked cast's bottom, and nothing else with it" {
   with_server(() => {
-    Station { cast, chief, ann, .. } = station()
+    Station { cast, chief, ann, .. } = station(three_labs)
     lock(chief, cast)
     before = on_deck(ann, cast)
     for (change, bottom) in [
@@ -1865,8 +1862,8 @@ test "a chief corrects a locked cast's bottom, and nothing else with it" {
 test "a firing that the old bottom held up stays where it was until the cast is unlocked" {
   with_server(() => {
     chief = log_in("chief")
-    cast = add_deep_cast(chief, add_cruise_with_budget(chief), 2)
-    _ = ask_for(chief, cast, "Salts", 11_950, 100, 500)
+    cast = add_cast(chief, add_cruise(chief, bottle_ml: 10_000), bottles: 2)
+    _ = ask(chief, cast, 11_950, 100, "Salts", ml: 500)
     expect chief.get(cast).json_at("firings_dm") == "[11900]"
 
     lock(chief, cast)
@@ -1880,7 +1877,7 @@ test "a firing that the old bottom held up stays where it was until the cast is 
 
 test "a locked cast refuses a bottom that would put a firing within the margin" {
   with_server(() => {
-    Station { cast, chief, ann, .. } = station()
+    Station { cast, chief, ann, .. } = station(three_labs)
     lock(chief, cast)
     expect chief.patch(cast, `{"bottom_dm":5100}`).status() == 200
     (shown, before) = (ann.get(cast).body, on_deck(ann, cast))
@@ -1899,8 +1896,8 @@ test "a locked cast refuses a bottom that would put a firing within the margin" 
 test "a locked cast refuses a deeper bottom only if a new plan would cover more requests" {
   with_server(() => {
     chief = log_in("chief")
-    cruise = add_cruise_with_budget(chief)
-    (roomy, full) = (add_deep_cast(chief, cruise, 2), add_deep_cast(chief, cruise, 1))
+    cruise = add_cruise(chief, bottle_ml: 10_000)
+    (roomy, full) = (add_cast(chief, cruise, bottles: 2), add_cast(chief, cruise, bottles: 1))
     for cast in [roomy, full] {
       for depth in [1000, 11_950] { _ = ask(chief, cast, depth) }
       lock(chief, cast)
@@ -1922,7 +1919,7 @@ test "a locked cast refuses a deeper bottom only if a new plan would cover more 
 test "a change that comes just as a cast is locked is either in the locked plan or refused" {
   head_start = 10ms * each(-2, 0, 2)  // The lock's, over a database that takes 10 ms to answer.
   with_server(() => {
-    Station { cast, chief, ann, .. } = station()
+    Station { cast, chief, ann, .. } = station(three_labs)
     set_peer("sql", :slow(10ms))
     results = simulate(only: [], () => tasks.map_index(3, i => {
       wait(30ms + if i == 0 { 0ms } else { head_start })
@@ -1931,7 +1928,7 @@ test "a change that comes just as a cast is locked is either in the locked plan 
           lock(chief, cast)
           chief.get("{cast}/sheet.csv").body
         }
-        1 => outcome(ask_for(ann, cast, "POC", 5040, 20, 4000))
+        1 => outcome(ask(ann, cast, 5040, 20, "POC", ml: 4000))
         else => outcome(ann.delete("{cast}/requests/3"))
       }
     }))
@@ -1945,7 +1942,7 @@ test "a change that comes just as a cast is locked is either in the locked plan 
 
 test "a retry of a request that got in before the lock is told that it did" {
   with_server(() => {
-    Station { cast, chief, ann, .. } = station()
+    Station { cast, chief, ann, .. } = station(three_labs)
     retrying = ann.with_header("idempotency-key", "k")
     id = ask(retrying, cast, 300).int_at("id")
     lock(chief, cast)
@@ -1957,9 +1954,9 @@ test "a retry of a request that got in before the lock is told that it did" {
 
 test "while one cast is locked, the cruise's others change as usual" {
   with_server(() => {
-    Station { cruise, cast, chief, ann } = station()
+    Station { cruise, cast, chief, ann } = station(three_labs)
     lock(chief, cast)
-    (before, other) = (on_deck(ann, cast), add_deep_cast(chief, cruise, 2))
+    (before, other) = (on_deck(ann, cast), add_cast(chief, cruise, bottles: 2))
     expect ask(ann, other, 300).status() == 201
     expect chief.patch(other, `{"bottles":1}`).json_at("is_locked") == "false"
     expect ann.delete("{other}/requests/4").status() == 204
@@ -2007,8 +2004,10 @@ test "a cast from before there were locks is unlocked, keeps its sheet and takes
 
 test "once a correction is refused as too shallow, nobody gets the sheet" {
   with_server(() => {
-    Station { cruise, cast, chief, ann } = salts_station()
+    Station { cruise, cast, chief, ann } = station(near_the_seabed)
     (crew, outsider) = (join(chief, cruise, "deck", "crew"), join(chief, add_cruise(chief), "bo"))
+    other = add_cast(chief, cruise)
+    _ = ask(chief, other, 300)
     lock(chief, cast)
     refusal = chief.patch(cast, `{"bottom_dm":11800}`)
 
@@ -2020,17 +2019,17 @@ test "once a correction is refused as too shallow, nobody gets the sheet" {
 
       expect outsider.get("{cast}/sheet.csv").status() == 404
       expect bottoms_in(crew.get(cast)) == "12000 true [11900] 11800"
-      expect bottoms_in(crew.get("{cruise}/casts"), "items.6.") == "12000 true [11900] 11800"
+      expect bottoms_in(crew.get("{cruise}/casts"), "items.0.") == "12000 true [11900] 11800"
     }
 
     expect outcome(refusal) == "409 sheet_unsafe"
-    expect crew.get("{cruise}/casts/1/sheet.csv").status() == 200
+    expect crew.get("{other}/sheet.csv").status() == 200
   })
 }
 
 test "an unsafe bottom is the latest that was refused, until a revision is accepted" {
   with_server(() => {
-    Station { cast, chief, ann, .. } = salts_station()
+    Station { cast, chief, ann, .. } = station(near_the_seabed)
     expect bottoms_in(ann.get(cast)) == "12000 false [11900] null"
     lock(chief, cast)
     printed = ann.get("{cast}/sheet.csv").body
@@ -2058,19 +2057,18 @@ test "an unsafe bottom is the latest that was refused, until a revision is accep
 
 test "unlocking a cast plans it for its unsafe bottom" {
   with_server(() => {
-    Station { cast, chief, ann, .. } = salts_station()
+    Station { cast, chief, ann, .. } = station(near_the_seabed)
     lock(chief, cast)
     expect outcome(chief.patch(cast, `{"bottom_dm":11960}`)) == "409 sheet_unsafe"
     expect bottoms_in(chief.patch(cast, `{"is_locked":false}`)) == "11960 false [11860] null"
-    expect sheet_lines(ann.get("{cast}/sheet.csv"))
-      == ["Station 1 | 1 | 1186.0 | 11860 | Salts | 3"]
+    expect sheet_lines(ann.get("{cast}/sheet.csv")) == ["Deep | 1 | 1186.0 | 11860 | Salts | 1"]
   })
 }
 
 test "a bottom that would cover more requests neither withholds a sheet nor releases it" {
   with_server(() => {
     chief = log_in("chief")
-    cast = add_deep_cast(chief, add_cruise_with_budget(chief), 2)
+    cast = add_cast(chief, add_cruise(chief, bottle_ml: 10_000), bottles: 2)
     _ = chief.patch(cast, `{"bottle_ml":null}`)
     for (lab, depth) in [("Oxygen", 5000), ("Salts", 11_950)] {
       _ = ask(chief, cast, depth, 0, lab)
@@ -2090,7 +2088,7 @@ test "a bottom that would cover more requests neither withholds a sheet nor rele
 
 test "a late repeat of a refused correction doesn't withhold the sheet again" {
   with_server(() => {
-    Station { cast, chief, .. } = salts_station()
+    Station { cast, chief, .. } = station(near_the_seabed)
     lock(chief, cast)
     retrying = chief.with_header("idempotency-key", "k")
     expect outcome(retrying.patch(cast, `{"bottom_dm":1200}`)) == "409 sheet_unsafe"
@@ -2104,7 +2102,7 @@ test "whatever fails, a chief who is told that a sheet is unsafe has stopped it"
   set_time_limit(120s)
   with_server(() => {
     chief = log_in("chief")
-    cast = add_cast(chief, add_cruise(chief))
+    cast = add_cast(chief, add_cruise(chief), bottom_dm: 1000)
     _ = ask(chief, cast, 900)
     lock(chief, cast)
 
@@ -2122,7 +2120,7 @@ test "whatever fails, a chief who is told that a sheet is unsafe has stopped it"
 test "a shallow bottom holds, even if another chief unlocks the cast just then" {
   head_start = 10ms * each(-2, 0, 2)  // The bottom's, over a database that takes 10 ms to answer.
   with_server(() => {
-    Station { cruise, cast, chief, ann } = salts_station()
+    Station { cruise, cast, chief, ann } = station(near_the_seabed)
     other = join(chief, cruise, "cy", "chief")
     lock(chief, cast)
     set_peer("sql", :slow(10ms))
@@ -2142,7 +2140,7 @@ test "a shallow bottom holds, even if another chief unlocks the cast just then" 
 
 test "the database refuses an unsafe bottom on an unlocked cast" {
   with_server(() => {
-    Station { cast, chief, .. } = salts_station()
+    Station { cast, chief, .. } = station(near_the_seabed)
     lock(chief, cast)
     _ = chief.patch(cast, `{"bottom_dm":11800}`)
     expect run_sql("update ctd_cast set is_locked = false") fails error.Error { .. }
@@ -2189,9 +2187,13 @@ test "a cast that was locked before there were unsafe bottoms has none, and keep
 
 test "a sheet and its name say that it's a draft, except while its cast is locked" {
   with_server(() => {
-    Station { cast, chief, ann, .. } = salts_station()
+    // With these ids, neither can be mistaken for the other or for a bottle's number.
+    run_sql("alter sequence ctd_cast_id_seq restart with 7")
+    run_sql("alter sequence depth_request_id_seq restart with 3")
+
+    Station { cast, chief, ann, .. } = station(near_the_seabed)
     header = "cast,bottle,depth_m,depth_dm,labs,requests,draws,left_ml"
-    row = "Station 1,1,1190.0,11900,Salts,3,Salts: 500,9500"
+    row = "Deep,1,1190.0,11900,Salts,3,Salts: 500,9500"
     sheet = "{cast}/sheet.csv"
     expect_download(ann.get(sheet), "cast-7-draft.csv", ["{header},status", "{row},DRAFT"])
     lock(chief, cast)
@@ -2204,7 +2206,7 @@ test "a sheet and its name say that it's a draft, except while its cast is locke
 test "a sheet with no budget or no rows is a draft too" {
   with_server(() => {
     chief = log_in("chief")
-    cast = add_deep_cast(chief, add_cruise_with_budget(chief), 2)
+    cast = add_cast(chief, add_cruise(chief, bottle_ml: 10_000), bottles: 2)
     _ = chief.patch(cast, `{"bottle_ml":null}`)
     (sheet, header) = ("{cast}/sheet.csv", "cast,bottle,depth_m,depth_dm,labs,requests")
     expect_download(chief.get(sheet), "cast-1-draft.csv", ["{header},status"])
@@ -2288,7 +2290,7 @@ fn ModelCast.request(
   window: Window,
   volume: Int,
 ) {
-  reply = ask_for(person, @path, who.name, window.depth, window.tolerance, volume)
+  reply = ask(person, @path, window.depth, window.tolerance, who.name, ml: volume)
   expect outcome(reply) == @expected(who is not :deck, "201")
   if reply.status() != 201 { return }
 
@@ -2621,7 +2623,7 @@ test "nothing that another cruise's people are sent depends on what's in a cast"
     chief = log_in("chief")
     (ours, theirs) = (add_cruise(chief), add_cruise(chief))
     outsider = join(chief, theirs, "bo", "chief")
-    cast = add_cast(chief, ours)
+    cast = add_cast(chief, ours, bottom_dm: 1000)
     _ = ask(outsider, add_cast(outsider, theirs), 300)
     _ = worlds.secretly_either(
       owner: chief,

@@ -109,16 +109,16 @@ pub fn still_works(mail: scenarios.OutgoingCall) -> Bool {
 
 // ## Cruises and their people
 
-// Returns the cruise's path. Its firings are at least 1 m apart, and 10 m off the bottom.
-pub fn add_cruise(chief: TestClient, name: Str = "AT50") -> Text {
-  body = json.object().put("name", name).put("spacing_dm", 10).put("margin_dm", 100).finish()
-  "/cruises/{chief.post("/cruises", body).text_at("id")}"
-}
-
-// Returns the path of a cruise whose bottles give 10 liters each.
-pub fn add_cruise_with_budget(chief: TestClient) -> Text {
-  body = `{"name":"AT50","spacing_dm":20,"margin_dm":100,"bottle_ml":10000}`
-  "/cruises/{chief.post("/cruises", body).text_at("id")}"
+// Returns the cruise's path. Its margin is 100.
+pub fn add_cruise(
+  chief: TestClient,
+  name: Str = "AT50",
+  spacing_dm: Int = 20,
+  bottle_ml: Int? = none,
+) -> Text {
+  var body = json.object().put("name", name).put("spacing_dm", spacing_dm).put("margin_dm", 100)
+  if bottle_ml is some(ml) { body = body.put("bottle_ml", ml) }
+  "/cruises/{chief.post("/cruises", body.finish()).text_at("id")}"
 }
 
 pub fn add_person(chief: TestClient, cruise: Str, name: Str, role: Str = "scientist") -> Reply {
@@ -193,20 +193,15 @@ pub fn expect_replaced(cruise: Str) {
 
 // ## Casts and their requests
 
-// Returns the cast's path. The bottom is at 100 m.
+// Returns the cast's path.
 pub fn add_cast(
   chief: TestClient,
   cruise: Str,
   bottles: Int = 24,
-  name: Str = "Station 1",
+  bottom_dm: Int = 12_000,
+  name: Str = "Deep",
 ) -> Text {
-  body = json.object().put("name", name).put("bottom_dm", 1000).put("bottles", bottles).finish()
-  "{cruise}/casts/{chief.post("{cruise}/casts", body).int_at("id")}"
-}
-
-// Returns the cast's path. The bottom is at 1,200 m.
-pub fn add_deep_cast(chief: TestClient, cruise: Str, bottles: Int) -> Text {
-  body = json.object().put("name", "Deep").put("bottom_dm", 12_000).put("bottles", bottles)
+  body = json.object().put("name", name).put("bottom_dm", bottom_dm).put("bottles", bottles)
   "{cruise}/casts/{chief.post("{cruise}/casts", body.finish()).int_at("id")}"
 }
 
@@ -216,21 +211,11 @@ pub fn ask(
   depth: Int,
   tolerance: Int = 0,
   lab: Str = "Nutrients",
+  ml: Int? = none,
 ) -> Reply {
-  body = json.object().put("lab", lab).put("depth_dm", depth).put("tolerance_dm", tolerance)
+  var body = json.object().put("lab", lab).put("depth_dm", depth).put("tolerance_dm", tolerance)
+  if ml is some(volume) { body = body.put("volume_ml", volume) }
   person.post("{cast}/requests", body.finish())
-}
-
-pub fn ask_for(
-  person: TestClient,
-  cast: Str,
-  lab: Str,
-  depth: Int,
-  tolerance: Int,
-  ml: Int,
-) -> Reply {
-  body = json.object().put("lab", lab).put("depth_dm", depth).put("tolerance_dm", tolerance)
-  person.post("{cast}/requests", body.put("volume_ml", ml).finish())
 }
 
 pub fn lock(chief: TestClient, cast: Str) {
@@ -238,40 +223,37 @@ pub fn lock(chief: TestClient, cast: Str) {
   expect reply.status() == 200 and reply.json_at("is_locked") == "true"
 }
 
+// A request's depth, tolerance, lab and volume.
+pub type Wanted = (Int, Int, Text, Int)
+
+// These get one bottle at 250 and two at 5000.
+pub const three_labs: List<Wanted> = [
+  (5000, 50, "Oxygen", 1000),
+  (5000, 50, "DNA", 12_000),
+  (250, 10, "Nutrients", 250),
+]
+
+// So do these.
+pub const four_labs: List<Wanted> = [
+  (5000, 50, "Oxygen", 1000),
+  (5000, 50, "DNA", 12_000),
+  (5000, 50, "POC", 4000),
+  (250, 10, "Nutrients", 250),
+]
+
+// This gets a bottle at 11900, as deep as the margin allows.
+pub const near_the_seabed: List<Wanted> = [(11_950, 100, "Salts", 500)]
+
 pub data Station { cruise: Text, cast: Text, chief: TestClient, ann: TestClient }
 
-// Ann's requests have the ids 1 to 3. The cast isn't locked yet.
-pub fn station() -> Station {
+// An unlocked cast of four 10-liter bottles, with its bottom at 12000. The scientist Ann makes
+// these requests, whose ids count from 1.
+pub fn station(requests: [Wanted]) -> Station {
   chief = log_in("chief")
-  cruise = add_cruise_with_budget(chief)
-  (cast, ann) = (add_deep_cast(chief, cruise, 4), join(chief, cruise, "ann"))
-  _ = ask_for(ann, cast, "Oxygen", 5000, 50, 1000)
-  _ = ask_for(ann, cast, "DNA", 5000, 50, 12_000)
-  _ = ask_for(ann, cast, "Nutrients", 250, 10, 250)
+  cruise = add_cruise(chief, bottle_ml: 10_000)
+  (cast, ann) = (add_cast(chief, cruise, bottles: 4), join(chief, cruise, "ann"))
+  for (depth, tolerance, lab, ml) in requests { _ = ask(ann, cast, depth, tolerance, lab, ml) }
   Station { cruise, cast, chief, ann }
-}
-
-// Cast 7 has the request 3, and fires at 11900, as deep as its margin allows. It isn't locked yet.
-pub fn salts_station() -> Station {
-  chief = log_in("chief")
-  cruise = add_cruise_with_budget(chief)
-  others = List.filled_by(6, _ => add_deep_cast(chief, cruise, 1))
-  for other in others[..2] { _ = ask(chief, other, 300) }
-
-  made = chief.post("{cruise}/casts", `{"name":"Station 1","bottom_dm":12000,"bottles":2}`)
-  (cast, ann) = ("{cruise}/casts/{made.int_at("id")}", join(chief, cruise, "ann"))
-  _ = ask_for(ann, cast, "Salts", 11_950, 100, 500)
-  Station { cruise, cast, chief, ann }
-}
-
-// Returns the path of a cast whose requests have the ids 1 to 4.
-pub fn cast_of_four_labs(chief: TestClient) -> Text {
-  cast = add_deep_cast(chief, add_cruise_with_budget(chief), 4)
-  _ = ask_for(chief, cast, "Oxygen", 5000, 50, 1000)
-  _ = ask_for(chief, cast, "DNA", 5000, 50, 12_000)
-  _ = ask_for(chief, cast, "POC", 5000, 50, 4000)
-  _ = ask_for(chief, cast, "Nutrients", 250, 10, 250)
-  cast
 }
 
 data Mark is json.Json { is_covered: Bool }
