@@ -2,7 +2,7 @@
 import csv
 import error
 import json
-import keys
+import keys { KeyChecks }
 import sql
 import tasks
 import server/access_test { Customer }
@@ -25,7 +25,7 @@ import ./scenes/helpers {
 }
 
 with scenarios
-with Keys, keys.KeyChecks = database_keys()
+with Keys, KeyChecks = database_keys()
 
 fn server_settings() -> List<Text> {
   [
@@ -36,8 +36,11 @@ fn server_settings() -> List<Text> {
   ]
 }
 
-fn with_server(scene: fn()) {
-  test_db.run(main, database.Migrations.steps, settings: server_settings(), scene)
+pub fn with_server(scene: fn()) { with_server_on(database.Migrations.steps, [], scene) }
+
+// The server starts on a database that has had these migrations, and then these inserts.
+pub fn with_server_on(migrations: [db.Step], inserts: [Sql], scene: fn()) {
+  test_db.run(main, migrations, settings: server_settings(), inserts: inserts, scene)
 }
 
 test "the first chief scientist comes from the settings, and needs their password" {
@@ -351,24 +354,6 @@ test "a person gets each place that they're given, whatever happens to their acc
   })
 }
 
-test "an invitation from before they were recorded is left alone too" {
-  test_db.run(
-    main,
-    database.Migrations.steps[..10],
-    settings: server_settings(),
-    inserts: [
-      "insert into st_member (id, name, login_name, stamp, login) values ('m1', 'ann@example.org', 'ann@example.org', 's', 'invited')",
-      "insert into st_reset_code values ('m1', 'h', 's', now(), now() + interval '9 days')",
-    ],
-    () => {
-      (chief, since) = (log_in("chief"), checkpoint())
-      expect add_person(chief, add_cruise(chief), "ann").text_at("id") == "m1"
-      wait(1m)
-      expect since.outgoing_calls("MAIL").is_empty()
-    },
-  )
-}
-
 test "a returning visitor keeps their account, and sees only their own cruises" {
   with_server(() => {
     chief = log_in("chief")
@@ -485,68 +470,6 @@ test "the list says active exactly if a password was set, whatever fails meanwhi
     has_password = try_login("ann", password("ann")).status() == 200
     expect status_of(cruise, "ann") == if has_password { "active" } else { "invited" }
   })
-}
-
-test "invitations from before there were statuses get theirs from what was saved" {
-  test_db.run(
-    main,
-    database.Migrations.steps[..16],
-    settings: server_settings(),
-    inserts: [
-      // The times are in days from now. With no `kept_until`, the invitation wasn't recorded.
-      """
-        create table saved as select * from (values
-          ('accepted', 'password', null, 26, -1, 'active'),
-          ('confirmed', 'invited', 26, 26, -1, 'invited'),
-          ('ending', 'invited', 1, 1, null, 'invited'),
-          ('ended', 'invited', -1, -1, -28, 'expired'),
-          ('queued', 'invited', null, 3, -28, 'sending'),
-          ('retrying', 'invited', 29, 2, null, 'sending'),
-          ('unconfirmed', 'invited', 28, -1, 1, 'sending'),
-          ('interrupted', 'invited', 30, 20, 3, 'sending'),
-          ('refused', 'invited', 29, -1, null, 'not_mailed'),
-          ('refused.long.ago', 'invited', -10, -40, null, 'not_mailed'),
-          ('unrecorded', 'invited', 29, null, null, 'invited'),
-          ('untried', 'invited', null, null, null, 'not_mailed')
-        ) saved (id, login, expires_at, kept_until, arrives_by, status)
-        """,
-      """
-        insert into st_member (id, name, login_name, stamp, login)
-        select id, id || '@example.org', id || '@example.org', 's', login from saved
-        """,
-      """
-        insert into st_reset_code
-        select id, id, 's', now() + (expires_at - 30) * interval '24h', now() + expires_at * interval '24h'
-        from saved where expires_at is not null
-        """,
-      """
-        insert into invitation
-        select id, now() + kept_until * interval '24h', now() + arrives_by * interval '24h'
-        from saved where kept_until is not null
-        """,
-    ],
-    () => {
-      cruise = add_cruise(log_in("chief"))
-
-      // Adding them by the route would invite some of them again.
-      run_sql(
-        "insert into st_seat (tenant, who, role) select cruise.id, saved.id, 'crew' from cruise, saved"
-      )
-
-      for row in test_db.rows("select id, status from saved") {
-        [some(name), some(status)] = row else panic("each row has both")
-        expect status_of(cruise, name) == status
-      }
-
-      for name in ["confirmed", "ending"] { expect ask_to_replace(cruise, name) == "202" }
-      for name in ["unrecorded", "unconfirmed"] {
-        expect ask_to_replace(cruise, name) == "409 on_its_way"
-      }
-
-      skip(day * 3 + 1m)
-      expect status_of(cruise, "interrupted") == "not_mailed"
-    },
-  )
 }
 
 test "a confirmed invitation outlasts a crash, though a second try at its mail is refused" {
@@ -859,38 +782,6 @@ test "a restore that isn't marked ends no invitation" {
     [code] = codes_for("ann", since) else panic("there should be one mail")
     expect set_password(code, password("ann")).status() == 204
   })
-}
-
-test "an invitation that a restore ended under an older build is expired after the upgrade" {
-  test_db.run(
-    main,
-    database.Migrations.steps[..24],
-    settings: server_settings(),
-    inserts: [
-      """
-        insert into st_member (id, name, login_name, stamp, login)
-        select id, id || '@example.org', id || '@example.org', 's', 'invited'
-        from unnest(array['ann', 'bo']) id
-        """,
-      """
-        insert into invitation (member_id, kept_until, arrives_by, is_confirmed)
-        select id, now() + interval '720h', now() + interval '72h', true from st_member
-        """,
-
-      // Bo was invited after the restore.
-      "insert into st_reset_code values ('bo', 'h', 's', now(), now() + interval '720h')",
-    ],
-    () => {
-      cruise = add_cruise(log_in("chief"))
-      run_sql(
-        "insert into st_seat (tenant, who, role) select id, member_id, 'crew' from cruise, invitation"
-      )
-
-      expect status_of(cruise, "ann") == "expired" and status_of(cruise, "bo") == "invited"
-      expect ask_to_replace(cruise, "bo") == "409 on_its_way"
-      expect_replaced(cruise)
-    },
-  )
 }
 
 // What had become of Ann's mail when the backup was taken.
@@ -1681,53 +1572,6 @@ test "the database refuses a statement that promises bottles or water that a cas
   })
 }
 
-test "a cast from before there were budgets has none, and keeps its sheet" {
-  test_db.run(
-    main,
-    database.Migrations.steps[..18],
-    settings: server_settings(),
-    inserts: [
-      "insert into cruise values ('tenant:old', 'AT49', 20, 100)",
-      """
-        insert into ctd_cast (cruise_id, name, bottom_dm, margin_dm, spacing_dm, bottles, firings_dm)
-        values ('tenant:old', 'Old', 12000, 100, 20, 3, '[1000, 2000]'),
-          ('tenant:old', 'Empty', 900, 0, 1, 1, '[]')
-        """,
-      """
-        insert into depth_request (cruise_id, cast_id, author_id, lab, depth_dm, tolerance_dm, is_covered)
-        select 'tenant:old', 1, 'ann', * from (values
-          ('A', 1000, 0, true), ('B', 2000, 0, true), ('C', 1500, 500, true), ('D', 1400, 600, true),
-          ('E', 11950, 20, false)) asked
-        """,
-    ],
-    () => {
-      (chief, cast) = (log_in("chief"), "/cruises/tenant:old/casts/1")
-      run_sql(
-        "insert into st_seat (tenant, who, role) select 'tenant:old', id, 'chief' from st_member"
-      )
-      for path in ["/cruises/tenant:old", cast] {
-        expect chief.get(path).json_at("bottle_ml") == "null"
-      }
-
-      expect each_request(chief, cast, "volume_ml") == "0 0 0 0 0"
-      expect each_request(chief, cast, "source_dm") == "1000 2000 2000 1000 null"
-      expect budget_of(chief, cast) == "[1000,2000] [1,1] null null null null null"
-      expect chief.get("/cruises/tenant:old/casts/2").json_at("bottles_at") == "[]"
-
-      lines: List<Text> = [
-        "\u{feff}cast,bottle,depth_m,depth_dm,labs,requests",
-        `"Old","1","200.0","2000","B; C; D","2; 3; 4"`,
-        `"Old","2","100.0","1000","A; C; D","1; 3; 4"`,
-      ]
-      lock(chief, cast)
-      expect chief.get("{cast}/sheet.csv").body == lines.join("\r\n") + "\r\n"
-
-      _ = chief.patch(cast, `{"bottle_ml":1,"is_locked":false}`)
-      expect budget_of(chief, cast) == "[1000,2000] [1,1] true true true true false"
-    },
-  )
-}
-
 // ## Locking a cast
 
 // Returns the cast's budget, its requests and its sheet.
@@ -1965,41 +1809,6 @@ test "while one cast is locked, the cruise's others change as usual" {
   })
 }
 
-test "a cast from before there were locks is unlocked, keeps its sheet and takes requests" {
-  test_db.run(
-    main,
-    database.Migrations.steps[..23],
-    settings: server_settings(),
-    inserts: [
-      "insert into cruise values ('tenant:old', 'AT49', 20, 100, 10000)",
-      """
-        insert into ctd_cast
-          (cruise_id, name, bottom_dm, margin_dm, spacing_dm, bottles, bottle_ml, firings_dm, bottles_at)
-        values ('tenant:old', 'Old', 12000, 100, 20, 3, 10000, '[1000]', '[2]')
-        """,
-      """
-        insert into depth_request (cruise_id, cast_id, author_id, lab, depth_dm, tolerance_dm,
-          volume_ml, is_covered, source_dm, is_supplied)
-        values ('tenant:old', 1, 'ann', 'DNA', 1000, 0, 12000, true, 1000, true)
-        """,
-    ],
-    () => {
-      (chief, cast) = (log_in("chief"), "/cruises/tenant:old/casts/1")
-      run_sql(
-        "insert into st_seat (tenant, who, role) select 'tenant:old', id, 'chief' from st_member"
-      )
-
-      expect chief.get(cast).json_at("is_locked") == "false"
-      expect drawn_lines(chief.get("{cast}/sheet.csv")) == [
-        "Old | 1 | 100.0 | 1000 | DNA | 1 | DNA: 10000 | 0",
-        "Old | 2 | 100.0 | 1000 | DNA | 1 | DNA: 2000 | 8000",
-      ]
-      expect ask(chief, cast, 3000).status() == 201
-      expect budget_of(chief, cast) == "[1000,3000] [2,1] true true"
-    },
-  )
-}
-
 // ## A sheet that's known to be unsafe
 
 test "once a correction is refused as too shallow, nobody gets the sheet" {
@@ -2146,41 +1955,6 @@ test "the database refuses an unsafe bottom on an unlocked cast" {
     expect run_sql("update ctd_cast set is_locked = false") fails error.Error { .. }
     expect bottoms_in(chief.get(cast)) == "12000 true [11900] 11800"
   })
-}
-
-test "a cast that was locked before there were unsafe bottoms has none, and keeps its sheet" {
-  test_db.run(
-    main,
-    database.Migrations.steps[..24],
-    settings: server_settings(),
-    inserts: [
-      "insert into cruise values ('tenant:old', 'AT49', 20, 100, 10000)",
-      """
-        insert into ctd_cast (cruise_id, name, bottom_dm, margin_dm, spacing_dm, bottles, bottle_ml,
-          firings_dm, bottles_at, is_locked)
-        values ('tenant:old', 'Old', 12000, 100, 20, 3, 10000, '[1000]', '[2]', true)
-        """,
-      """
-        insert into depth_request (cruise_id, cast_id, author_id, lab, depth_dm, tolerance_dm,
-          volume_ml, is_covered, source_dm, is_supplied)
-        values ('tenant:old', 1, 'ann', 'DNA', 1000, 0, 12000, true, 1000, true)
-        """,
-    ],
-    () => {
-      (chief, cast) = (log_in("chief"), "/cruises/tenant:old/casts/1")
-      run_sql(
-        "insert into st_seat (tenant, who, role) select 'tenant:old', id, 'chief' from st_member"
-      )
-
-      lines: List<Text> = [
-        "\u{feff}cast,bottle,depth_m,depth_dm,labs,requests,draws,left_ml",
-        "Old,1,100.0,1000,DNA,1,DNA: 10000,0",
-        "Old,2,100.0,1000,DNA,1,DNA: 2000,8000",
-      ]
-      expect bottoms_in(chief.get(cast)) == "12000 true [1000] null"
-      expect chief.get("{cast}/sheet.csv").body == lines.join("\r\n") + "\r\n"
-    },
-  )
 }
 
 // ## Drafts
