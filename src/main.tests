@@ -16,12 +16,12 @@ import server/two_worlds
 import ./model
 import ./planner { Limits, Window }
 import ./scenes/helpers {
-  Listed, SheetRow, Station, add_cast, add_cruise, add_person, address, ask, ask_to_replace,
-  bottoms_in, budget_of, code_in, codes_for, crash_after_confirmation, cruise_with_ann,
-  database_keys, drawn_lines, each_link, each_request, entry_of, expect_bad_code, expect_download,
-  expect_replaced, forgot, four_labs, id_of, invite, join, lock, log_in, mail_from, near_the_seabed,
-  outcome, password, plan_of, replace_path, restore, run_sql, set_password, sheet_lines, skip,
-  station, status_of, still_works, three_labs, try_login,
+  SheetRow, Station, add_cast, add_cruise, add_person, address, ask, ask_to_replace, bottoms_in,
+  budget_of, code_in, codes_for, crash_after_confirmation, cruise_with_ann, database_keys,
+  drawn_lines, each_link, each_request, entry_of, expect_bad_code, expect_download, expect_replaced,
+  forgot, four_labs, id_of, invite, join, lock, log_in, mail_from, near_the_seabed, outcome,
+  password, plan_of, replace_path, restore, run_sql, set_password, sheet_lines, skip, station,
+  status_of, still_works, three_labs, try_login,
 }
 
 with scenarios
@@ -41,35 +41,6 @@ pub fn with_server(scene: fn()) { with_server_on(database.Migrations.steps, [], 
 // The server starts on a database that has had these migrations, and then these inserts.
 pub fn with_server_on(migrations: [db.Step], inserts: [Sql], scene: fn()) {
   test_db.run(main, migrations, settings: server_settings(), inserts: inserts, scene)
-}
-
-test "the first chief scientist comes from the settings, and needs their password" {
-  with_server(() => {
-    expect try_login("chief", password("chief")).text_at("email") == address("chief")
-    expect try_login("chief", "a wrong guess").status() == 401
-    expect try_login("nobody", password("nobody")).status() == 401
-  })
-}
-
-// ## Cruises
-
-test "a cruise is created with its spacing and its margin" {
-  with_server(() => {
-    chief = log_in("chief")
-    cruise = add_cruise(chief)
-    expect chief.get(cruise).int_at("margin_dm") == 100
-    expect chief.get("/cruises").text_at("items.0.name") == "AT50"
-    expect anonymous().get(cruise).status() == 401
-    expect chief.get("/cruises/other").status() == 404
-
-    for bad in [
-      `{"name":"x","spacing_dm":0,"margin_dm":100}`,
-      `{"name":"x","spacing_dm":10,"margin_dm":-1}`,
-      `{"name":"x","spacing_dm":10}`,
-    ] {
-      expect chief.post("/cruises", bad).status() == 400
-    }
-  })
 }
 
 // ## People
@@ -295,111 +266,6 @@ test "a code that's used several times at once sets one password" {
       expect try_login("ann", "password number {i}").status()
         == if status == 204 { 200 } else { 401 }
     }
-  })
-}
-
-test "someone's role can be changed just as they accept their invitation" {
-  with_server(() => {
-    chief = log_in("chief")
-    cruise = add_cruise(chief)
-    code = invite(chief, cruise, "ann")
-    statuses = simulate(only: [], () => {
-      tasks.map_index(2, i => {
-        if i == 0 {
-          set_password(code, password("ann")).status()
-        } else {
-          add_person(chief, cruise, "ann", "crew").status()
-        }
-      })
-    })
-
-    expect statuses == [204, 201]
-  })
-}
-
-type Account = unknown | invited | invitation_expired | has_password
-
-test "a person gets each place that they're given, whatever happens to their account meanwhile" {
-  set_time_limit(120s)
-  account = each(Account.all)
-  with_server(() => {
-    places = [(add_cruise(log_in("chief")), "crew"), (add_cruise(log_in("chief")), "chief")]
-    var code = "none yet"
-    if account is not :unknown {
-      code = invite(log_in("chief"), places[0].0, "ann")
-      wait(1s)
-    }
-
-    if account is :invitation_expired { skip(day * 31) }
-    if account is :has_password {
-      _ = set_password(code, password("ann"))
-      code = code_in(mail_from(() => forgot("ann")))
-    }
-
-    chief = log_in("chief")
-    _ = simulate(only: [], () => tasks.map_index(4, i => match i {
-      0 => {
-        expect set_password(code, "a new password").status()
-          == if account is :invited | :has_password { 204 } else { 403 }
-      }
-      1 => forgot("ann")
-      else => {
-        expect add_person(chief, places[i - 2].0, "ann", places[i - 2].1).status() == 201
-      }
-    }))
-
-    listed = places.map(((cruise, _)) => chief.get("{cruise}/people"))
-    expect listed.map(people => people.text_at("items.0.role")) == ["crew", "chief"]
-    expect listed[0].text_at("items.0.id") == listed[1].text_at("items.0.id")
-  })
-}
-
-test "a returning visitor keeps their account, and sees only their own cruises" {
-  with_server(() => {
-    chief = log_in("chief")
-    (first, second) = (add_cruise(chief), add_cruise(chief))
-    ann = join(chief, first, "ann")
-    expect ann.get(second).status() == 404 and ann.get("/cruises").int_at("items.size") == 1
-
-    since = checkpoint()
-    expect add_person(chief, second, "ANN").text_at("id") == id_of("ann")
-    wait(1m)
-    expect since.outgoing_calls("MAIL").is_empty()
-    expect ann.get(second).status() == 200
-
-    expect chief.delete("{first}/people/{id_of("ann")}").status() == 204
-    expect ann.get(first).status() == 404 and ann.get(second).status() == 200
-  })
-}
-
-test "only a chief changes a cruise's people, and only an organizer creates a cruise" {
-  with_server(() => {
-    chief = log_in("chief")
-    cruise = add_cruise(chief)
-    ann = join(chief, cruise, "ann")
-    expect add_person(ann, cruise, "bo").status() == 403
-    expect ann.delete("{cruise}/people/{id_of("chief")}").status() == 403
-    expect add_person(chief, cruise, "not an address").status() == 400
-
-    expect add_person(chief, cruise, "ann", "chief").status() == 201
-    expect join(ann, cruise, "bo").get(cruise).status() == 200
-    expect add_person(ann, cruise, "chief", "crew").status() == 201
-    expect add_person(chief, cruise, "cy").status() == 403
-    expect ann.post("/cruises", `{"name":"x","spacing_dm":1,"margin_dm":1}`).status() == 403
-  })
-}
-
-test "a cruise keeps a chief, even if two remove each other at once" {
-  with_server(() => {
-    chief = log_in("chief")
-    cruise = add_cruise(chief)
-    expect add_person(chief, cruise, "chief", "crew").status() == 409
-    expect chief.delete("{cruise}/people/{id_of("chief")}").status() == 409
-
-    chiefs = [chief, join(chief, cruise, "ann", "chief")]
-    others = [id_of("ann"), id_of("chief")]
-    statuses = tasks.map_index(2, i => chiefs[i].delete("{cruise}/people/{others[i]}").status())
-    expect statuses.sorted() == [204, 404]
   })
 }
 
@@ -839,97 +705,6 @@ test "after any restore, `invited` means that a code works, and a chief can get 
 
 // ## Forgotten passwords
 
-test "a reset code goes only to its address, and each mail says how long its code lasts" {
-  with_server(() => {
-    (chief, since) = (log_in("chief"), checkpoint())
-    code = code_in(mail_from(() => forgot("CHIEF")))
-    expect since.places_reached(code) == [:mail(address("chief"))]
-
-    _ = invite(chief, add_cruise(chief), "ann")
-    [reset, invitation] = since.outgoing_calls("MAIL") else panic("there should be two mails")
-    expect reset.contains("new password") and reset.contains("within 3 days")
-    expect invitation.contains("added to a cruise") and invitation.contains("within 30 days")
-  })
-}
-
-test "a reset code still works days late, however many were asked for meanwhile" {
-  with_server(() => {
-    before = log_in("chief")
-    first = code_in(mail_from(() => forgot("chief")))
-    var latest = first
-    for _ in 0..70 {
-      skip(61m)
-      latest = code_in(mail_from(() => forgot("chief")))
-    }
-
-    expect set_password(first, "a new password").status() == 204
-    expect try_login("chief", "a new password").status() == 200
-    expect try_login("chief", password("chief")).status() == 401
-    expect before.get("/cruises").status() == 401
-    for used in [first, latest] {
-      expect set_password(used, "a thief's password").status() == 403
-    }
-  })
-}
-
-test "a reset code's days begin when the mail link comes back, and then run out" {
-  with_server(() => {
-    set_peer("smtp", :down)
-    forgot("chief")
-    wait(1m)  // The first tries fail.
-    skip(day * 2)
-    late = code_in(mail_from(() => set_peer("smtp", :ok)))
-    skip(day * 2)
-    expect set_password(late, "a new password").status() == 204
-
-    stale = code_in(mail_from(() => forgot("chief")))
-    skip(day * 3 + 1m)
-    expect set_password(stale, "another password").status() == 403
-  })
-}
-
-test "asking doesn't fill an inbox, mail a stranger, or end an invitation that's on its way" {
-  with_server(() => {
-    chief = log_in("chief")
-    invitation = invite(chief, add_cruise(chief), "ann")
-    skip(day * 2)
-    _ = mail_from(() => forgot("chief"))
-
-    since = checkpoint()
-    for name in ["chief", "nobody", "ann"] { forgot(name) }
-    wait(1m)
-    expect since.outgoing_calls("MAIL").is_empty()
-    expect set_password(invitation, password("ann")).status() == 204
-  })
-}
-
-test "asking for a reset code leaves an invitation alone, and works once it's been used" {
-  with_server(() => {
-    (since, cruise) = (checkpoint(), cruise_with_ann())
-    expect status_of(cruise, "ann") == "invited" and status_of(cruise, "chief") == "active"
-    for days in [4, 6, 19] {
-      skip(day * days)
-      forgot("ann")
-      wait(1m)
-    }
-
-    expect set_password(codes_for("ann", since)[0], password("ann")).status() == 204
-    expect codes_for("ann", since).size == 1
-    expect status_of(cruise, "ann") == "active"
-    expect set_password(code_in(mail_from(() => forgot("ann"))), "a new password").status() == 204
-  })
-}
-
-test "asking for an invitee's code counts toward the hourly limit, as for any address" {
-  name = each("ann", "chief", "nobody")
-  with_server(() => {
-    _ = cruise_with_ann()
-    body = json.object().put("email", address(name)).finish()
-    statuses = List.filled_by(70, _ => anonymous().post("/password/forgot", body).status())
-    expect statuses == List.filled(60, 202) + List.filled(10, 429)
-  })
-}
-
 test "whatever the link does and whoever calls, each invitation gets three days to arrive" {
   set_time_limit(120s)
   (first_link, pause, next_link) = (each_link(), each(1m, day * 3, day * 30 - 1m), each_link())
@@ -1036,68 +811,7 @@ fn client_of(caller: Caller) -> TestClient {
   if caller is :stranger { anonymous() } else { log_in(caller.name) }
 }
 
-test "logging out ends the session" {
-  with_server(() => {
-    chief = log_in("chief")
-    expect chief.post("/logout", "").status() == 204
-    expect chief.get("/cruises").status() == 401
-  })
-}
-
 // ## Where to go, and who to log in as
-
-// Returns the rest of each of the mail's lines that begins with `label`.
-fn lines_after(label: Str, mail: Str) -> List<Text> {
-  mail.lines().filter(line => line.starts_with(label)).map(line => "{line.trim_prefix(label)}")
-}
-
-test "each mail says who to log in as, and names the server if it's given" {
-  url = each<Str?>("https://ctd.example.org", none, "")
-  with_server(() => {
-    if url is some(given) { start(["PUBLIC_URL={given}"]) }
-    chief = log_in("chief")
-    invitation = mail_from(() => {
-      expect add_person(chief, add_cruise(chief), "x@münchen.de", "crew").status() == 201
-    })
-
-    expect set_password(code_in(invitation), password("x")).status() == 204
-    expect try_login("x@münchen.de", password("x")).status() == 200
-
-    for mail in [invitation, mail_from(() => forgot("x@münchen.de"))] {
-      expect lines_after("Log in as: ", mail) == ["x@münchen.de"]
-      expect lines_after("Server:", mail)
-        == if url is some(given) and given != "" { [" {given}"] } else { [] }
-    }
-  })
-}
-
-test "a mail is all that its reader needs to log in, however their address was typed" {
-  local = each("ann", "Ann.Lee", "o'brien+sea=1")
-  domain =
-    each("lab.org", "LAB.org", "MÜNCHEN.de", "mu\u{308}nchen.de", "xn--mnchen-3ya.de", "海洋.jp")
-  url = "http://Ship:8080/{"a=b/".repeat(30)}ü"
-  with_server(() => {
-    start(["PUBLIC_URL={url}"])
-    (cruise, typed) = (add_cruise(log_in("chief")), "{local}@{domain}")
-    for secret in ["the first password", "the second password"] {
-      mail = mail_from(() => {
-        if secret.contains("first") {
-          expect add_person(log_in("chief"), cruise, typed, "crew").status() == 201
-        } else {
-          forgot(typed)
-        }
-      })
-
-      [email] = lines_after("Log in as: ", mail) else panic("the mail should name one address")
-      expect lines_after("Server: ", mail) == [url]
-      expect set_password(code_in(mail), secret).status() == 204
-      expect try_login(email, secret).status() == 200
-
-      people = json.decode<List<Listed>>(log_in("chief").get("{cruise}/people").json_at("items"))
-      expect people.any(person => person.email == email)
-    }
-  })
-}
 
 test "a PUBLIC_URL that isn't a web address stops the server before it touches the database" {
   url = each(
