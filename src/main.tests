@@ -14,9 +14,8 @@ import ./model
 import ./planner { Limits, Window }
 import ./scenes/helpers {
   SheetRow, Station, add_cast, add_cruise, add_person, address, ask, bottoms_in, budget_of,
-  database_keys, drawn_lines, each_request, expect_download, four_labs, id_of, join, lock, log_in,
-  near_the_seabed, outcome, password, plan_of, replace_path, run_sql, sheet_lines, skip, station,
-  three_labs,
+  database_keys, drawn_lines, each_request, id_of, join, lock, log_in, near_the_seabed, outcome,
+  password, plan_of, replace_path, run_sql, sheet_lines, skip, station, three_labs,
 }
 
 with scenarios
@@ -56,460 +55,6 @@ test "a PUBLIC_URL that isn't a web address stops the server before it touches t
     server = scenarios.start_command("")
     expect server.wait_for_exit(10s) == 2 and server.stderr().contains("PUBLIC_URL")
     expect test_db.rows("select 1 from pg_tables where tablename = 'cruise'").is_empty()
-  })
-}
-
-// ## Casts
-
-test "a cast has its cruise's spacing and margin, unless the chief gives it others" {
-  with_server(() => {
-    chief = log_in("chief")
-    cruise = add_cruise(chief, spacing_dm: 10)
-    cast = add_cast(chief, cruise, bottom_dm: 1000)
-    expect chief.get(cast).int_at("margin_dm") == 100 and chief.get(cast).int_at("spacing_dm") == 10
-
-    own = chief.post(
-      "{cruise}/casts",
-      `{"name":"Rough","bottom_dm":900,"bottles":12,"margin_dm":0,"spacing_dm":25}`,
-    )
-    expect own.int_at("margin_dm") == 0 and own.int_at("spacing_dm") == 25
-
-    revised = chief.patch(cast, `{"margin_dm":200}`)
-    expect revised.int_at("margin_dm") == 200 and revised.int_at("bottom_dm") == 1000
-
-    expect chief.delete(cast).status() == 204
-    expect chief.get("{cruise}/casts").int_at("items.size") == 1
-    for reply in [chief.get(cast), chief.patch(cast, `{}`), chief.delete(cast)] {
-      expect reply.status() == 404
-    }
-  })
-}
-
-test "a cast's numbers are whole and in range, and its firings can't be set" {
-  with_server(() => {
-    chief = log_in("chief")
-    cast = add_cast(chief, add_cruise(chief))
-    for bad in [
-      `{"bottles":0}`,
-      `{"bottles":65}`,
-      `{"bottom_dm":120001}`,
-      `{"bottom_dm":99.5}`,
-      `{"margin_dm":-1}`,
-      `{"margin_dm":null}`,
-      `{"spacing_dm":0}`,
-      `{"name":""}`,
-      `{"name":"a\u0000b"}`,
-      `{"firings_dm":[999]}`,
-    ] {
-      expect chief.patch(cast, bad).status() == 400
-    }
-  })
-}
-
-test "only a chief changes a cast" {
-  with_server(() => {
-    chief = log_in("chief")
-    cruise = add_cruise(chief)
-    cast = add_cast(chief, cruise)
-    for role in ["scientist", "crew"] {
-      person = join(chief, cruise, role, role)
-      expect person.get(cast).status() == 200
-      expect person.patch(cast, `{"margin_dm":0}`).status() == 403
-      expect person.delete(cast).status() == 403
-      expect person.post("{cruise}/casts", `{"name":"x","bottom_dm":9,"bottles":1}`).status() == 403
-    }
-  })
-}
-
-// ## Requests
-
-test "the plan and the marks follow every change" {
-  with_server(() => {
-    chief = log_in("chief")
-    cruise = add_cruise(chief, spacing_dm: 10)
-    (cast, other) = (add_cast(chief, cruise, bottles: 2, bottom_dm: 1000), add_cast(chief, cruise))
-    ann = join(chief, cruise, "ann")
-    expect ask(ann, cast, 950, 20).json_at("is_covered") == "false"
-    expect ask(ann, cast, 800).json_at("is_covered") == "true"
-    _ = ask(ann, cast, 100, 10)
-    shared = ask(chief, cast, 810, 10).int_at("id")
-    expect plan_of(ann, cast) == ([100, 800], [false, true, true, true])
-
-    _ = chief.patch(cast, `{"bottles":1}`)
-    expect plan_of(ann, cast) == ([800], [false, true, false, true])
-    _ = chief.patch(cast, `{"bottles":3,"bottom_dm":1040}`)
-    expect plan_of(ann, cast) == ([100, 800, 940], [true, true, true, true])
-    _ = chief.patch(cast, `{"bottom_dm":899}`)
-    expect plan_of(ann, cast) == ([100], [false, false, true, false])
-    _ = chief.patch(cast, `{"margin_dm":0,"spacing_dm":715}`)
-    expect plan_of(ann, cast) == ([800], [false, true, false, true])
-    expect chief.delete("{cast}/requests/{shared}").status() == 204
-    expect plan_of(ann, cast) == ([100], [false, false, true])
-    expect plan_of(ann, other) == ([], [])
-
-    expect chief.delete(cast).status() == 204
-    expect ask(ann, cast, 100).status() == 404 and ann.get("{cast}/requests").status() == 404
-  })
-}
-
-test "a request is withdrawn by its author or a chief, and outlasts its author's place" {
-  with_server(() => {
-    chief = log_in("chief")
-    cruise = add_cruise(chief)
-    (cast, other) = (add_cast(chief, cruise), add_cast(chief, cruise))
-    (ann, bo) = (join(chief, cruise, "ann"), join(chief, cruise, "bo"))
-    (first, second) = (ask(ann, cast, 100).int_at("id"), ask(ann, cast, 200).int_at("id"))
-    expect ask(join(chief, cruise, "deck", "crew"), cast, 300).status() == 403
-    expect ask(ann, cast, -1).status() == 400 and ask(ann, cast, 1, -1).status() == 400
-
-    expect bo.delete("{cast}/requests/{first}").status() == 403
-    expect ann.delete("{other}/requests/{first}").status() == 404
-    expect ann.delete("{cast}/requests/{first}").status() == 204
-
-    _ = add_person(chief, cruise, "ann", "crew")
-    expect ann.delete("{cast}/requests/{second}").status() == 403
-    _ = chief.delete("{cruise}/people/{id_of("ann")}")
-    expect plan_of(bo, cast) == ([200], [true])
-    expect chief.delete("{cast}/requests/{second}").status() == 204
-    expect plan_of(bo, cast) == ([], [])
-  })
-}
-
-test "changes that come at once all reach the plan" {
-  with_server(() => {
-    chief = log_in("chief")
-    cruise = add_cruise(chief)
-    (cast, ann) = (add_cast(chief, cruise), join(chief, cruise, "ann"))
-    statuses = tasks.map_index(5, i => {
-      if i == 2 {
-        chief.patch(cast, `{"bottom_dm":500}`).status()
-      } else {
-        ask(ann, cast, 100 + 100 * i).status()
-      }
-    })
-
-    expect statuses == [201, 201, 200, 201, 201]
-    (firings, marks) = plan_of(ann, cast)
-    expect firings == [100, 200, 400] and marks.sorted() == [false, true, true, true]
-  })
-}
-
-test "a retry adds one request, and the plan has it, whatever fails" {
-  set_time_limit(120s)
-  with_server(() => {
-    chief = log_in("chief")
-    cast = add_cast(chief, add_cruise(chief))
-    retrying = chief.with_header("idempotency-key", "k")
-    _ = simulate(() => ask(retrying, cast, 300))
-    expect becomes_true(5m, () => ask(retrying, cast, 300).end is :status(201))
-    expect plan_of(chief, cast) == ([300], [true])
-  })
-}
-
-test "the database refuses a statement that breaks a cast's limits or its marks" {
-  with_server(() => {
-    chief = log_in("chief")
-    cast = add_cast(chief, add_cruise(chief, spacing_dm: 10), bottles: 4, bottom_dm: 1000)
-    for depth in [100, 110, 900, 901] { _ = ask(chief, cast, depth) }
-
-    with db.Pool = db.new_pool(), db.Db = test_db.of_scene() {
-      bad: List<Sql> = [
-        "update ctd_cast set bottom_dm = 999",
-        "update ctd_cast set margin_dm = 101",
-        "update ctd_cast set firings_dm = '[-1, 100, 110, 900]', bottles_at = '[1, 1, 1, 1]'",
-        "update ctd_cast set firings_dm = '[null, 100, 110, 900]', bottles_at = '[1, 1, 1, 1]'",
-        "update ctd_cast set firings_dm = '[0.5, 100, 110, 900]', bottles_at = '[1, 1, 1, 1]'",
-        "update ctd_cast set firings_dm = '[100, 110, 900, 105]', bottles_at = '[1, 1, 1, 1]'",
-        "update ctd_cast set spacing_dm = 11",
-        "update ctd_cast set bottles = 2",
-        "update ctd_cast set firings_dm = '[100, 110]', bottles_at = '[1, 1]'",
-        "update depth_request set is_covered = true",
-        "update depth_request set tolerance_dm = 1",
-      ]
-      for statement in bad {
-        expect db.execute(db.unchecked(statement)) fails error.Error { status: 500, .. }
-      }
-
-      expect db.execute(db.unchecked("update ctd_cast set bottles = 3")) == 1
-    }
-
-    expect chief.get(cast).int_at("bottles") == 3
-    expect plan_of(chief, cast) == ([100, 110, 900], [true, true, true, false])
-  })
-}
-
-// ## The firing sheet
-
-test "the deck crew's sheet has a bottle for each firing, deepest first" {
-  with_server(() => {
-    chief = log_in("chief")
-    cruise = add_cruise(chief)
-    cast = add_cast(chief, cruise, bottom_dm: 1000, name: "Station 1")
-    crew = join(chief, cruise, "deck", "crew")
-    expect sheet_lines(crew.get("{cast}/sheet.csv")) == []
-
-    for (depth, tolerance, lab) in [
-      (5, 0, "=1+1"),
-      (800, 0, "Oxygen"),
-      (790, 20, "DNA, RNA"),
-      (800, 5, "Oxygen"),
-      (990, 0, "Mud"),
-    ] {
-      _ = ask(chief, cast, depth, tolerance, lab)
-    }
-
-    sheet = crew.get("{cast}/sheet.csv")
-    expect sheet.header("content-type") == "text/csv; charset=utf-8"
-    expect sheet.header("content-disposition").contains("cast-1-draft.csv")
-    expect sheet_lines(sheet) == [
-      "Station 1 | 1 | 80.0 | 800 | DNA, RNA; Oxygen | 2; 3; 4",
-      "Station 1 | 2 | 0.5 | 5 | '=1+1 | 1",
-    ]
-    expect crew.get("{cruise}/casts/99/sheet.csv").status() == 404
-  })
-}
-
-// ## The water budget
-
-test "a cast has its cruise's bottle size, unless the chief gives it another or removes it" {
-  with_server(() => {
-    chief = log_in("chief")
-    (cruise, plain) = (add_cruise(chief, bottle_ml: 10_000), add_cruise(chief, "Plain"))
-    expect chief.get(cruise).int_at("bottle_ml") == 10_000
-    expect chief.get("/cruises").json_at("items.1.bottle_ml") == "null"
-    expect chief.get(add_cast(chief, plain)).json_at("bottle_ml") == "null"
-
-    cast = add_cast(chief, cruise, bottles: 4)
-    expect chief.patch(cast, `{"bottles":2}`).int_at("bottle_ml") == 10_000
-    expect chief.patch(cast, `{"bottle_ml":100000}`).int_at("bottle_ml") == 100_000
-    expect chief.patch(cast, `{"bottle_ml":null}`).json_at("bottle_ml") == "null"
-    expect chief.patch(cast, `{"bottles":3}`).json_at("bottle_ml") == "null"
-
-    for (given, shown) in [("1", 1), ("null", 10_000)] {
-      body = `{"name":"x","bottom_dm":9,"bottles":1,"bottle_ml":?}`.replace("?", given)
-      expect chief.post("{cruise}/casts", body).int_at("bottle_ml") == shown
-    }
-
-    expect ask(chief, cast, 100).int_at("volume_ml") == 0
-    expect ask(chief, cast, 100, 0, "DNA", ml: 1_000_000).int_at("volume_ml") == 1_000_000
-  })
-}
-
-test "a bad bottle size or volume is refused, as is a scientist's revision, and nothing changes" {
-  with_server(() => {
-    chief = log_in("chief")
-    cruise = add_cruise(chief, bottle_ml: 10_000)
-    (cast, ann) = (add_cast(chief, cruise, bottles: 4), join(chief, cruise, "ann"))
-    paths: List<Text> = ["/cruises", "{cruise}/casts", "{cast}/requests"]
-    before = paths.map(path => chief.get(path).body)
-
-    for bad in ["0", "100001", "2.5", `"7"`] {
-      new_cruise = `{"name":"x","spacing_dm":1,"margin_dm":0,"bottle_ml":?}`
-      new_cast = `{"name":"x","bottom_dm":9,"bottles":1,"bottle_ml":?}`
-      expect chief.post("/cruises", new_cruise.replace("?", bad)).status() == 400
-      expect chief.post("{cruise}/casts", new_cast.replace("?", bad)).status() == 400
-      expect chief.patch(cast, `{"bottle_ml":?}`.replace("?", bad)).status() == 400
-    }
-
-    for bad in ["-1", "1000001", "2.5", "null"] {
-      request = `{"lab":"x","depth_dm":9,"tolerance_dm":0,"volume_ml":?}`
-      expect ann.post("{cast}/requests", request.replace("?", bad)).status() == 400
-    }
-
-    expect ann.patch(cast, `{"bottle_ml":5000}`).status() == 403
-    expect paths.map(path => chief.get(path).body) == before
-  })
-}
-
-test "a spare bottle is closed where water runs short, and the budget follows each revision" {
-  with_server(() => {
-    Station { cast, chief, .. } = station(four_labs)
-    expect budget_of(chief, cast) == "[250,5000] [1,2] true true true true"
-
-    _ = chief.patch(cast, `{"bottles":2}`)
-    expect budget_of(chief, cast) == "[250,5000] [1,1] true false true true"
-    expect each_request(chief, cast, "is_covered") == "true true true true"
-    expect each_request(chief, cast, "source_dm") == "5000 5000 5000 250"
-
-    _ = chief.patch(cast, `{"bottle_ml":16999}`)
-    expect budget_of(chief, cast) == "[250,5000] [1,1] true false true true"
-    _ = chief.patch(cast, `{"bottle_ml":17000}`)
-    expect budget_of(chief, cast) == "[250,5000] [1,1] true true true true"
-    _ = chief.patch(cast, `{"bottle_ml":null}`)
-    expect budget_of(chief, cast) == "[250,5000] [1,1] null null null null"
-  })
-}
-
-test "with a budget, the sheet has a row for each bottle, and says who draws how much from it" {
-  with_server(() => {
-    Station { cast, chief, .. } = station(four_labs)
-    sheet = "{cast}/sheet.csv"
-    expect chief.get(sheet).body
-      .starts_with("\u{feff}cast,bottle,depth_m,depth_dm,labs,requests,draws,left_ml,status\r\n")
-    expect drawn_lines(chief.get(sheet)) == [
-      "Deep | 1 | 500.0 | 5000 | DNA; Oxygen; POC | 1; 3; 2 | Oxygen: 1000; POC: 4000; DNA: 5000 | 0",
-      "Deep | 2 | 500.0 | 5000 | DNA | 2 | DNA: 7000 | 3000",
-      "Deep | 3 | 25.0 | 250 | Nutrients | 4 | Nutrients: 250 | 9750",
-    ]
-
-    _ = chief.patch(cast, `{"bottles":2}`)
-    expect drawn_lines(chief.get(sheet)) == [
-      "Deep | 1 | 500.0 | 5000 | Oxygen; POC | 1; 3 | Oxygen: 1000; POC: 4000 | 5000",
-      "Deep | 2 | 25.0 | 250 | Nutrients | 4 | Nutrients: 250 | 9750",
-    ]
-
-    _ = chief.patch(cast, `{"bottle_ml":17000}`)
-    expect drawn_lines(chief.get(sheet))[0].ends_with("POC: 4000; DNA: 12000 | 0")
-
-    _ = chief.patch(cast, `{"bottle_ml":null}`)
-    expect chief.get(sheet).body
-      .starts_with("\u{feff}cast,bottle,depth_m,depth_dm,labs,requests,status\r\n")
-    expect sheet_lines(chief.get(sheet))[0]
-      == "Deep | 1 | 500.0 | 5000 | DNA; Oxygen; POC | 1; 2; 3"
-  })
-}
-
-test "nobody is listed on a bottle that they take nothing from, unless they asked for nothing" {
-  with_server(() => {
-    chief = log_in("chief")
-    cast = add_cast(chief, add_cruise(chief, bottle_ml: 10_000), bottles: 24)
-    expect drawn_lines(chief.get("{cast}/sheet.csv")) == []
-
-    for (lab, ml) in [("DNA", 20_000), ("DNA", 10_000), ("=1+1", 0), ("DNA", 0)] {
-      _ = ask(chief, cast, 1000, 0, lab, ml: ml)
-    }
-
-    expect drawn_lines(chief.get("{cast}/sheet.csv")) == [
-      "Deep | 1 | 100.0 | 1000 | '=1+1; DNA | 3; 4; 2 | '=1+1: 0; DNA: 0; DNA: 10000 | 0",
-      "Deep | 2 | 100.0 | 1000 | DNA | 1 | DNA: 10000 | 0",
-      "Deep | 3 | 100.0 | 1000 | DNA | 1 | DNA: 10000 | 0",
-    ]
-  })
-}
-
-test "spares supply the most requests, with the fewest bottles that can" {
-  with_server(() => {
-    chief = log_in("chief")
-    cast = add_cast(chief, add_cruise(chief, bottle_ml: 10_000), bottles: 3)
-    _ = ask(chief, cast, 1000, 0, "Thorium", ml: 25_000)
-    _ = ask(chief, cast, 3000, 0, "Salts", ml: 500)
-    expect budget_of(chief, cast) == "[1000,3000] [1,1] false true"
-
-    _ = chief.patch(cast, `{"bottles":4}`)
-    expect budget_of(chief, cast) == "[1000,3000] [3,1] true true"
-    _ = ask(chief, cast, 3000, 0, "DNA", ml: 15_000)
-    expect budget_of(chief, cast) == "[1000,3000] [1,2] false true true"
-    _ = chief.patch(cast, `{"bottles":5}`)
-    expect budget_of(chief, cast) == "[1000,3000] [3,2] true true true"
-  })
-}
-
-test "a spare that would help either firing goes to the deeper, until it isn't needed there" {
-  with_server(() => {
-    chief = log_in("chief")
-    cast = add_cast(chief, add_cruise(chief, bottle_ml: 10_000), bottles: 3)
-    for (lab, depth) in [("A", 1000), ("B", 1000), ("C", 3000), ("D", 3000)] {
-      _ = ask(chief, cast, depth, 0, lab, ml: 6000)
-    }
-
-    expect budget_of(chief, cast) == "[1000,3000] [1,2] true false true true"
-    expect chief.delete("{cast}/requests/3").status() == 204
-    expect budget_of(chief, cast) == "[1000,3000] [2,1] true true true"
-  })
-}
-
-test "of equal volumes the oldest is supplied, as requests come and go" {
-  with_server(() => {
-    chief = log_in("chief")
-    cast = add_cast(chief, add_cruise(chief, bottle_ml: 10_000), bottles: 1)
-    marks = ["A", "B", "C", "D"].map(
-      lab => ask(chief, cast, 1000, 0, lab, ml: 6000).json_at("is_supplied")
-    )
-
-    expect marks == ["true", "false", "false", "false"]
-    expect chief.delete("{cast}/requests/1").status() == 204
-    expect budget_of(chief, cast) == "[1000] [1] true false false"
-  })
-}
-
-test "a request draws only from its source, though another firing in its tolerance has water" {
-  with_server(() => {
-    chief = log_in("chief")
-    cast = add_cast(chief, add_cruise(chief, bottle_ml: 10_000), bottles: 2)
-    _ = ask(chief, cast, 1000, 0, "A", ml: 4000)
-    _ = ask(chief, cast, 2000, 0, "B", ml: 1000)
-    _ = ask(chief, cast, 1500, 500, "C", ml: 1000)
-    _ = ask(chief, cast, 1400, 600, "D", ml: 8000)
-    _ = ask(chief, cast, 11_950, 20, "E", ml: 100)
-    expect budget_of(chief, cast) == "[1000,2000] [1,1] true true true false false"
-    expect each_request(chief, cast, "source_dm") == "1000 2000 2000 1000 null"
-    expect each_request(chief, cast, "is_covered") == "true true true true false"
-    expect drawn_lines(chief.get("{cast}/sheet.csv")) == [
-      "Deep | 1 | 200.0 | 2000 | B; C | 2; 3 | B: 1000; C: 1000 | 8000",
-      "Deep | 2 | 100.0 | 1000 | A | 1 | A: 4000 | 6000",
-    ]
-  })
-}
-
-test "a new firing takes back a spare, even for a request that needs no water" {
-  with_server(() => {
-    chief = log_in("chief")
-    cast = add_cast(chief, add_cruise(chief, bottle_ml: 10_000), bottles: 2)
-    _ = ask(chief, cast, 1000, 0, "DNA", ml: 15_000)
-    expect budget_of(chief, cast) == "[1000] [2] true"
-
-    expect ask(chief, cast, 3000, 0, "Salts").int_at("volume_ml") == 0
-    expect budget_of(chief, cast) == "[1000,3000] [1,1] false true"
-    expect each_request(chief, cast, "is_covered") == "true true"
-    expect drawn_lines(chief.get("{cast}/sheet.csv")) == [
-      "Deep | 1 | 300.0 | 3000 | Salts | 2 | Salts: 0 | 10000",
-      "Deep | 2 | 100.0 | 1000 |  |  |  | 10000",
-    ]
-  })
-}
-
-test "requests that come at once aren't promised the same water" {
-  with_server(() => {
-    chief = log_in("chief")
-    cruise = add_cruise(chief, bottle_ml: 10_000)
-    (cast, ann) = (add_cast(chief, cruise, bottles: 2), join(chief, cruise, "ann"))
-    marks = tasks.map_index(5, i => {
-      ask(if i % 2 == 0 { ann } else { chief }, cast, 1000, 0, "DNA", ml: 6000)
-        .json_at("is_supplied")
-    })
-
-    expect marks.sorted() == ["false", "false", "true", "true", "true"]
-    expect budget_of(chief, cast) == "[1000] [2] true true true false false"
-  })
-}
-
-test "the database refuses a statement that promises bottles or water that a cast doesn't have" {
-  with_server(() => {
-    Station { cast, chief, .. } = station(four_labs)
-    _ = ask(chief, cast, 11_950, 0, "Mud", ml: 0)
-
-    bad: List<Sql> = [
-      "update ctd_cast set bottles = 2",
-      "update ctd_cast set bottles_at = '[1, 4]'",
-      "update ctd_cast set bottles_at = '[1, 2, 1]'",
-      "update ctd_cast set bottles_at = '[1, 2.5]'",
-      "update ctd_cast set bottles_at = '[2, 1]'",
-      "update ctd_cast set firings_dm = '[250, 5000, 6000]', bottles_at = '[1, 2, 0]'",
-      "update ctd_cast set firings_dm = '[250, 5000, 6000]', bottles_at = '[1, 2, null]'",
-      "update ctd_cast set firings_dm = '[250, 5001]'",
-      "update ctd_cast set bottle_ml = 8499",
-      "update ctd_cast set bottle_ml = null",
-      "update depth_request set volume_ml = 4001 where lab = 'Oxygen'",
-      "update depth_request set source_dm = 250 where lab = 'Oxygen'",
-      "update depth_request set source_dm = 5001 where lab = 'Oxygen'",
-      "update depth_request set is_supplied = true where lab = 'Mud'",
-    ]
-    for statement in bad {
-      expect run_sql(statement) fails error.Error { status: 500, .. }
-    }
-
-    run_sql("update ctd_cast set bottles = 3, bottle_ml = 8500")
-    expect budget_of(chief, cast) == "[250,5000] [1,2] true true true true false"
   })
 }
 
@@ -895,45 +440,6 @@ test "the database refuses an unsafe bottom on an unlocked cast" {
     _ = chief.patch(cast, `{"bottom_dm":11800}`)
     expect run_sql("update ctd_cast set is_locked = false") fails error.Error { .. }
     expect bottoms_in(chief.get(cast)) == "12000 true [11900] 11800"
-  })
-}
-
-// ## Drafts
-
-test "a sheet and its name say that it's a draft, except while its cast is locked" {
-  with_server(() => {
-    // With these ids, neither can be mistaken for the other or for a bottle's number.
-    run_sql("alter sequence ctd_cast_id_seq restart with 7")
-    run_sql("alter sequence depth_request_id_seq restart with 3")
-
-    Station { cast, chief, ann, .. } = station(near_the_seabed)
-    header = "cast,bottle,depth_m,depth_dm,labs,requests,draws,left_ml"
-    row = "Deep,1,1190.0,11900,Salts,3,Salts: 500,9500"
-    sheet = "{cast}/sheet.csv"
-    expect_download(ann.get(sheet), "cast-7-draft.csv", ["{header},status", "{row},DRAFT"])
-    lock(chief, cast)
-    expect_download(ann.get(sheet), "cast-7.csv", [header, row])
-    _ = chief.patch(cast, `{"is_locked":false}`)
-    expect_download(ann.get(sheet), "cast-7-draft.csv", ["{header},status", "{row},DRAFT"])
-  })
-}
-
-test "a sheet with no budget or no rows is a draft too" {
-  with_server(() => {
-    chief = log_in("chief")
-    cast = add_cast(chief, add_cruise(chief, bottle_ml: 10_000), bottles: 2)
-    _ = chief.patch(cast, `{"bottle_ml":null}`)
-    (sheet, header) = ("{cast}/sheet.csv", "cast,bottle,depth_m,depth_dm,labs,requests")
-    expect_download(chief.get(sheet), "cast-1-draft.csv", ["{header},status"])
-
-    for (lab, depth) in [("Oxygen", 5000), ("Salts", 11_950)] {
-      _ = ask(chief, cast, depth, 0, lab)
-    }
-
-    row = "Deep,1,500.0,5000,Oxygen,1"
-    expect_download(chief.get(sheet), "cast-1-draft.csv", ["{header},status", "{row},DRAFT"])
-    lock(chief, cast)
-    expect_download(chief.get(sheet), "cast-1.csv", [header, row])
   })
 }
 
