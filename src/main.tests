@@ -1,21 +1,18 @@
 // These tests run the real server beside an empty database, on a simulated network and clock.
 import csv
-import error
 import json
 import keys { KeyChecks }
 import sql
-import tasks
 import server/access_test { Customer }
 import server/db { Schema }
-import server/scenarios { TestClient, anonymous, becomes_true, mail_relay_address, set_peer, wait }
+import server/scenarios { TestClient, anonymous, mail_relay_address, set_peer, wait }
 import server/test_db
 import server/two_worlds
 import ./model
 import ./planner { Limits, Window }
 import ./scenes/helpers {
-  SheetRow, Station, add_cast, add_cruise, add_person, address, ask, bottoms_in, budget_of,
-  database_keys, drawn_lines, each_request, id_of, join, lock, log_in, near_the_seabed, outcome,
-  password, plan_of, replace_path, run_sql, sheet_lines, skip, station, three_labs,
+  SheetRow, add_cast, add_cruise, add_person, address, ask, database_keys, drawn_lines, id_of, join,
+  log_in, outcome, password, replace_path, sheet_lines, skip,
 }
 
 with scenarios
@@ -55,391 +52,6 @@ test "a PUBLIC_URL that isn't a web address stops the server before it touches t
     server = scenarios.start_command("")
     expect server.wait_for_exit(10s) == 2 and server.stderr().contains("PUBLIC_URL")
     expect test_db.rows("select 1 from pg_tables where tablename = 'cruise'").is_empty()
-  })
-}
-
-// ## Locking a cast
-
-// Returns the cast's budget, its requests and its sheet.
-fn on_deck(person: TestClient, cast: Str) -> List<Text> {
-  [budget_of(person, cast), person.get("{cast}/requests").body, person.get("{cast}/sheet.csv").body]
-}
-
-test "a chief locks a cast, and everyone reads it as before, but no longer as a draft" {
-  with_server(() => {
-    Station { cruise, cast, chief, ann } = station(three_labs)
-    expect ann.get(cast).json_at("is_locked") == "false"
-    expect budget_of(ann, cast) == "[250,5000] [1,2] true true true"
-    var before = on_deck(ann, cast)
-    for cell in [",status", ",DRAFT", `,"DRAFT"`] { before[2] = before[2].replace(cell, "") }
-
-    lock(chief, cast)
-    for person in [chief, ann, join(chief, cruise, "deck", "crew")] {
-      expect person.get(cast).json_at("is_locked") == "true"
-      expect person.get("{cruise}/casts").json_at("items.0.is_locked") == "true"
-      expect on_deck(person, cast) == before
-    }
-  })
-}
-
-test "a locked cast refuses every change, even a chief's, but takes its present settings" {
-  with_server(() => {
-    Station { cast, chief, ann, .. } = station(three_labs)
-    lock(chief, cast)
-    before = (chief.get(cast).body, on_deck(chief, cast))
-
-    for person in [ann, chief] {
-      expect outcome(ask(person, cast, 5040, 20, "POC", ml: 4000)) == "409 cast_locked"
-      expect outcome(person.delete("{cast}/requests/1")) == "409 cast_locked"
-    }
-
-    expect outcome(chief.delete(cast)) == "409 cast_locked"
-    for change in [
-      `{"name":"Other"}`,
-      `{"bottles":5}`,
-      `{"bottle_ml":null}`,
-      `{"bottle_ml":10001}`,
-      `{"margin_dm":50}`,
-      `{"spacing_dm":21}`,
-      `{"bottles":5,"is_locked":true}`,
-    ] {
-      expect outcome(chief.patch(cast, change)) == "409 cast_locked"
-    }
-
-    for same in [
-      `{}`,
-      `{"bottles":4,"is_locked":true}`,
-      `{"name":"Deep","bottom_dm":12000,"margin_dm":100,"spacing_dm":20,"bottle_ml":10000}`,
-    ] {
-      expect chief.patch(cast, same).status() == 200
-    }
-
-    expect (chief.get(cast).body, on_deck(chief, cast)) == before
-  })
-}
-
-test "a call that would be refused anyway gets the same refusal from a locked cast" {
-  with_server(() => {
-    Station { cruise, cast, chief, ann } = station(three_labs)
-    (bo, crew) = (join(chief, cruise, "bo"), join(chief, cruise, "deck", "crew"))
-    var bodies = List<List<Text>>()
-    for is_locked in [false, true] {
-      if is_locked { lock(chief, cast) }
-      refusals = [
-        (403, ann.patch(cast, `{"is_locked":false}`)),
-        (403, ann.patch(cast, `{"is_locked":true}`)),
-        (403, crew.patch(cast, `{"is_locked":false}`)),
-        (403, ann.delete(cast)),
-        (403, ask(crew, cast, 300)),
-        (403, bo.delete("{cast}/requests/1")),
-        (404, ann.delete("{cast}/requests/99")),
-        (400, chief.patch(cast, `{"is_locked":"no"}`)),
-        (400, chief.patch(cast, `{"is_locked":null}`)),
-        (400, chief.patch(cast, `{"is_locked":0}`)),
-        (400, chief.patch(cast, `{"is_locked":false,"bottles":0}`)),
-        (400, chief.patch(cast, `{"name":"a\u0000b"}`)),
-        (400, ask(ann, cast, -1)),
-        (400, ask(ann, cast, 300, lab: "a\u{0}b")),
-        (
-          400,
-          chief.post("{cruise}/casts", `{"name":"x","bottom_dm":9,"bottles":1,"is_locked":true}`),
-        ),
-      ]
-      for (status, reply) in refusals { expect reply.status() == status }
-      expect chief.get(cast).json_at("is_locked") == "{is_locked}"
-      bodies.push(refusals.map(((_, reply)) => reply.body))
-    }
-
-    expect bodies[0] == bodies[1]
-  })
-}
-
-test "a revision unlocks a cast before its other changes, and locks it after them" {
-  with_server(() => {
-    Station { cast, chief, ann, .. } = station(three_labs)
-    lock(chief, cast)
-    expect chief.patch(cast, `{"is_locked":false,"bottles":2}`).json_at("is_locked") == "false"
-    expect budget_of(ann, cast) == "[250,5000] [1,1] true false true"
-    expect ask(ann, cast, 5040, 20, "POC", ml: 4000).status() == 201
-    expect ann.get(cast).json_at("firings_dm") == "[250,5035]"
-
-    expect chief.patch(cast, `{"is_locked":true,"bottles":3}`).json_at("is_locked") == "true"
-    expect budget_of(ann, cast) == "[250,5035] [1,2] true true true true"
-  })
-}
-
-test "a chief corrects a locked cast's bottom, and nothing else with it" {
-  with_server(() => {
-    Station { cast, chief, ann, .. } = station(three_labs)
-    lock(chief, cast)
-    before = on_deck(ann, cast)
-    for (change, bottom) in [
-      (`{"bottom_dm":11800}`, 11_800),
-      (`{"bottom_dm":11700,"bottles":4,"is_locked":true}`, 11_700),
-      (`{"bottom_dm":12500}`, 12_500),
-    ] {
-      reply = chief.patch(cast, change)
-      expect reply.status() == 200 and reply.int_at("bottom_dm") == bottom
-      expect reply.json_at("is_locked") == "true" and on_deck(ann, cast) == before
-    }
-
-    expect outcome(chief.patch(cast, `{"bottom_dm":12400,"margin_dm":50}`)) == "409 cast_locked"
-    expect ann.patch(cast, `{"bottom_dm":12400}`).status() == 403
-    expect ann.get(cast).int_at("bottom_dm") == 12_500
-  })
-}
-
-test "a firing that the old bottom held up stays where it was until the cast is unlocked" {
-  with_server(() => {
-    chief = log_in("chief")
-    cast = add_cast(chief, add_cruise(chief, bottle_ml: 10_000), bottles: 2)
-    _ = ask(chief, cast, 11_950, 100, "Salts", ml: 500)
-    expect chief.get(cast).json_at("firings_dm") == "[11900]"
-
-    lock(chief, cast)
-    expect chief.patch(cast, `{"bottom_dm":12200}`).status() == 200
-    lock(chief, cast)
-    expect chief.get(cast).json_at("firings_dm") == "[11900]"
-    expect each_request(chief, cast, "source_dm") == "11900"
-    expect chief.patch(cast, `{"is_locked":false}`).json_at("firings_dm") == "[11950]"
-  })
-}
-
-test "a locked cast refuses a bottom that would put a firing within the margin" {
-  with_server(() => {
-    Station { cast, chief, ann, .. } = station(three_labs)
-    lock(chief, cast)
-    expect chief.patch(cast, `{"bottom_dm":5100}`).status() == 200
-    (shown, before) = (ann.get(cast).body, on_deck(ann, cast))
-
-    for change in [`{"bottom_dm":5099}`, `{"bottom_dm":5099,"is_locked":true}`, `{"bottom_dm":0}`] {
-      expect outcome(chief.patch(cast, change)) == "409 sheet_unsafe"
-    }
-
-    expect ann.get(cast).body == shown.replace(`"unsafe_bottom_dm":null`, `"unsafe_bottom_dm":0`)
-    expect on_deck(ann, cast)[..2] == before[..2]
-    expect chief.patch(cast, `{"bottom_dm":5099,"is_locked":false}`).json_at("firings_dm")
-      == "[250,4999]"
-  })
-}
-
-test "a locked cast refuses a deeper bottom only if a new plan would cover more requests" {
-  with_server(() => {
-    chief = log_in("chief")
-    cruise = add_cruise(chief, bottle_ml: 10_000)
-    (roomy, full) = (add_cast(chief, cruise, bottles: 2), add_cast(chief, cruise, bottles: 1))
-    for cast in [roomy, full] {
-      for depth in [1000, 11_950] { _ = ask(chief, cast, depth) }
-      lock(chief, cast)
-      expect chief.patch(cast, `{"bottom_dm":12049}`).status() == 200
-    }
-
-    // With one bottle, the deeper request could only take the other's place.
-    expect chief.patch(full, `{"bottom_dm":12050}`).status() == 200
-    reply = chief.patch(roomy, `{"bottom_dm":12050}`)
-    expect outcome(reply) == "409 cast_locked" and reply.contains("cover more")
-    expect chief.get(roomy).int_at("bottom_dm") == 12_049
-    for cast in [roomy, full] { expect plan_of(chief, cast) == ([1000], [true, false]) }
-
-    _ = chief.patch(roomy, `{"bottom_dm":12050,"is_locked":false}`)
-    expect plan_of(chief, roomy) == ([1000, 11_950], [true, true])
-  })
-}
-
-test "a change that comes just as a cast is locked is either in the locked plan or refused" {
-  head_start = 10ms * each(-2, 0, 2)  // The lock's, over a database that takes 10 ms to answer.
-  with_server(() => {
-    Station { cast, chief, ann, .. } = station(three_labs)
-    set_peer("sql", :slow(10ms))
-    results = simulate(only: [], () => tasks.map_index(3, i => {
-      wait(30ms + if i == 0 { 0ms } else { head_start })
-      match i {
-        0 => {
-          lock(chief, cast)
-          chief.get("{cast}/sheet.csv").body
-        }
-        1 => outcome(ask(ann, cast, 5040, 20, "POC", ml: 4000))
-        else => outcome(ann.delete("{cast}/requests/3"))
-      }
-    }))
-
-    set_peer("sql", :ok)
-    expect chief.get("{cast}/sheet.csv").body == results[0]
-    expect results[1] == if results[0].contains("POC") { "201" } else { "409 cast_locked" }
-    expect results[2] == if results[0].contains("Nutrients") { "409 cast_locked" } else { "204" }
-  })
-}
-
-test "a retry of a request that got in before the lock is told that it did" {
-  with_server(() => {
-    Station { cast, chief, ann, .. } = station(three_labs)
-    retrying = ann.with_header("idempotency-key", "k")
-    id = ask(retrying, cast, 300).int_at("id")
-    lock(chief, cast)
-    before = on_deck(ann, cast)
-    expect ask(retrying, cast, 300).int_at("id") == id
-    expect on_deck(ann, cast) == before
-  })
-}
-
-test "while one cast is locked, the cruise's others change as usual" {
-  with_server(() => {
-    Station { cruise, cast, chief, ann } = station(three_labs)
-    lock(chief, cast)
-    (before, other) = (on_deck(ann, cast), add_cast(chief, cruise, bottles: 2))
-    expect ask(ann, other, 300).status() == 201
-    expect chief.patch(other, `{"bottles":1}`).json_at("is_locked") == "false"
-    expect ann.delete("{other}/requests/4").status() == 204
-    expect chief.delete(other).status() == 204
-    expect on_deck(ann, cast) == before
-  })
-}
-
-// ## A sheet that's known to be unsafe
-
-test "once a correction is refused as too shallow, nobody gets the sheet" {
-  with_server(() => {
-    Station { cruise, cast, chief, ann } = station(near_the_seabed)
-    (crew, outsider) = (join(chief, cruise, "deck", "crew"), join(chief, add_cruise(chief), "bo"))
-    other = add_cast(chief, cruise)
-    _ = ask(chief, other, 300)
-    lock(chief, cast)
-    refusal = chief.patch(cast, `{"bottom_dm":11800}`)
-
-    for is_restarted in [false, true] {
-      if is_restarted { skip(1s) }
-      for person in [crew, ann, chief] {
-        expect outcome(person.get("{cast}/sheet.csv")) == "409 sheet_unsafe"
-      }
-
-      expect outsider.get("{cast}/sheet.csv").status() == 404
-      expect bottoms_in(crew.get(cast)) == "12000 true [11900] 11800"
-      expect bottoms_in(crew.get("{cruise}/casts"), "items.0.") == "12000 true [11900] 11800"
-    }
-
-    expect outcome(refusal) == "409 sheet_unsafe"
-    expect crew.get("{other}/sheet.csv").status() == 200
-  })
-}
-
-test "an unsafe bottom is the latest that was refused, until a revision is accepted" {
-  with_server(() => {
-    Station { cast, chief, ann, .. } = station(near_the_seabed)
-    expect bottoms_in(ann.get(cast)) == "12000 false [11900] null"
-    lock(chief, cast)
-    printed = ann.get("{cast}/sheet.csv").body
-
-    for change in [`{"bottom_dm":11800}`, `{"bottom_dm":11999}`, `{"is_locked":true}`, `{}`] {
-      expect outcome(chief.patch(cast, change)) == "409 sheet_unsafe"
-    }
-
-    expect outcome(chief.patch(cast, `{"name":"Other"}`)) == "409 cast_locked"
-    expect outcome(ann.patch(cast, `{"bottom_dm":12000}`)) == "403"
-    expect outcome(chief.patch(cast, `{"unsafe_bottom_dm":null}`)) == "400"
-    expect outcome(ask(ann, cast, 300)) == "409 cast_locked"
-    expect outcome(chief.delete(cast)) == "409 cast_locked"
-    expect bottoms_in(ann.get(cast)) == "12000 true [11900] 11999"
-
-    // The present bottom takes back a typo.
-    expect bottoms_in(chief.patch(cast, `{"bottom_dm":12000}`)) == "12000 true [11900] null"
-    expect ann.get("{cast}/sheet.csv").body == printed
-    expect outcome(ann.patch(cast, `{"bottom_dm":11800}`)) == "403"
-    expect outcome(chief.patch(cast, `{"bottom_dm":11800,"margin_dm":50}`)) == "409 cast_locked"
-    expect outcome(chief.patch(cast, `{"unsafe_bottom_dm":11800}`)) == "400"
-    expect bottoms_in(ann.get(cast)) == "12000 true [11900] null"
-  })
-}
-
-test "unlocking a cast plans it for its unsafe bottom" {
-  with_server(() => {
-    Station { cast, chief, ann, .. } = station(near_the_seabed)
-    lock(chief, cast)
-    expect outcome(chief.patch(cast, `{"bottom_dm":11960}`)) == "409 sheet_unsafe"
-    expect bottoms_in(chief.patch(cast, `{"is_locked":false}`)) == "11960 false [11860] null"
-    expect sheet_lines(ann.get("{cast}/sheet.csv")) == ["Deep | 1 | 1186.0 | 11860 | Salts | 1"]
-  })
-}
-
-test "a bottom that would cover more requests neither withholds a sheet nor releases it" {
-  with_server(() => {
-    chief = log_in("chief")
-    cast = add_cast(chief, add_cruise(chief, bottle_ml: 10_000), bottles: 2)
-    _ = chief.patch(cast, `{"bottle_ml":null}`)
-    for (lab, depth) in [("Oxygen", 5000), ("Salts", 11_950)] {
-      _ = ask(chief, cast, depth, 0, lab)
-    }
-
-    lock(chief, cast)
-
-    expect outcome(chief.patch(cast, `{"bottom_dm":12050}`)) == "409 cast_locked"
-    expect bottoms_in(chief.get(cast)) == "12000 true [5000] null"
-    expect sheet_lines(chief.get("{cast}/sheet.csv")) == ["Deep | 1 | 500.0 | 5000 | Oxygen | 1"]
-
-    expect outcome(chief.patch(cast, `{"bottom_dm":0}`)) == "409 sheet_unsafe"
-    expect outcome(chief.patch(cast, `{"bottom_dm":12050}`)) == "409 cast_locked"
-    expect bottoms_in(chief.get(cast)) == "12000 true [5000] 0"
-  })
-}
-
-test "a late repeat of a refused correction doesn't withhold the sheet again" {
-  with_server(() => {
-    Station { cast, chief, .. } = station(near_the_seabed)
-    lock(chief, cast)
-    retrying = chief.with_header("idempotency-key", "k")
-    expect outcome(retrying.patch(cast, `{"bottom_dm":1200}`)) == "409 sheet_unsafe"
-    expect chief.patch(cast, `{"bottom_dm":12000}`).status() == 200
-    expect outcome(retrying.patch(cast, `{"bottom_dm":1200}`)) == "409 sheet_unsafe"
-    expect bottoms_in(chief.get(cast)) == "12000 true [11900] null"
-  })
-}
-
-test "whatever fails, a chief who is told that a sheet is unsafe has stopped it" {
-  set_time_limit(120s)
-  with_server(() => {
-    chief = log_in("chief")
-    cast = add_cast(chief, add_cruise(chief), bottom_dm: 1000)
-    _ = ask(chief, cast, 900)
-    lock(chief, cast)
-
-    retrying = chief.with_header("idempotency-key", "k")
-    correct = retrying.new_request("PATCH", cast, `{"bottom_dm":999}`)
-    if simulate(() => correct.send()).end is not :status(409) {
-      expect becomes_true(5m, () => correct.send().end is :status(409))
-    }
-
-    expect becomes_true(5m, () => chief.get(cast).end is :status(200))
-    expect outcome(chief.get("{cast}/sheet.csv")) == "409 sheet_unsafe"
-  })
-}
-
-test "a shallow bottom holds, even if another chief unlocks the cast just then" {
-  head_start = 10ms * each(-2, 0, 2)  // The bottom's, over a database that takes 10 ms to answer.
-  with_server(() => {
-    Station { cruise, cast, chief, ann } = station(near_the_seabed)
-    other = join(chief, cruise, "cy", "chief")
-    lock(chief, cast)
-    set_peer("sql", :slow(10ms))
-    _ = simulate(only: [], () => tasks.map_index(2, i => {
-      wait(30ms + if i == 0 { 0ms } else { head_start })
-      if i == 1 { return other.patch(cast, `{"is_locked":false}`) }
-      _ = chief.patch(cast, `{"bottom_dm":11960}`)
-      sheet = ann.get("{cast}/sheet.csv")
-      expect not sheet.body.contains("11900")
-      sheet
-    }))
-
-    set_peer("sql", :ok)
-    expect bottoms_in(ann.get(cast)) == "11960 false [11860] null"
-  })
-}
-
-test "the database refuses an unsafe bottom on an unlocked cast" {
-  with_server(() => {
-    Station { cast, chief, .. } = station(near_the_seabed)
-    lock(chief, cast)
-    _ = chief.patch(cast, `{"bottom_dm":11800}`)
-    expect run_sql("update ctd_cast set is_locked = false") fails error.Error { .. }
-    expect bottoms_in(chief.get(cast)) == "12000 true [11900] 11800"
   })
 }
 

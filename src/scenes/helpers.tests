@@ -287,6 +287,11 @@ pub fn bottoms_in(reply: Reply, prefix: Str = "") -> Text {
     .join(" ")
 }
 
+// Returns the cast's budget, its requests and its sheet.
+pub fn on_deck(person: TestClient, cast: Str) -> List<Text> {
+  [budget_of(person, cast), person.get("{cast}/requests").body, person.get("{cast}/sheet.csv").body]
+}
+
 // ## Sheets
 
 pub data SheetRow is csv.Csv {
