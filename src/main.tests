@@ -3,7 +3,7 @@
 import keys { KeyChecks }
 import sql
 import server/db { Schema }
-import server/scenarios { mail_relay_address }
+import server/scenarios { anonymous, mail_relay_address }
 import server/test_db
 import ./scenes/helpers { address, database_keys, password }
 
@@ -28,6 +28,27 @@ pub fn with_server_on(migrations: [db.Step], inserts: [Sql], scene: fn()) {
 
 // ## Starting up
 
+test "anyone can ask whether the server is up" {
+  with_server(() => { expect anonymous().get("/healthz").status() == 200 })
+}
+
+// With this value for the setting, or with none, the server names it and stops before it migrates.
+fn expect_no_start(name: Str, value: Str?, exit_code: Int) {
+  var settings = server_settings().filter(setting => not setting.starts_with("{name}="))
+  if value is some(given) { settings.push("{name}={given}") }
+  test_db.run(main, [], autostart: false, settings: settings, () => {
+    server = scenarios.start_command("")
+    expect server.wait_for_exit(10s) == exit_code and server.stderr().contains(name)
+    expect test_db.rows("select 1 from pg_tables where tablename = 'cruise'").is_empty()
+  })
+}
+
+test "the server doesn't start without a mail relay and an address to send from" {
+  (name, value, exit_code) =
+    each<(Str, Str?, Int)>(("SMTP", none, 1), ("MAIL_FROM", none, 2), ("MAIL_FROM", "planner", 2))
+  expect_no_start(name, value, exit_code)
+}
+
 test "a PUBLIC_URL that isn't a web address stops the server before it touches the database" {
   url = each(
     "ctd.example.org",
@@ -39,10 +60,5 @@ test "a PUBLIC_URL that isn't a web address stops the server before it touches t
     "https://ctd.example.org\nCode: 1",
     "https://ctd.example.org/\u{a0}",
   )
-  settings = server_settings() + ["PUBLIC_URL={url}"]
-  test_db.run(main, [], autostart: false, settings: settings, () => {
-    server = scenarios.start_command("")
-    expect server.wait_for_exit(10s) == 2 and server.stderr().contains("PUBLIC_URL")
-    expect test_db.rows("select 1 from pg_tables where tablename = 'cruise'").is_empty()
-  })
+  expect_no_start("PUBLIC_URL", url, exit_code: 2)
 }

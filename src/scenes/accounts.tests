@@ -4,8 +4,8 @@ import keys { KeyChecks }
 import server/scenarios { anonymous, checkpoint, day, set_peer, wait }
 import /src/main { with_server }
 import ./helpers {
-  add_cruise, address, code_in, codes_for, cruise_with_ann, database_keys, forgot, invite, log_in,
-  mail_from, password, set_password, skip, status_of, try_login,
+  add_cruise, address, code_in, codes_for, cruise_with_ann, database_keys, forgot, invite, join,
+  log_in, mail_from, password, set_password, skip, status_of, try_login,
 }
 
 with scenarios
@@ -26,6 +26,35 @@ test "logging out ends the session" {
     chief = log_in("chief")
     expect chief.post("/logout", "").status() == 204
     expect chief.get("/cruises").status() == 401
+  })
+}
+
+test "a 21st login ends the session that was used longest ago" {
+  with_server(() => {
+    chief = log_in("chief")
+    expect set_password(invite(chief, add_cruise(chief), "ann"), password("ann")).status() == 204
+    sessions = List.filled_by(21, _ => {
+      wait(2s)
+      log_in("ann")
+    })
+
+    expect sessions.map(ann => ann.get("/cruises").status()) == [401] + List.filled(20, 200)
+  })
+}
+
+// ## Passwords
+
+test "a short or well-known password is refused, and doesn't use up the code" {
+  with_server(() => {
+    chief = log_in("chief")
+    code = invite(chief, add_cruise(chief), "ann")
+    for weak in ["kx7#qpz", "password"] {
+      reply = set_password(code, weak)
+      expect reply.status() == 400 and reply.text_at("code") == "bad_password"
+    }
+
+    expect set_password(code, "kx7#qpzw").status() == 204
+    expect try_login("ann", "kx7#qpzw").status() == 200
   })
 }
 
@@ -64,6 +93,25 @@ test "a reset code's days begin when the mail link comes back, and then run out"
     stale = code_in(mail_from(() => forgot("chief")))
     skip(day * 3 + 1m)
     expect set_password(stale, "another password").status() == 403
+  })
+}
+
+test "a second reset code is sent within the hour only if the first has been used" {
+  with_server(() => {
+    chief = log_in("chief")
+    _ = join(chief, add_cruise(chief), "ann")
+    since = checkpoint()
+    for _ in 0..2 {
+      forgot("ann")
+      wait(1m)
+    }
+
+    [first] = codes_for("ann", since) else panic("there should be one mail")
+    expect set_password(first, "a new password").status() == 204
+    forgot("ann")
+    wait(1m)
+    [_, second] = codes_for("ann", since) else panic("there should be two mails")
+    expect set_password(second, "a newer password").status() == 204
   })
 }
 

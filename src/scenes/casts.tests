@@ -1,5 +1,6 @@
 // Casts, their requests and their plans.
 import error
+import json
 import keys { KeyChecks }
 import sql
 import tasks
@@ -8,13 +9,14 @@ import server/scenarios { becomes_true }
 import server/test_db
 import /src/main { with_server }
 import ./helpers {
-  add_cast, add_cruise, add_person, ask, database_keys, id_of, join, log_in, plan_of,
+  add_cast, add_cruise, add_person, ask, database_keys, each_request, id_of, join, log_in, outcome,
+  plan_of, skip,
 }
 
 with scenarios
 with Keys, KeyChecks = database_keys()
 
-// ## A cast's settings
+// ## Casts
 
 test "a cast has its cruise's spacing and margin, unless the chief gives it others" {
   with_server(() => {
@@ -61,6 +63,22 @@ test "a cast's numbers are whole and in range, and its firings can't be set" {
   })
 }
 
+test "the name of a cruise, a cast or a lab has 1 to 100 characters, however many bytes those take" {
+  with_server(() => {
+    chief = log_in("chief")
+    cruise = add_cruise(chief)
+    cast = add_cast(chief, cruise)
+    for (size, status) in [(0, 400), (100, 201), (101, 400)] {
+      name = "é".repeat(size)
+      new_cruise = `{"name":"?","spacing_dm":20,"margin_dm":100}`.replace("?", name)
+      new_cast = `{"name":"?","bottom_dm":1000,"bottles":2}`.replace("?", name)
+      expect chief.post("/cruises", new_cruise).status() == status
+      expect chief.post("{cruise}/casts", new_cast).status() == status
+      expect ask(chief, cast, 300, lab: name).status() == status
+    }
+  })
+}
+
 test "only a chief changes a cast" {
   with_server(() => {
     chief = log_in("chief")
@@ -73,6 +91,24 @@ test "only a chief changes a cast" {
       expect person.delete(cast).status() == 403
       expect person.post("{cruise}/casts", `{"name":"x","bottom_dm":9,"bottles":1}`).status() == 403
     }
+  })
+}
+
+data ListedCast { id: Int }
+data CastPage is json.Json { items: List<ListedCast>, next: Text? }
+
+test "a cruise's casts are listed 100 at a time, oldest first" {
+  with_server(() => {
+    chief = log_in("chief")
+    cruise = add_cruise(chief)
+    casts = List.filled_by(101, _ => add_cast(chief, cruise))
+
+    first = json.decode<CastPage>(chief.get("{cruise}/casts").body)
+    next = first.next else panic("there should be a second page")
+    second = json.decode<CastPage>(chief.get("{cruise}/casts?after={next}").body)
+    expect first.items.map(cast => "{cruise}/casts/{cast.id}") == casts[..100]
+    expect second.items.map(cast => "{cruise}/casts/{cast.id}") == casts[100..]
+    expect second.next is none
   })
 }
 
@@ -192,5 +228,33 @@ test "a retry adds one request, and the plan has it, whatever fails" {
     _ = simulate(() => ask(retrying, cast, 300))
     expect becomes_true(5m, () => ask(retrying, cast, 300).end is :status(201))
     expect plan_of(chief, cast) == ([300], [true])
+  })
+}
+
+test "a key that's been used gives its request's first reply, and refuses any other request" {
+  with_server(() => {
+    chief = log_in("chief")
+    cast = add_cast(chief, add_cruise(chief))
+    retrying = chief.with_header("idempotency-key", "k1")
+    first = ask(retrying, cast, 300)
+    expect first.status() == 201
+    expect outcome(ask(retrying, cast, 400)) == "409 key_reused"
+
+    again = ask(retrying, cast, 300)
+    expect again.status() == 201 and again.body == first.body
+    expect each_request(chief, cast, "depth_dm") == "300"
+  })
+}
+
+test "a key is remembered for a day" {
+  with_server(() => {
+    chief = log_in("chief")
+    cast = add_cast(chief, add_cruise(chief))
+    retrying = chief.with_header("idempotency-key", "k1")
+    for (time, depths) in [(0s, "300"), (23h, "300"), (2h, "300 300")] {
+      skip(time)
+      expect ask(retrying, cast, 300).status() == 201
+      expect each_request(chief, cast, "depth_dm") == depths
+    }
   })
 }

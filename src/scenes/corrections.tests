@@ -5,8 +5,9 @@ import tasks
 import server/scenarios { becomes_true, set_peer, wait }
 import /src/main { with_server }
 import ./helpers {
-  Station, add_cast, add_cruise, ask, bottoms_in, database_keys, each_request, join, lock, log_in,
-  near_the_seabed, on_deck, outcome, plan_of, run_sql, sheet_lines, skip, station, three_labs,
+  Station, add_cast, add_cruise, ask, bottoms_in, database_keys, each_request, expect_download,
+  join, lock, log_in, near_the_seabed, on_deck, outcome, plan_of, run_sql, sheet_lines, skip,
+  station, three_labs,
 }
 
 with scenarios
@@ -177,6 +178,30 @@ test "unlocking a cast plans it for its unsafe bottom" {
     expect outcome(chief.patch(cast, `{"bottom_dm":11960}`)) == "409 sheet_unsafe"
     expect bottoms_in(chief.patch(cast, `{"is_locked":false}`)) == "11960 false [11860] null"
     expect sheet_lines(ann.get("{cast}/sheet.csv")) == ["Deep | 1 | 1186.0 | 11860 | Salts | 1"]
+  })
+}
+
+test "a firing at the surface can be unsafe too, and a cast with no firings is safe at any bottom" {
+  with_server(() => {
+    chief = log_in("chief")
+    cast = add_cast(chief, add_cruise(chief), bottles: 2, bottom_dm: 100, name: "Pier")
+    (sheet, header) = ("{cast}/sheet.csv", "cast,bottle,depth_m,depth_dm,labs,requests")
+    id = ask(chief, cast, 30, 30, "Salts").int_at("id")
+    lock(chief, cast)
+    expect plan_of(chief, cast) == ([0], [true])
+    expect_download(chief.get(sheet), "cast-1.csv", [header, "Pier,1,0.0,0,Salts,{id}"])
+
+    expect outcome(chief.patch(cast, `{"bottom_dm":99}`)) == "409 sheet_unsafe"
+    unlocked = chief.patch(cast, `{"is_locked":false}`)
+    expect bottoms_in(unlocked) == "99 false [] null" and unlocked.json_at("bottles_at") == "[]"
+    expect plan_of(chief, cast) == ([], [false])
+    expect_download(chief.get(sheet), "cast-1-draft.csv", ["{header},status"])
+
+    lock(chief, cast)
+    accepted = chief.patch(cast, `{"bottom_dm":0}`)
+    expect accepted.status() == 200 and bottoms_in(accepted) == "0 true [] null"
+    expect outcome(chief.patch(cast, `{"bottom_dm":100}`)) == "409 cast_locked"
+    expect_download(chief.get(sheet), "cast-1.csv", [header])
   })
 }
 

@@ -24,6 +24,35 @@ test "a reset code goes only to its address, and each mail says how long its cod
   })
 }
 
+test "an invitation and a reset mail read as they should, from first line to last" {
+  with_server(() => {
+    chief = log_in("chief")
+    invitation = mail_from(() => { _ = add_person(chief, add_cruise(chief), "ann") })
+    expect invitation.lines() == [
+      "You've been added to a cruise in the CTD Bottle Trip Planner.",
+      "",
+      "To choose a password, send it with this code to POST /password.",
+      "The code works once, within 30 days.",
+      "",
+      "Log in as: ann@example.org",
+      "Code: {code_in(invitation)}",
+    ]
+
+    start(["PUBLIC_URL=https://ctd.example.org"])
+    reset = mail_from(() => forgot("chief"))
+    expect reset.lines() == [
+      "If you didn't ask for a new password, ignore this mail.",
+      "",
+      "To choose a password, send it with this code to POST /password.",
+      "The code works once, within 3 days.",
+      "",
+      "Server: https://ctd.example.org",
+      "Log in as: chief@example.org",
+      "Code: {code_in(reset)}",
+    ]
+  })
+}
+
 // Returns the rest of each of the mail's lines that begins with `label`.
 fn lines_after(label: Str, mail: Str) -> List<Text> {
   mail.lines().filter(line => line.starts_with(label)).map(line => "{line.trim_prefix(label)}")
