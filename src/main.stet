@@ -22,6 +22,7 @@ import ./cruises
 import ./database
 import ./firing_sheet
 import ./invitations
+import ./letters
 import ./passwords
 import ./people
 import ./requests
@@ -56,7 +57,7 @@ claim before password_reset.request_code(name: name) {
   }
 }
 
-fn add_routes(edit router: http.Router<Text>, letterhead: passwords.Letterhead) {
+fn add_routes(edit router: http.Router<Text>, letterhead: letters.Letterhead) {
   accounts.add_routes(edit router)
   cruises.add_routes(edit router)
   firing_sheet.add_routes(edit router)
@@ -67,7 +68,7 @@ fn add_routes(edit router: http.Router<Text>, letterhead: passwords.Letterhead) 
     requests.add_routes(edit group)
   })
 
-  router.background(() => passwords.mail_codes(letterhead))
+  router.background(() => letters.send_queued(letterhead))
   router.health("/healthz", () => true)
 }
 
@@ -76,9 +77,9 @@ fn mail_relay() -> mail.Relay {
   if settings.has("SMTP_LOGIN") { relay.with_login_from_env("SMTP_LOGIN") } else { relay }
 }
 
-fn public_url() -> passwords.PublicUrl? {
+fn public_url() -> letters.PublicUrl? {
   given = try settings.text("PUBLIC_URL")
-  passwords.PublicUrl.of(copy Str(given)) else fail config.invalid(
+  letters.PublicUrl.of(copy Str(given)) else fail config.invalid(
     "PUBLIC_URL",
     "it has to begin with http:// or https://, and have no white space",
   )
@@ -109,7 +110,7 @@ fn main() {
   _ = mail_relay()
   from = settings.text("MAIL_FROM") else fail config.invalid("MAIL_FROM", "it isn't set")
   sender = smtp.Address.parse(from) else fail config.invalid("MAIL_FROM", "it isn't an address")
-  letterhead = passwords.Letterhead { sender, public_url: public_url() }
+  letterhead = letters.Letterhead { sender, public_url: public_url() }
 
   // Every write to a cruise locks it as its caller is admitted, so they take turns.
   var opened = db.open_from_settings(db.all_read_committed())
