@@ -11,6 +11,7 @@ import server/verbs { Verbs }
 import ./access { Aboard, Casts, Chief }
 import ./budget { BottleSize }
 import ./cruises
+import ./lock
 import ./planner { Bottles, Decimeters, Spacing }
 import ./sampling { Cast, Counts, Depths, Name, Request, Sampling, Settings }
 
@@ -26,19 +27,22 @@ pub fn add_routes(edit router: http.Router<Text>) {
   router.change("DELETE /cruises/:cruise/casts/:cast", delete_cast)
 }
 
+// A `refusal` is for a change that was saved all the same. Only a revision can get one.
+pub data Updated { saved: Sampling, refusal: error.Error? }
+
 // Takes the database's lock on the cast and its requests, changes them, plans again unless the cast
-// stays locked, and saves. Returns them as saved.
+// stays locked, and saves.
 // `change` is given the caller, since the rules are proved without knowing what its route tested.
 pub fn update(
   edit tx: Tx,
   caller: Aboard,
   id: Int,
   change: pure fn(edit Sampling, Aboard) fails error.Error,
-) -> Sampling {
+) -> Updated {
   claim if succeeds { change_and_replan returned _ and caller.role is not :crew }
   claim before change_and_replan(_, who, _) { who.id == caller.id and who.role == caller.role }
 
-  (_, saved) = db_group.update(
+  (refusal, saved) = db_group.update(
     edit tx,
     caller.cast_key(id),
     Sampling {},
@@ -54,7 +58,7 @@ pub fn update(
       change_and_replan(edit group, caller, change)
     },
   )
-  saved
+  Updated { saved, refusal }
 }
 
 // These are the rules about what's saved. They're proved for each `change` that any route passes.
@@ -62,7 +66,7 @@ fn change_and_replan(
   edit group: Sampling,
   caller: Aboard,
   change: pure fn(edit Sampling, Aboard) fails error.Error,
-) {
+) -> error.Error? {
   // A cast that stays locked isn't planned again. It has these rules from the change that locked
   // it, and each later change keeps them.
   claim if succeeds and (not stays_locked(old group, group) or (old group).keeps_rules()) {
@@ -127,10 +131,15 @@ fn change_and_replan(
   // The change comes first, so that a call which would be refused anyway gets that refusal.
   loaded = copy group
   change(edit group, caller)
-  if group.is_held(loaded) { return group.keep_lock(loaded) }
+  if lock.applies(loaded, group) { return lock.enforce(loaded, edit group) }
 
   group.replan()
+  prove every id, request in group.requests {
+    loaded.requests.has(id) or request.author_id == caller.id
+  }
+
   group.rebudget()
+  none
 }
 
 spec fn stays_locked(before: Sampling, after: Sampling) -> Bool {
@@ -199,14 +208,14 @@ pub fn show_cast(caller: Aboard, edit tx: Tx, cast: Int) -> CastView {
   error.found(tx.find<CastView>(caller.casts(), cast))
 }
 
-// A bottom that's too shallow is refused, but saved as the unsafe one, so this is an `Attempt`.
+// An `Attempt` is committed even if it's refused, as `lock.enforce` needs for an unsafe bottom.
 fn revise_cast(
   chief: Chief,
   edit tx: Tx,
   cast: Int,
   patch: http.Patch<Settings>,
 ) -> http.Attempt<CastView> {
-  _ = update(edit tx, chief.aboard, cast, (group, who) => {
+  updated = update(edit tx, chief.aboard, cast, (group, who) => {
     // Revising a cast costs nobody their request.
     claim identical(group.requests, (old group).requests)
 
@@ -222,19 +231,12 @@ fn revise_cast(
 
     who.check_is_chief()
     edit found = group.cast else fail error.not_found()
-    if found.unsafe_bottom_dm is some(depth) { found = found.with_bottom(depth) }
+    lock.move_unsafe_bottom_to_settings(edit found)
     found.settings = patch.applied_to(found.settings)
   })
 
-  revised = show_cast(chief.aboard, edit tx, cast)
-  if revised.unsafe_bottom_dm is none { :passed(revised) } else { :refused(sheet_unsafe()) }
-}
-
-pub fn sheet_unsafe() -> error.Error {
-  error.conflict(
-    "The locked sheet is unsafe: it fires below the corrected bottom less the margin. A chief has to unlock the cast, or give a bottom that it's safe for.",
-    code: "sheet_unsafe",
-  )
+  if updated.refusal is some(refusal) { return :refused(refusal) }
+  :passed(show_cast(chief.aboard, edit tx, cast))
 }
 
 fn delete_cast(chief: Chief, edit tx: Tx, cast: Int) {

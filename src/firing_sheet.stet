@@ -7,6 +7,7 @@ import server/verbs { Verbs }
 import ./access { Aboard }
 import ./budget { BottleSize }
 import ./casts { CastView }
+import ./lock
 import ./planner { Window }
 import ./pouring { Bottle, Draw }
 import ./requests { RequestView }
@@ -54,7 +55,7 @@ fn download(caller: Aboard, edit tx: Tx, cast: Int) -> http.Response {
   claim before write_sheet(shown, _) { shown.unsafe_bottom_dm is none }
 
   planned = casts.show_cast(caller, edit tx, cast)
-  if planned.unsafe_bottom_dm is not none { fail casts.sheet_unsafe() }
+  lock.check_sheet_is_safe(planned.unsafe_bottom_dm)
 
   asked = requests.of_cast(edit tx, caller, cast)
   name = if planned.is_locked { "cast-{cast}.csv" } else { "cast-{cast}-draft.csv" }

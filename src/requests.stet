@@ -55,7 +55,7 @@ fn add_request(caller: Aboard, edit tx: Tx, cast: Int, new: NewRequest) -> Creat
   claim if succeeds { sampling.Sampling.add_request returned _ }
   claim before casts.update(_, _, id, _) { id == cast }
 
-  saved = casts.update(edit tx, caller, cast, (group, who) => {
+  updated = casts.update(edit tx, caller, cast, (group, who) => {
     // The route makes that one change, and no other.
     claim if succeeds {
       any sampling.Sampling.add_request(_, added) returned _ {
@@ -75,7 +75,8 @@ fn add_request(caller: Aboard, edit tx: Tx, cast: Int, new: NewRequest) -> Creat
     })
   })
 
-  Created(error.found(tx.find<RequestView>(caller.requests(), maps.last_key(saved.requests))))
+  added_id = maps.last_key(updated.saved.requests)
+  Created(error.found(tx.find<RequestView>(caller.requests(), added_id)))
 }
 
 // Returns all of a cast's requests, oldest first.

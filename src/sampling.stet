@@ -1,4 +1,5 @@
-// A cast and its depth requests as one value, and the rules for changing it.
+// A cast and its depth requests as one value, and how it's planned and budgeted again after a
+// change. src/lock.stet has what happens instead while it's locked.
 import error
 import json { Json }
 import maps
@@ -96,6 +97,51 @@ fn Cast.supply(self, bottle_ml: BottleSize) -> Supply {
   Supply { firings: @firings_dm.value, bottles: @settings.bottles, bottle_ml }
 }
 
+// ## Adding and withdrawing requests
+
+pub fn Sampling.add_request(edit self, request: Request) {
+  claim succeeds == (old @cast is not none and (old @requests).size < max_requests)
+
+  // It's added last, as it was sent, and nothing else changes.
+  claim if succeeds { @requests.values() == (old @requests).values() + [request] }
+  claim every id, before in old @requests { @requests.get(id) == before }
+  claim @cast == old @cast
+  claim if fails { identical(self, old self) }
+
+  if @cast is none { fail error.not_found() }
+  if @requests.size >= max_requests {
+    fail error.conflict("The cast has as many requests as it can take.", code: "cast_full")
+  }
+
+  maps.add(edit @requests, request)
+}
+
+pub fn Sampling.withdraw(edit self, id: Int, caller_id: Str, is_chief: Bool) {
+  claim succeeds
+    == ((old @requests).get(id) is some(request) and (is_chief or request.author_id == caller_id))
+  claim every other: Int {
+    @requests.get(other) == if succeeds and other == id { none } else { (old @requests).get(other) }
+  }
+
+  claim @cast == old @cast
+
+  request = @requests.get(id) else fail error.not_found()
+  if not is_chief and request.author_id != caller_id {
+    fail error.forbidden("Only its author or a chief scientist can withdraw a request.")
+  }
+
+  _ = @requests.swap_remove(id)
+}
+
+// ## The rules
+
+// No firing is below the bottom less the margin.
+pub spec fn is_safe(cast: Cast) -> Bool {
+  every firing in cast.firings_dm.value {
+    firing + cast.settings.margin_dm <= cast.settings.bottom_dm
+  }
+}
+
 // The firings keep the cast's limits, each mark is true, and no other firings would earn more
 // marks.
 pub spec fn is_best_plan(cast: Cast, requests: [Request]) -> Bool {
@@ -169,6 +215,8 @@ pub spec fn Sampling.keeps_rules(self) -> Bool {
     and keeps_promises(cast, @requests.values())
 }
 
+// ## Planning
+
 // Chooses the firings again, and marks each request.
 pub fn Sampling.replan(edit self) {
   claim if @cast is some(cast) {
@@ -183,13 +231,6 @@ pub fn Sampling.replan(edit self) {
   claim if @cast is some(cast) {
     cast.firings_dm.value
       == planner.plan(cast.settings.limits(), @requests.values().map(request => request.window()))
-  }
-
-  // The rosette never hits the seabed.
-  claim if @cast is some(cast) {
-    every firing in cast.firings_dm.value {
-      firing + cast.settings.margin_dm <= cast.settings.bottom_dm
-    }
   }
 
   // Nobody's request is dropped or bent to fit the plan, and nor are the chief's settings.
@@ -220,7 +261,12 @@ fn Request.mark(edit self, firings: [Int]) {
   @source_dm = if @is_covered { budget.source(firings, @depth_dm) } else { none }
 }
 
-proof fn marks_are_best(limits: Limits, requests: [Request], windows: [Window], firings: [Int]) {
+pub proof fn marks_are_best(
+  limits: Limits,
+  requests: [Request],
+  windows: [Window],
+  firings: [Int],
+) {
   require requests.size == windows.size,
     every i in 0..requests.size { requests[i].window() == windows[i] }
   require every request in requests {
@@ -246,6 +292,8 @@ proof fn marks_are_best(limits: Limits, requests: [Request], windows: [Window], 
       == requests.count(request => planner.is_covered(request.window(), other))
   }
 }
+
+// ## Budgeting
 
 // Shares the bottles among the firings that `replan` chose, and marks who is supplied.
 pub fn Sampling.rebudget(edit self) {
@@ -292,144 +340,4 @@ pub fn Sampling.rebudget(edit self) {
   }
 
   cast.bottles_at.value = bottles_at
-}
-
-// Whether a change that made this from `before` has to leave the plan alone. Deleting a locked cast
-// doesn't unlock it.
-pub fn Sampling.is_held(self, before: Sampling) -> Bool {
-  before.cast?.settings.is_locked == true and @cast?.settings.is_locked != false
-}
-
-// Refuses the change that made this from the locked cast `before`, unless it only corrects the
-// bottom, and the firings are as good as any. If that bottom is too shallow for them, this becomes
-// `before` again, with it as the unsafe bottom.
-pub fn Sampling.keep_lock(edit self, before: Sampling) {
-  claim if succeeds { (old self).only_corrects(before) }
-  claim if succeeds and (old @cast) is some(asked) and before.cast is some(was) {
-    identical(@requests, old @requests)
-      and @cast
-        == if is_safe(asked) {
-          asked
-        } else {
-          Cast { ..was, unsafe_bottom_dm: asked.settings.bottom_dm }
-        }
-  }
-
-  // A correction that's too shallow is always recorded, and any other is refused only if it would
-  // break a rule. No name that was saved has a NUL.
-  claim if (old self).only_corrects(before)
-      and not (old self).has_nul()
-      and (old @cast) is some(asked) {
-    if is_safe(asked) {
-      if before.keeps_rules() { succeeds == (old self).keeps_rules() }
-    } else {
-      succeeds
-    }
-  }
-
-  // The database refuses a NUL as it's saved, and that refusal comes before the lock's.
-  if @has_nul() { fail error.bad_request("a value is invalid") }
-
-  was = before.cast else fail cast_locked()
-  cast = @cast else fail cast_locked()
-  if was.with_bottom(cast.settings.bottom_dm) != cast
-      or @requests.entry_list() != before.requests.entry_list() {
-    fail cast_locked()
-  }
-
-  (limits, firings) = (cast.settings.limits(), cast.firings_dm.value)
-  if firings.any(firing => firing > limits.bottom - limits.margin) {
-    @cast = Cast { ..was, unsafe_bottom_dm: cast.settings.bottom_dm }
-    return
-  }
-
-  windows = @requests.values().map(request => request.window())
-  best = planner.plan(limits, windows)
-  spec marked = @requests.values()
-  prove planner.coverage(windows, best)
-    == marked.count(request => planner.is_covered(request.window(), best))
-  prove if before.keeps_rules() {
-    planner.coverage(windows, firings) == marked.count(request => request.is_covered)
-  }
-
-  if covered_by(best, windows) > covered_by(firings, windows) {
-    fail cast_locked("With that bottom, a new plan would cover more requests. Unlock the cast.")
-  }
-
-  proof if before.keeps_rules() { marks_are_best(limits, marked, windows, firings) }
-}
-
-// No firing is below the bottom less the margin.
-pub spec fn is_safe(cast: Cast) -> Bool {
-  every firing in cast.firings_dm.value {
-    firing + cast.settings.margin_dm <= cast.settings.bottom_dm
-  }
-}
-
-// Nothing differs but the bottom, which takes the place of any unsafe one.
-spec fn Sampling.only_corrects(self, before: Sampling) -> Bool {
-  @cast is some(cast)
-    and before.cast is some(was)
-    and cast == Cast {
-      ..was,
-      settings: Settings { ..was.settings, bottom_dm: cast.settings.bottom_dm },
-      unsafe_bottom_dm: none,
-    }
-    and @requests.entry_list() == before.requests.entry_list()
-}
-
-fn Sampling.has_nul(self) -> Bool {
-  (@cast is some(cast) and cast.settings.name.has(0))
-    or @requests.any((_, request) => request.lab.has(0))
-}
-
-fn cast_locked(take reason: error.Sentence = "The cast is locked.") -> error.Error {
-  error.conflict(reason, code: "cast_locked")
-}
-
-// The cast with this as its bottom, and no unsafe one.
-pub fn Cast.with_bottom(take self, bottom_dm: Decimeters) -> Cast {
-  Cast { ..self, settings: Settings { ..@settings, bottom_dm }, unsafe_bottom_dm: none }
-}
-
-fn covered_by(firings: [Int], windows: [Window]) -> Int {
-  claim if (every firing in firings { firing >= 0 }) {
-    result == planner.coverage(windows, firings)
-  }
-
-  windows.count(window => firings.any(firing => window.has(firing)))
-}
-
-pub fn Sampling.add_request(edit self, request: Request) {
-  claim succeeds == (old @cast is not none and (old @requests).size < max_requests)
-
-  // It's added last, as it was sent, and nothing else changes.
-  claim if succeeds { @requests.values() == (old @requests).values() + [request] }
-  claim every id, before in old @requests { @requests.get(id) == before }
-  claim @cast == old @cast
-  claim if fails { identical(self, old self) }
-
-  if @cast is none { fail error.not_found() }
-  if @requests.size >= max_requests {
-    fail error.conflict("The cast has as many requests as it can take.", code: "cast_full")
-  }
-
-  maps.add(edit @requests, request)
-}
-
-pub fn Sampling.withdraw(edit self, id: Int, caller_id: Str, is_chief: Bool) {
-  claim succeeds
-    == ((old @requests).get(id) is some(request) and (is_chief or request.author_id == caller_id))
-  claim every other: Int {
-    @requests.get(other) == if succeeds and other == id { none } else { (old @requests).get(other) }
-  }
-
-  claim @cast == old @cast
-
-  request = @requests.get(id) else fail error.not_found()
-  if not is_chief and request.author_id != caller_id {
-    fail error.forbidden("Only its author or a chief scientist can withdraw a request.")
-  }
-
-  _ = @requests.swap_remove(id)
 }
