@@ -16,18 +16,6 @@ pub fn add_routes(edit router: http.Router<Text>) {
   router.query("GET /cruises/:cruise/casts/:cast/sheet.csv", download)
 }
 
-type Meters = Decimal(1)
-
-// For the six columns that every sheet has.
-const column_formats: List<csv.ColumnFormat> = [
-  :words,
-  :general,
-  :general,
-  :general,
-  :words,
-  :words,
-]
-
 fn download(caller: Aboard, edit tx: Tx, cast: Int) -> http.Response {
   // The sheet is made from the saved cast that was asked for, and that cast's requests.
   claim before write_sheet(shown, listed) {
@@ -63,18 +51,34 @@ fn download(caller: Aboard, edit tx: Tx, cast: Int) -> http.Response {
 }
 
 fn write_sheet(planned: CastView, asked: [RequestView]) -> csv.Writer {
-  claim if planned.bottle_ml is some(size) {
-    any write_budget_sheet(shown, ml, listed) returned written {
-      identical(shown, planned) and ml == size and listed == asked and identical(result, written)
-    }
-  } else {
-    any write_plain_sheet(shown, listed) returned written {
-      identical(shown, planned) and listed == asked and identical(result, written)
-    }
+  claim before bottles_of(shown, listed) { identical(shown, planned) and listed == asked }
+
+  // There's a header, and then a row for each bottle in turn, with a cell under each heading.
+  claim last bottles_of returned closed and csv.Writer.write_row.calls.size == 1 + closed.size
+  claim before csv.Writer.write_row(_, cells) {
+    headings = columns_of(planned)
+    number = csv.Writer.write_row.calls.size
+    cells.size == headings.size
+      and if number == 0 {
+        every at, column in headings { cells[at] == column.name }
+      } else {
+        last bottles_of returned closed
+          and closed.get(number - 1) is some(bottle)
+          and every at, column in headings {
+            shows(cells[at], column, number, bottle, served_by(bottle, planned, asked))
+          }
+      }
   }
 
-  bottle_ml = planned.bottle_ml else return write_plain_sheet(planned, asked)
-  write_budget_sheet(planned, bottle_ml, asked)
+  (columns, bottles) = (columns_of(planned), bottles_of(planned, asked))
+  var sheet = csv.Writer.for_people(',', columns.map(column => column.format))
+  sheet.write_row(columns.map(column => "{column.name}"))
+  for at, bottle in bottles {
+    served = served_by(bottle, planned, asked)
+    sheet.write_row(columns.map(column => column.cell(planned.name, at + 1, bottle, served)))
+  }
+
+  sheet
 }
 
 // The bottom is all that can differ between a locked cast's downloads, and it isn't on the sheet.
@@ -86,120 +90,47 @@ pub proof fn bottom_is_ignored(planned: CastView, bottom_dm: Int, asked: [Reques
   )
 }
 
-// Bottles are fired on the way up, so the first is the deepest.
-fn write_plain_sheet(planned: CastView, asked: [RequestView]) -> csv.Writer {
-  // Below the header there's one row for each firing, with its bottle's number and its depth.
-  claim csv.Writer.write_row.calls.size == 1 + planned.firings_dm.value.size
-  claim before csv.Writer.write_row(_, cells) {
-    csv.Writer.write_row.calls.size == 0
-      or (is_row_of(planned.firings_dm.value, csv.Writer.write_row.calls.size, cells)
-        and cells.size == if planned.is_locked { 6 } else { 7 })
-  }
+// ## Columns
 
-  // Each lists the requests that are served at its depth.
-  claim before csv.Writer.write_row(_, cells) {
-    csv.Writer.write_row.calls.size == 0
-      or (last served_at(depth, listed) returned served
-        and cells[3] == "{depth}"
-        and listed == asked
-        and cells[5] == ids_of(served))
-  }
+type Sheets = every_sheet | budgeted | drafts
 
-  var sheet = csv.Writer.for_people(',', column_formats)
-  header: List<Text> = ["cast", "bottle", "depth_m", "depth_dm", "labs", "requests"]
-  sheet.write_row(header + if_draft(planned, "status"))
-  for at, depth in planned.firings_dm.value.reversed() {
-    served = served_at(depth, asked)
-    sheet.write_row(
-      [
-        planned.name,
-        "{at + 1}",
-        Meters.units(depth).text(),
-        "{depth}",
-        labs_of(served),
-        ids_of(served),
-      ] + if_draft(planned, "DRAFT")
-    )
-  }
-
-  sheet
+// From left to right. A column's name is its heading.
+table Column | shown_on: Sheets | format: csv.ColumnFormat {
+  cast       | :every_sheet     | :words
+  bottle     | :every_sheet     | :general
+  depth_m    | :every_sheet     | :general
+  depth_dm   | :every_sheet     | :general
+  labs       | :every_sheet     | :words
+  requests   | :every_sheet     | :words
+  draws      | :budgeted        | :words
+  left_ml    | :budgeted        | :general
+  status     | :drafts          | :general
 }
 
-fn write_budget_sheet(
-  planned: CastView,
-  bottle_ml: BottleSize,
-  asked: [RequestView],
-) -> csv.Writer {
-  // Below the header there's one row for each bottle that's poured, with what's drawn from it.
-  claim before pouring.bottles(shown, ml, listed) {
-    identical(shown, planned) and ml == bottle_ml and listed == asked
-  }
+fn columns_of(planned: CastView) -> List<Column> {
+  claim result == Column.all.filter(column => belongs_on(planned, column))
 
-  claim last pouring.bottles returned closed and csv.Writer.write_row.calls.size == 1 + closed.size
-  claim before csv.Writer.write_row(_, cells) {
-    csv.Writer.write_row.calls.size == 0
-      or (last pouring.bottles returned closed
-        and closed.get(csv.Writer.write_row.calls.size - 1) is some(bottle)
-        and cells.size == (if planned.is_locked { 8 } else { 9 })
-        and shows(bottle, csv.Writer.write_row.calls.size, cells)
-        and cells[5] == ids_of(bottle.draws.map(draw => draw.request))
-        and cells[6] == amounts_of(bottle.draws))
-  }
-
-  bottles = pouring.bottles(planned, bottle_ml, asked)
-  var sheet = csv.Writer.for_people(',', column_formats + [:words, :general])
-  header: List<Text> = [
-    "cast", "bottle", "depth_m", "depth_dm", "labs", "requests", "draws", "left_ml",
-  ]
-  sheet.write_row(header + if_draft(planned, "status"))
-  for at, bottle in bottles {
-    served = bottle.draws.map(draw => draw.request)
-    sheet.write_row(
-      [
-        planned.name,
-        "{at + 1}",
-        Meters.units(bottle.depth).text(),
-        "{bottle.depth}",
-        labs_of(served),
-        ids_of(served),
-        amounts_of(bottle.draws),
-        "{bottle.left_ml}",
-      ] + if_draft(planned, "DRAFT")
-    )
-  }
-
-  sheet
+  Column.all.filter(column => match column.shown_on {
+    :every_sheet => true
+    :budgeted => planned.bottle_ml is not none
+    :drafts => not planned.is_locked
+  })
 }
 
-// An unlocked cast's sheet has one more cell at the end of each row.
-fn if_draft(planned: CastView, cell: Text) -> List<Text> {
-  if planned.is_locked { [] } else { [cell] }
-}
+type Meters = Decimal(1)
 
-spec fn shows(bottle: Bottle, number: Int, cells: [Text]) -> Bool {
-  cells[1] == "{number}"
-    and cells[2] == Meters.units(bottle.depth).text()
-    and cells[3] == "{bottle.depth}"
-    and cells[7] == "{bottle.left_ml}"
-}
-
-spec fn is_row_of(firings: [Int], bottle: Int, cells: [Text]) -> Bool {
-  1 <= bottle <= firings.size
-    and cells[1] == "{bottle}"
-    and cells[2] == Meters.units(firings[firings.size - bottle]).text()
-    and cells[3] == "{firings[firings.size - bottle]}"
-}
-
-fn served_at(depth: Int, asked: [RequestView]) -> List<RequestView> {
-  claim if depth >= 0 {
-    result == asked.filter(
-      request => -request.tolerance_dm <= depth - request.depth_dm <= request.tolerance_dm
-    )
+fn Column.cell(self, cast_name: Str, number: Int, bottle: Bottle, served: [RequestView]) -> Text {
+  match self {
+    :cast => cast_name
+    :bottle => "{number}"
+    :depth_m => Meters.units(bottle.depth).text()
+    :depth_dm => "{bottle.depth}"
+    :labs => labs_of(served)
+    :requests => ids_of(served)
+    :draws => amounts_of(bottle.draws)
+    :left_ml => "{bottle.left_ml}"
+    :status => "DRAFT"
   }
-
-  asked.filter(
-    request => Window { depth: request.depth_dm, tolerance: request.tolerance_dm }.has(depth)
-  )
 }
 
 fn labs_of(served: [RequestView]) -> Text {
@@ -213,3 +144,67 @@ fn amounts_of(draws: [Draw]) -> Text {
 }
 
 fn ids_of(served: [RequestView]) -> Text { served.map(request => "{request.id.value}").join("; ") }
+
+// ## Rows
+
+// Bottles are fired on the way up, so the first is the deepest.
+fn bottles_of(planned: CastView, asked: [RequestView]) -> List<Bottle> {
+  // With a budget, they're the ones that are poured.
+  claim if planned.bottle_ml is some(size) {
+    any pouring.bottles(shown, ml, listed) returned closed {
+      identical(shown, planned) and ml == size and listed == asked and result == closed
+    }
+  }
+
+  // With none, there's one for each firing. The sheet then has no columns for their water.
+  claim if planned.bottle_ml is none {
+    result.map(bottle => bottle.depth) == planned.firings_dm.value.reversed()
+  }
+
+  if planned.bottle_ml is some(ml) { return pouring.bottles(planned, ml, asked) }
+  planned.firings_dm.value.reversed().map(depth => Bottle { depth, draws: [], left_ml: 0 })
+}
+
+// Returns the requests that a bottle's row lists.
+fn served_by(bottle: Bottle, planned: CastView, asked: [RequestView]) -> List<RequestView> {
+  claim if planned.bottle_ml is not none { result == bottle.draws.map(draw => draw.request) }
+  claim if planned.bottle_ml is none and bottle.depth >= 0 {
+    result == asked.filter(
+      request => -request.tolerance_dm <= bottle.depth - request.depth_dm <= request.tolerance_dm
+    )
+  }
+
+  if planned.bottle_ml is not none { return bottle.draws.map(draw => draw.request) }
+  asked.filter(
+    request => Window { depth: request.depth_dm, tolerance: request.tolerance_dm }.has(bottle.depth)
+  )
+}
+
+// ## What the claims ask
+
+spec fn belongs_on(planned: CastView, column: Column) -> Bool {
+  match column {
+    :draws | :left_ml => planned.bottle_ml is not none
+    :status => not planned.is_locked
+    else => true
+  }
+}
+
+spec fn shows(
+  cell: Text,
+  column: Column,
+  number: Int,
+  bottle: Bottle,
+  served: [RequestView],
+) -> Bool {
+  match column {
+    :bottle => cell == "{number}"
+    :depth_m => cell == Meters.units(bottle.depth).text()
+    :depth_dm => cell == "{bottle.depth}"
+    :requests => cell == ids_of(served)
+    :draws => cell == amounts_of(bottle.draws)
+    :left_ml => cell == "{bottle.left_ml}"
+    :status => cell == "DRAFT"
+    :cast | :labs => true  // These are only tested.
+  }
+}
