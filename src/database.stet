@@ -7,6 +7,7 @@ import server/jobs_sql
 import server/members_sql
 import server/owned
 import server/session_sql
+import ./invitations
 
 pub type Migrations {}
 
@@ -210,15 +211,9 @@ pub Migrations is db.Schema {
           check (unsafe_bottom_dm is null or (is_locked and unsafe_bottom_dm between 0 and 120000))
         """,
     ).block_rollback(),
+    db.clear_in_copies(invitations.end_restored),
 
-    // A marked restore ends every code, so none is left to wait for. Mail that's still queued gets
-    // a new one, and keeps its time.
-    db.clear_in_copies("""
-      update invitation
-      set arrives_by = null, kept_until = case when is_confirmed then now() else kept_until end
-      """),
-
-    // An older build ended the codes without that.
+    // An older build ended a restored database's codes without that.
     db.step(
       "end_restored_invitations",
       """

@@ -33,8 +33,8 @@ claim never uses Db.write except [
   casts.update,
   cruises.add_cruise,
   invitations.accept,
-  invitations.invite_again,
-  invitations.invite_once,
+  invitations.add,
+  invitations.replace,
   invitations.try_to_mail,
   people.add_person,
   people.remove_person,

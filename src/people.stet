@@ -49,11 +49,12 @@ fn add_person(chief: Chief, edit tx: Tx, new: Newcomer) -> Created<Person> {
 
 // A returning visitor keeps their account.
 fn account_for(edit tx: Tx, new: Newcomer) -> members.Member {
-  member = new.account else return invitations.invite_once(edit tx, new.email)
-  if not member.invited { return member }
+  if new.account is some(member) and not member.invited { return member }
 
-  // They can't be invited if they've chosen a password since they were looked up.
-  invitations.invite_once(edit tx, new.email) catch error.Error { status: 409, .. } { member }
+  // They may have chosen a password since they were looked up.
+  invitations.add(edit tx, new.email) catch invitations.AddressTaken(taken) {
+    new.account else fail taken.refusal
+  }
 }
 
 data Listed is Json, Row { id: Text, email: Text, role: Role, status: invitations.Status }
@@ -74,7 +75,7 @@ fn replace_invitation(chief: Chief, edit tx: Tx, id: Str) -> http.Response {
     from {chief.aboard.seats()} join {members_sql.member_names()} member on member.id = st_seat.who
     where member.id = {id}
     """))
-  invitations.invite_again(edit tx, email)
+  invitations.replace(edit tx, email)
   http.empty(202)
 }
 
